@@ -1,0 +1,63 @@
+// Taking down the rhythm of a phrase while it's played, and telling when the phrase is over.
+import ./cast { Guest }
+import ./notes { Key }
+import ./pulse { is_bar_line, nearest_step, steps_per_bar, steps_per_beat, ticks_per_step }
+import ./rhythm { Hit, Rhythm }
+
+pub const most_notes = 16
+const most_steps = 4 * steps_per_bar
+const longest_note = steps_per_bar
+const closing_silence = 2 * steps_per_beat * ticks_per_step
+
+// A lesson stays with the head and the body that began it, even if they're parted halfway through.
+// Its times are in ticks.
+pub type Lesson {
+  pub readonly head: Guest,
+  pub readonly body: Guest,
+  pub readonly rhythm: Rhythm = Rhythm {},
+  pub readonly has_overflowed: Bool = false,
+  began: Int,
+  last_touch: Int,
+  sounding: Key? = none,
+}
+
+pub fn Lesson.new(head: Guest, body: Guest, now: Int) -> Lesson {
+  Lesson { head, body, began: now, last_touch: now }
+}
+
+// Returns false if the phrase has no room for the note.
+pub fn Lesson.press(edit self, key: Key, now: Int) -> Bool {
+  claim @rhythm.hits.size == old @rhythm.hits.size + if result { 1 } else { 0 }
+
+  @last_touch = now
+
+  // Notes are timed from the first one, so a phrase keeps its shape even if it ignores the band.
+  // Keys that are struck together are spread over the following steps.
+  onset = max(nearest_step(now - @began), (@rhythm.hits.last()?.onset else -1) + 1)
+  if @rhythm.hits.size >= most_notes or onset >= most_steps {
+    @has_overflowed = true
+    return false
+  }
+
+  @rhythm.hits.push(Hit { onset, length: longest_note })
+  @sounding = key
+  true
+}
+
+pub fn Lesson.release(edit self, key: Key, now: Int) {
+  @last_touch = now
+  if @sounding != key { return }
+
+  @sounding = none
+  ended = nearest_step(now - @began)
+  if edit @rhythm.hits.last() is some(hit) {
+    hit.length = (ended - hit.onset).clamp(1, longest_note)
+  }
+}
+
+// A phrase is over after a silence, at the point in the bar where it began, to the nearest eighth
+// note. The guest comes in right then, so what was played against the others stays in place.
+pub fn Lesson.is_over(self, step: Int) -> Bool {
+  first_step = 2 * nearest_step(@began.floor_div(2))
+  step * ticks_per_step - @last_touch >= closing_silence and is_bar_line(step - first_step)
+}
