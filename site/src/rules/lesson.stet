@@ -1,7 +1,7 @@
 // Taking down the rhythm of a phrase while it's played, and telling when the phrase is over.
 import ./cast { Guest }
 import ./notes { Key }
-import ./pulse { is_bar_line, nearest_step, steps_per_bar, steps_per_beat, ticks_per_step }
+import ./pulse { nearest_step, steps_per_bar, steps_per_beat, ticks_per_step }
 import ./rhythm { Hit, Rhythm }
 
 pub const most_notes = 16
@@ -55,9 +55,13 @@ pub fn Lesson.release(edit self, key: Key, now: Int) {
   }
 }
 
-// A phrase is over after a silence, at the point in the bar where it began, to the nearest eighth
-// note. The guest comes in right then, so what was played against the others stays in place.
-pub fn Lesson.is_over(self, step: Int) -> Bool {
+// The first step, from this one on, at which the guest can come in. It's the point in the bar where
+// the phrase began, to the nearest eighth note, so what was played against the others stays put.
+pub fn Lesson.entrance(self, step: Int) -> Int {
   first_step = 2 * nearest_step(@began.floor_div(2))
-  step * ticks_per_step - @last_touch >= closing_silence and is_bar_line(step - first_step)
+  step + (first_step - step).floor_mod(steps_per_bar)
+}
+
+pub fn Lesson.is_over(self, step: Int) -> Bool {
+  step * ticks_per_step - @last_touch >= closing_silence and @entrance(step) == step
 }

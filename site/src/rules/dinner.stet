@@ -1,0 +1,216 @@
+// The whole state of the table. Only two things change it: an act of the player's, and the passing
+// of a step. Neither reads a clock or a random number, which is why an evening can be replayed.
+import json { Json }
+import ./cast { Guest, guest_count }
+import ./courses { Course }
+import ./farewell { Whereabouts }
+import ./lesson { Lesson }
+import ./memory { Loan, Memory, keeps_keepsakes }
+import ./notes { Key, Note }
+import ./pulse { is_beat, steps_per_bar, ticks_per_step }
+import ./rhythm { Rhythm }
+import ./seating { Seating }
+
+// The fewest steps that heads spend in the air.
+const shortest_trade = 3
+const shortest_sail = 10
+
+// The steps between the heads' coming home and the first guest's leaving.
+const homecoming_steps = 6 * steps_per_bar
+
+// A Guest here is a place at the table. With nobody picked, the keys ring the wine glasses.
+pub type Act = pick(Guest) | pick_nobody | press(Key) | release(Key) | trade(Guest, Guest) | ring
+pub Act is Json
+
+// How many ticks after the latest step an act came. Steps are worked out a little before they're
+// heard, so it may be negative.
+pub type Offset = Int where -ticks_per_step <= it <= ticks_per_step
+
+// Heads in the air, with the seating and the course that begin when they land.
+pub data Flight { seating: Seating, course: Course, took_off: Int, lands: Int }
+
+// `since` is the step at which the body's rhythm begins.
+pub data Body { rhythm: Rhythm = Rhythm {}, since: Int = 0 }
+
+pub type Dinner {
+  pub readonly step: Int = 0,
+  pub readonly course: Course = :soup,
+  pub readonly served_at: Int = 0,
+  pub readonly seating: Seating = Seating.home(),
+  pub readonly flight: Flight? = none,
+  pub readonly memory: Memory = Memory(),
+  pub readonly picked: Guest? = :strongman,
+  pub readonly lesson: Lesson? = none,
+  pub readonly held_keys: Set<Key> = Set(),
+  bodies: [Body; guest_count] = [Body {}; guest_count],
+}
+  // A head that's on another's neck has that loan on record, and so has its keepsake.
+  claim every body: Guest {
+    @seating.head_on(body) == body
+      or @memory.loans.has(Loan { head: @seating.head_on(body), lender: body })
+  }
+  // A flight has a beat ahead of it to land on.
+  claim if @flight is some(flight) { flight.lands > @step and is_beat(flight.lands) }
+  // After dessert, every head goes home and stays there.
+  claim if @flight is some(flight) and flight.course == :farewell { flight.seating.is_home() }
+  claim if @course == :farewell { @seating.is_home() and @flight is none }
+
+pub fn Dinner.new() -> Dinner {
+  claim result.memory.played.is_empty() and result.memory.loans.is_empty()
+
+  Dinner {}
+}
+
+pub fn Dinner.body(self, guest: Guest) -> read Body { @bodies[Int(guest)] }
+
+// Once the last bell has rung, nobody can be taught.
+pub fn Dinner.is_closing(self) -> Bool { @course == :farewell or @flight?.course == :farewell }
+
+pub fn Dinner.can_move_heads(self) -> Bool { @course != :farewell and @flight is none }
+
+pub fn Dinner.whereabouts(self, guest: Guest) -> Whereabouts {
+  if @course != :farewell { return :seated }
+  farewell.whereabouts(guest, @step - @served_at - homecoming_steps)
+}
+
+pub fn Dinner.is_over(self) -> Bool { Guest.all.all(guest => @whereabouts(guest) == :gone) }
+
+pub fn Dinner.apply(edit self, act: Act, offset: Offset) {
+  // No act moves a head at once.
+  claim identical(@seating, old @seating) and @course == old @course and @step == old @step
+  claim keeps_keepsakes(old @memory, @memory)
+  claim every loan: Loan { @memory.loans.has(loan) == (old @memory).loans.has(loan) }
+
+  // A note counts as played only once its key has been pressed, while its first singer listens.
+  claim every note: Note {
+    if @memory.played.has(note) and not (old @memory).played.has(note) {
+      act == :press(note.key) and (old self).listener() == note.first_singer
+    }
+  }
+
+  // A trade is taken up whenever heads can move, and lands within a beat and a half.
+  claim if act is :trade(a, b) and a != b and old @can_move_heads() {
+    @flight is some(flight)
+      and flight.seating == @seating.traded(a, b)
+      and flight.lands <= @step + 6
+  }
+
+  now = @step * ticks_per_step + offset
+  match act {
+    :pick(body) => if not @is_closing() { @pick(body) }
+    :pick_nobody => @pick(none)
+    :press(key) => @press(key, now)
+    :release(key) => @release(key, now)
+    :trade(a, b) => @trade(a, b)
+    :ring => @ring()
+  }
+}
+
+// Moves on by one step.
+pub fn Dinner.advance(edit self) {
+  claim @step == old @step + 1
+  claim is_beat(@step) or (identical(@seating, old @seating) and @course == old @course)
+  claim if old @flight is some(flight) and flight.lands == @step {
+    identical(@seating, flight.seating) and @course == flight.course
+  }
+
+  claim identical(@memory.played, old @memory.played)
+  claim keeps_keepsakes(old @memory, @memory)
+
+  // A head takes nothing from a neck that it isn't on.
+  claim every loan: Loan {
+    if @memory.loans.has(loan) and not (old @memory).loans.has(loan) {
+      @seating.head_on(loan.lender) == loan.head
+    }
+  }
+
+  is_landing = @flight?.lands == @step + 1
+  arrival = if is_landing { @flight.take() } else { none }
+  @step += 1
+  if arrival is some(flight) { @land(flight) }
+  if @lesson is some(lesson) and @held_keys.is_empty() and lesson.is_over(@step) {
+    @pick(@next_pupil(lesson.body))
+  }
+}
+
+// The head that would learn the next key to be pressed.
+pub fn Dinner.listener(self) -> Guest? {
+  if @lesson is some(lesson) { lesson.head } else { @seating.head_on(try @picked) }
+}
+
+fn Dinner.pick(edit self, body: Guest?) {
+  if @lesson.take() is some(lesson) {
+    @bodies[Int(lesson.body)] = Body { rhythm: lesson.rhythm, since: lesson.entrance(@step) }
+  }
+
+  @picked = body
+}
+
+// The next place along the table where a lesson wouldn't overwrite anything.
+fn Dinner.next_pupil(self, previous: Guest) -> Guest? {
+  for distance in 1..guest_count {
+    body = Guest.all[(Int(previous) + distance) % guest_count]
+    if @body(body).rhythm.hits.is_empty() and not @has_tune_on(body) { return body }
+  }
+
+  none
+}
+
+fn Dinner.has_tune_on(self, body: Guest) -> Bool {
+  not @memory.tune(@seating.head_on(body)).is_empty()
+}
+
+fn Dinner.press(edit self, key: Key, now: Int) {
+  @held_keys.add(key)
+  body = @picked else return
+  is_first = @lesson is none
+  var lesson = @lesson.take() else Lesson(@seating.head_on(body), body, now)
+  if lesson.press(key, now) { @memory.learn(lesson.head, key, is_first) }
+  @lesson = lesson
+}
+
+fn Dinner.release(edit self, key: Key, now: Int) {
+  @held_keys.swap_remove(key)
+  if edit @lesson is some(lesson) { lesson.release(key, now) }
+}
+
+fn Dinner.trade(edit self, a: Guest, b: Guest) {
+  if a == b or not @can_move_heads() { return }
+
+  lands = pulse.round_up_to_beat(@step + shortest_trade)
+  @flight = Flight { seating: @seating.traded(a, b), course: @course, took_off: @step, lands }
+}
+
+fn Dinner.ring(edit self) {
+  if not @can_move_heads() { return }
+
+  course = @course.next() else return
+  if course == :farewell { @pick(none) }
+  @flight = Flight {
+    seating: if course == :farewell { Seating.home() } else { @seating.passed_along() },
+    course,
+    took_off: @step,
+    lands: pulse.round_up_to_bar(@step + shortest_sail),
+  }
+}
+
+fn Dinner.land(edit self, flight: Flight) {
+  proved require @flight is none and (flight.course != :farewell or flight.seating.is_home())
+
+  is_new_course = flight.course != @course
+  for body in Guest.all {
+    head = flight.seating.head_on(body)
+    @memory.borrow(Loan { head, lender: body })
+    if head == @seating.head_on(body) and not is_new_course { continue }
+
+    // Starting from the top lets the swap be heard on the very beat where it lands.
+    @bodies[Int(body)].since = @step
+
+    // The player didn't pick this head, so a stray key mustn't wipe out its tune.
+    if @picked == body and @lesson is none and not @memory.tune(head).is_empty() { @picked = none }
+  }
+
+  if is_new_course { @served_at = @step }
+  @seating = flight.seating
+  @course = flight.course
+}
