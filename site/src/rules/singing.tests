@@ -1,0 +1,68 @@
+import ./hosting { pass, serve, teach, wait_for_landing }
+
+// What a body sings over the next steps, as "step:key" and the initial of the note's first singer.
+fn listen(edit dinner: Dinner, body: Guest, steps: Int) -> Text {
+  var heard = List<Text>()
+  for step in 0..steps {
+    if sung_by(dinner, body) is some(sung) {
+      heard.push("{step}:{sung.note.key}{sung.note.first_singer.title.first_bytes(1)}")
+    }
+
+    dinner.advance()
+  }
+
+  heard.join(" ")
+}
+
+fn trade(edit dinner: Dinner) {
+  dinner.apply(:trade(:strongman, :juggler), 0)
+  wait_for_landing(edit dinner)
+}
+
+fn slow_and_quick() -> Dinner {
+  var dinner = Dinner()
+  teach(edit dinner, :strongman, [0, 1], gap: 8)
+  teach(edit dinner, :juggler, [5, 6, 7], gap: 1)
+  dinner
+}
+
+test "a guest sings the phrase back, and carries on while the next is taught" {
+  var dinner = Dinner()
+  teach(edit dinner, :strongman, [2, 4, 3], gap: 3)
+  dinner.apply(:press(8), 0)
+  expect listen(edit dinner, :strongman, 20) == "0:2O 3:4O 6:3O 16:2O 19:4O"
+  expect listen(edit dinner, :juggler, 20) == ""
+}
+
+test "the strongman's shoulders heave out the juggler's tune, with one of his own notes in it" {
+  var dinner = slow_and_quick()
+  trade(edit dinner)
+  expect listen(edit dinner, :strongman, 49) == "0:5P 8:6P 16:7P 24:5P 32:6P 40:0O 48:5P"
+}
+
+test "a tune comes home whole, and then answers with its keepsake" {
+  var dinner = slow_and_quick()
+  trade(edit dinner)
+  trade(edit dinner)
+  expect listen(edit dinner, :juggler, 32) == "0:5P 1:6P 2:7P 16:5P 17:6P 18:0O"
+}
+
+test "an untaught body keeps plain time" {
+  var dinner = Dinner()
+  teach(edit dinner, :strongman, [2, 4, 3], gap: 1)
+  trade(edit dinner)
+  expect listen(edit dinner, :juggler, 17) == "0:2O 4:4O 8:3O 16:2O"
+}
+
+test "a voice fades on the road, while those at the table sing on" {
+  var dinner = slow_and_quick()
+  serve(edit dinner, courses: 5)
+  pass(edit dinner, 128)
+  for loudness in [100, 75, 50, 25] {
+    expect sung_by(dinner, :strongman)?.loudness == loudness
+    pass(edit dinner, 8)
+  }
+
+  expect sung_by(dinner, :juggler)?.loudness == 100
+  expect listen(edit dinner, :strongman, 32) == ""
+}
