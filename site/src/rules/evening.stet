@@ -1,0 +1,65 @@
+// An evening is everything that the player did, and when. The dinner follows from it.
+import json { Json }
+import ./dinner { Act, Dinner, Offset }
+
+// `wait` is the number of steps since the cue before.
+pub data Cue { wait: Size, offset: Offset, act: Act }
+
+// `tail` is the number of steps since the last cue.
+pub data Evening { cues: List<Cue>, tail: Size }
+pub Evening is Json
+
+pub fn Evening.steps(self) -> Int { @cues.sum(cue => cue.wait) + @tail }
+
+pub fn Evening.note_count(self) -> Int { @cues.count(cue => cue.act is :press(_)) }
+
+// A dinner together with the evening that led to it. Playing live and replaying both go through
+// this, so a dinner can't change in any way that isn't written down.
+pub type Recording { pub readonly dinner: Dinner, pub readonly evening: Evening }
+  claim identical(@dinner, outcome(@evening))
+
+pub fn Recording.new() -> Recording {
+  claim result.evening.cues.is_empty() and result.evening.tail == 0
+
+  Recording { dinner: Dinner(), evening: Evening { cues: [], tail: 0 } }
+}
+
+pub fn Recording.advance(edit self) {
+  claim @evening.cues == old @evening.cues and @evening.tail == old @evening.tail + 1
+
+  @dinner = after_step(@dinner)
+  @evening.tail += 1
+}
+
+pub fn Recording.apply(edit self, act: Act, offset: Offset) {
+  claim @evening.cues == old @evening.cues + [Cue { wait: old @evening.tail, offset, act }]
+  claim @evening.tail == 0
+
+  @dinner = after_act(@dinner, act, offset)
+  @evening.cues.push(Cue { wait: @evening.tail, offset, act })
+  @evening.tail = 0
+}
+
+// The one dinner that an evening leads to.
+pub spec fn outcome(evening: Evening) -> Dinner {
+  after_steps(after_cues(evening.cues), evening.tail)
+}
+
+spec fn after_cues(cues: [Cue]) -> Dinner {
+  cue = cues.last() else return Dinner()
+  after_act(after_steps(after_cues(cues[..cues.size - 1]), cue.wait), cue.act, cue.offset)
+}
+
+spec fn after_steps(start: Dinner, steps: Int) -> Dinner {
+  if steps <= 0 { start } else { after_step(after_steps(start, steps - 1)) }
+}
+
+fn after_act(take dinner: Dinner, act: Act, offset: Offset) -> Dinner {
+  dinner.apply(act, offset)
+  dinner
+}
+
+fn after_step(take dinner: Dinner) -> Dinner {
+  dinner.advance()
+  dinner
+}
