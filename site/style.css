@@ -1,4 +1,5 @@
 @import "stet/look";
+@import "./inks.css";
 
 @palette { color: #b5452f; gray: warm }
 

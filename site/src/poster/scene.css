@@ -1,0 +1,1 @@
+.scene { position: absolute; bottom: 0; width: 100%; overflow: visible; }
