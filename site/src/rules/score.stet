@@ -1,0 +1,97 @@
+// Everything that can be heard. It all follows from the Dinner, so a replay sounds the same.
+import ./cast { Guest }
+import ./courses { Course }
+import ./dinner { Dinner }
+import ./notes { Key, Note }
+import ./pulse { steps_per_bar }
+import ./singing { Sung }
+
+// A voice is that of a note's first singer, and the body decides how it's breathed.
+pub type Instrument =
+  | voice(singer: Guest, body: Guest)
+  | glass
+  | jug
+  | harp
+  | accordion
+  | spoon
+  | cork
+  | bell
+
+// The pitch is a MIDI number, and the loudness is a percentage.
+pub data Sound { instrument: Instrument, pitch: Int, steps: Int = 1, loudness: Int = 100 }
+
+pub const bell = Sound { instrument: :bell, pitch: 91 }
+pub const cork = Sound { instrument: :cork, pitch: 72 }
+
+// Each course goes round four chords, one to a bar. A chord is its bass and three notes above.
+table chords(course: Course) -> [[Int; 4]; 4] {
+  :soup     => [[48, 55, 60, 64], [45, 55, 60, 64], [41, 57, 60, 65], [43, 55, 60, 62]]
+  :fish     => [[41, 57, 60, 64], [41, 55, 62, 67], [38, 57, 60, 65], [46, 57, 62, 65]]
+  :roast    => [[45, 57, 60, 64], [43, 57, 60, 64], [41, 57, 62, 65], [40, 57, 59, 64]]
+  :cheese   => [[43, 58, 62, 67], [48, 60, 64, 67], [43, 58, 62, 67], [50, 57, 60, 65]]
+  :dessert  => [[38, 57, 62, 65], [46, 57, 62, 65], [41, 57, 60, 64], [43, 55, 60, 62]]
+  :farewell => [[48, 55, 60, 64], [45, 57, 60, 64], [41, 57, 60, 65], [43, 55, 60, 62]]
+}
+
+// A bar of accompaniment, with a letter for each step. B is the bass and b the fourth below it, C
+// is a held chord and c a short one, and a digit plucks that note of the chord.
+table figure(course: Course) -> Str {
+  :soup     => "B...c...b...c..."
+  :fish     => "B.1.2.3.b.3.2.1."
+  :roast    => "B.....c.b...c..."
+  :cheese   => "B.c.b.c.B.c.b.cc"
+  :dessert  => "BC..1...2...3..."
+  :farewell => "BC......3......."
+}
+
+pub fn at_step(dinner: Dinner) -> List<Sound> {
+  voices = Guest.all.filter_map(body => singing.sung_by(dinner, body))
+  voices.map(sung => voice_of(sung)) + accompaniment(dinner)
+}
+
+// A key sounds in the voice of the head that's listening.
+pub fn for_key(dinner: Dinner, key: Key) -> Sound {
+  (some(head), some(body)) = (dinner.listener(), dinner.picked)
+    else return Sound { instrument: :glass, pitch: notes.pitch_of(key) + 12 }
+
+  Sound { instrument: :voice(head, body), pitch: Note { key, first_singer: head }.pitch() }
+}
+
+fn voice_of(sung: Sung) -> Sound {
+  Sound {
+    instrument: :voice(sung.note.first_singer, sung.body),
+    pitch: sung.note.pitch(),
+    steps: sung.stroke.length,
+    loudness: sung.loudness,
+  }
+}
+
+fn accompaniment(dinner: Dinner) -> List<Sound> {
+  elapsed = dinner.step - dinner.served_at
+  chord = chords(dinner.course)[elapsed / steps_per_bar % 4]
+  if dinner.is_over() {
+    return chord.map(pitch => Sound { instrument: :glass, pitch: pitch + 12, loudness: 30 })
+  }
+
+  // The band thins out as the table empties.
+  loudness = 25 + Guest.all.sum(guest => dinner.whereabouts(guest).loudness()) * 15 / 100
+  letter = figure(dinner.course)[elapsed % steps_per_bar]
+  var sounds: List<Sound> = match letter {
+    'B' => [Sound { instrument: :jug, pitch: chord[0], loudness }]
+    'b' => [Sound { instrument: :jug, pitch: chord[0] - 5, loudness }]
+    'C' => chord[1..].map(pitch => Sound { instrument: :accordion, pitch, steps: 14, loudness })
+    'c' => chord[1..].map(pitch => Sound { instrument: :accordion, pitch, loudness })
+    '1'..='3' => [Sound { instrument: :harp, pitch: chord[letter - '0'], loudness }]
+    else => []
+  }
+
+  // A spoon marks the beat for as long as there's anyone to teach.
+  if pulse.is_beat(elapsed) and dinner.course != :farewell {
+    sounds.push(Sound {
+      instrument: :spoon,
+      pitch: if pulse.is_bar_line(elapsed) { 96 } else { 91 },
+    })
+  }
+
+  sounds
+}
