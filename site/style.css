@@ -52,7 +52,15 @@ body { display: grid; place-items: center; min-height: 100dvh; margin: 0; backgr
     radial-gradient(at 92% 0, #fff4d866, #fff4d814 60%);
 }
 
+.console {
+  display: grid;
+  grid-template: "menu prompt bell" auto "menu keys bell" 1fr / 15em 1fr 15em;
+  gap: 0.4em 1.4em;
+  padding: 0.6em 0.4em 0.2em;
+}
+
 @media (max-width: 700px) {
+  .console { grid-template: "prompt prompt" "keys keys" "menu bell" / 1fr 1fr; gap: 0.8em; padding-inline: 0; }
   body { place-items: stretch; }
   .poster { width: 100%; min-width: 0; padding: 0.5em; font-size: 14px; }
   .picture { aspect-ratio: 1200 / 660; }

@@ -1,13 +1,28 @@
+import ./audio/speakers { Speakers }
+import ./audio/web_audio { WebAudio }
+import ./controls/keys { Keys }
 import ./poster/backdrop { Backdrop }
 import ./poster/lettering { Title }
 import ./poster/scene { Scene }
+import ./session
+
+with Speakers = WebAudio {}
 
 view Page() {
-  <main class="poster light">
+  <main class="poster light" on.keydown={key_down(event)} on.keyup={keys.key_up(event)}>
     <div class="picture">
-      <Backdrop course={:soup}/>
+      <Backdrop course={session.dinner.course}/>
       <Title/>
       <Scene/>
     </div>
+    <div class="console">
+      <Keys/>
+    </div>
   </main>
+}
+
+fn key_down(event: KeyEvent) {
+  if event.ctrl or event.meta or event.alt { return }
+
+  keys.key_down(event)
 }

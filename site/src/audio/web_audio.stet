@@ -1,0 +1,73 @@
+// The real speakers.
+import browser
+import ./speakers { Speakers, now_ms }
+import ./synth { Synth, Tone }
+import ../rules/notes { Key }
+import ../rules/score { Sound }
+
+// The audio clock moves in jumps, so it's followed only once it's this many seconds out.
+const allowed_drift = 0.03
+
+var engine: Synth? = none
+var held = Map<Key, Tone>()
+var clock_gap = 0.0
+
+pub data WebAudio {}
+
+pub WebAudio is Speakers {
+  fn warm_up(self) { start_engine() }
+
+  fn play(self, sound: Sound, at: F64, length: F64) {
+    if start(sound, at) is some(tone) { tone.release(audio_time(at + length)) }
+  }
+
+  fn hold(self, key: Key, sound: Sound, at: F64) { press(key, sound, at) }
+  fn let_go(self, key: Key, at: F64) { release(key, at) }
+  fn hush(self) { silence() }
+}
+
+fn start_engine() {
+  if window.supports("AudioContext") { @engine = Synth() }
+}
+
+fn start(sound: Sound, at: F64) -> Tone? {
+  time = audio_time(at)
+  if edit @engine is some(engine) {
+    // A browser keeps the sound off until there has been a click or a key press.
+    if engine.context.state != :running { resume(engine.context) }
+    return engine.start(sound, time)
+  }
+
+  none
+}
+
+fn press(key: Key, sound: Sound, at: F64) {
+  release(key, at)
+  if start(sound, at) is some(tone) { @held[key] = tone }
+}
+
+fn release(key: Key, at: F64) {
+  if @held.swap_remove(key) is some(tone) { tone.release(audio_time(at)) }
+}
+
+fn silence() {
+  for key in @held.keys() { release(key, 0.0) }
+  if edit @engine is some(engine) { engine.hush() }
+}
+
+fn audio_time(at: F64) -> F64 {
+  audio_now = @engine?.context.current_time else return 0.0
+  now = now_ms()
+  if at <= now { return audio_now }
+
+  gap = audio_now - now / 1000.0
+  if (gap - @clock_gap).abs() > allowed_drift { @clock_gap = gap }
+  max(at / 1000.0 + @clock_gap, audio_now)
+}
+
+action resume(context: AudioContext) {
+  overlap if running
+
+  // If the browser refuses, the next sound asks again.
+  await context.resume() catch _ {}
+}

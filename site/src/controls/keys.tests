@@ -1,0 +1,56 @@
+import test_tabs { css, open_tab, wait }
+import ../audio/speakers { Speakers }
+import ../listening { SilentSpeakers, play, sung_by }
+
+with test_tabs, Speakers = SilentSpeakers {}
+
+fn pitches_pressed() -> List<Int> { Speakers.hold.calls.map(call => call.args.sound.pitch) }
+
+test "a key sounds when it's pressed, and doesn't wait for a step" {
+  tab = open_tab("/")
+  tab.key_down("d")
+  expect pitches_pressed() == [48] and tab.texts(css(".down b")) == ["D"]
+  wait(37ms)
+  tab.key_down("l")
+  expect pitches_pressed() == [48, 62]
+  expect (Speakers.hold.calls[1].args.at - Speakers.hold.calls[0].args.at).round() == 37.0
+}
+
+test "a guest sings a phrase back in its rhythm, over and over" {
+  tab = open_tab("/")
+  play(tab, "d", each_for: 670ms)
+  play(tab, "gh", each_for: 150ms)
+  wait(4300ms)
+  heard = sung_by(:strongman)
+  began = Speakers.hold.calls[0].args.at
+  expect heard.map(note => note.pitch) == [48, 52, 55, 48]
+
+  // At 92 beats a minute, these are steps 16, 20, 21 and 32.
+  expect heard.map(note => (note.at - began).round()) == [2609.0, 3261.0, 3424.0, 5217.0]
+}
+
+test "a key that repeats, or is part of a shortcut, plays nothing more" {
+  tab = open_tab("/")
+  tab.key_down("a")
+  tab.key_repeat("a")
+  tab.press("ctrl+s")
+  expect pitches_pressed() == [43]
+}
+
+test "Enter plays the key that has the focus" {
+  tab = open_tab("/")
+  tab.press_in("Key G, mi", "enter")
+  wait(1s)
+  expect pitches_pressed() == [52] and Speakers.let_go.calls.size == 1
+}
+
+test "a finger slides across the keys, and lets go if it's interrupted" {
+  tab = open_tab("/")
+  width = tab.bounding_box(css(".keys")).width / 9.0
+  tab.tap("Key L, re")
+  tab.finger_down(css(".keys"), width * 0.5, 40.0)
+  tab.finger_move(css(".keys"), width * 2.5, 40.0)
+  expect pitches_pressed() == [62, 43, 45, 48] and tab.texts(css(".down b")) == ["D"]
+  tab.cancel_touch()
+  expect tab.count(css(".down")) == 0
+}

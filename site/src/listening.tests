@@ -1,0 +1,39 @@
+// Helpers for page tests, which play the keys and listen to the speakers.
+import test_tabs { BrowserTab, wait }
+import ./audio/speakers { Speakers }
+import ./rules/cast { Guest }
+import ./rules/notes { Key }
+import ./rules/score { Sound }
+
+pub data SilentSpeakers {}
+
+pub SilentSpeakers is Speakers {
+  fn warm_up(self) {}
+  fn play(self, _sound: Sound, _at: F64, _length: F64) {}
+  fn hold(self, _key: Key, _sound: Sound, _at: F64) {}
+  fn let_go(self, _key: Key, _at: F64) {}
+  fn hush(self) {}
+}
+
+// Holds each letter's key in turn. The default is an eighth note during the soup.
+pub fn play(tab: BrowserTab, letters: Str, each_for: Duration = 326ms) {
+  for letter in letters.chars {
+    tab.key_down("{letter}")
+    wait(each_for)
+    tab.key_up("{letter}")
+  }
+}
+
+pub data Heard { pitch: Int, at: F64 }
+
+// What a body has sung so far.
+pub fn sung_by(body: Guest) -> List<Heard> {
+  var heard = List<Heard>()
+  for call in Speakers.play.calls {
+    if call.args.sound.instrument is :voice(_, singing) and singing == body {
+      heard.push(Heard { pitch: call.args.sound.pitch, at: call.args.at })
+    }
+  }
+
+  heard
+}

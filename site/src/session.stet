@@ -1,0 +1,75 @@
+// The evening in progress. This is where musical time meets the clock and the speakers.
+import ./audio/speakers { Speakers, now_ms }
+import ./rules/dinner { Act, Offset }
+import ./rules/evening { Recording }
+import ./rules/pulse { ticks_per_step }
+import ./rules/score
+
+// Each step is worked out this many milliseconds before it's heard, so that a busy page still keeps
+// time. It has to be shorter than the fastest course's step.
+const lead = 90.0
+
+var recording = Recording()
+var step_heard_at = 0.0
+pub var is_running = false
+
+pub live dinner = @recording.dinner
+live step_ms = @dinner.course.step_ms()
+
+// Everything that the player does at the table comes through here.
+pub fn perform(act: Act) {
+  now = now_ms()
+  if @dinner.is_over() { return sound_act(act, now) }
+
+  resume()
+  ticks = ((now - @step_heard_at) / @step_ms * F64(ticks_per_step)).round()
+  @recording.apply(act, Offset(ticks.to_int_clamped(-ticks_per_step, ticks_per_step)))
+  sound_act(act, now)
+  if @recording.evening.cues.size == 1 { sound_step() }
+}
+
+pub fn resume() {
+  if @is_running { return }
+
+  @is_running = true
+  @step_heard_at = now_ms()
+}
+
+task keep_time {
+  run while @is_running
+
+  while not @dinner.is_over() {
+    due = @step_heard_at + @step_ms
+    await sleep_until(due - lead)
+
+    // After a stall, the music goes on from where it was, and doesn't rush to catch up.
+    @step_heard_at = max(due, now_ms())
+    @recording.advance()
+    sound_step()
+  }
+
+  @is_running = false
+}
+
+// Setting up the audio takes a moment, which the first key shouldn't have to wait for.
+task warm_up { Speakers.warm_up() }
+
+fn sleep_until(time: F64) {
+  await sleep(Duration.from_ms((time - now_ms()).to_int_clamped(0, 1000)))
+}
+
+fn sound_step() {
+  for sound in score.at_step(@dinner) {
+    Speakers.play(sound, @step_heard_at, (F64(sound.steps) - 0.3) * @step_ms)
+  }
+}
+
+fn sound_act(act: Act, at: F64) {
+  match act {
+    :press(key) => Speakers.hold(key, score.for_key(@dinner, key), at)
+    :release(key) => Speakers.let_go(key, at)
+    :trade(_, _) => Speakers.play(score.cork, at, 0.0)
+    :ring => Speakers.play(score.bell, at, 0.0)
+    :pick(_) | :pick_nobody => {}
+  }
+}
