@@ -31,7 +31,7 @@
 .inked .arm             { fill: none; stroke: currentColor; stroke-width: 16; }
 .inked .arm.wire_walker { stroke: var(--skin); }
 
-.inked .earring { stroke: var(--cream); stroke-width: 2; }
+.inked .earring, .inked .floating-note { stroke: var(--cream); stroke-width: 2; }
 .inked .earring, .inked .dish { animation: appear 0.5s ease-out; }
 
 @keyframes appear {

@@ -1,5 +1,5 @@
 // Helpers for page tests, which play the keys and listen to the speakers.
-import test_tabs { BrowserTab, wait }
+import test_tabs { BrowserTab, css, wait }
 import ./audio/speakers { Speakers }
 import ./rules/cast { Guest }
 import ./rules/notes { Key }
@@ -36,4 +36,14 @@ pub fn sung_by(body: Guest) -> List<Heard> {
   }
 
   heard
+}
+
+// Whose color each note on a head's banner wears.
+pub fn banner_colors(tab: BrowserTab, head: Guest) -> List<Text> {
+  notes = ".scene .banner[data-head={head.name}] .note"
+  count = tab.count(css(notes))
+  List.filled_by(count, i => {
+    fill = tab.attribute(css("{notes}:nth-last-child({count - i})"), "fill")
+    "{Guest.all.first_where(guest => fill == "{guest.color}")?.title else "nobody"}"
+  })
 }

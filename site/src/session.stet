@@ -1,5 +1,6 @@
 // The evening in progress. This is where musical time meets the clock and the speakers.
 import ./audio/speakers { Speakers, now_ms }
+import ./poster/motion { Motion }
 import ./rules/dinner { Act, Offset }
 import ./rules/evening { Recording }
 import ./rules/pulse { ticks_per_step }
@@ -12,20 +13,24 @@ const lead = 90.0
 var recording = Recording()
 var step_heard_at = 0.0
 pub var is_running = false
+pub var motion = Motion()
+
+// The moment that's being drawn, in steps.
+pub var now = 0.0
 
 pub live dinner = @recording.dinner
 live step_ms = @dinner.course.step_ms()
 
 // Everything that the player does at the table comes through here.
 pub fn perform(act: Act) {
-  now = now_ms()
-  if @dinner.is_over() { return sound_act(act, now) }
+  time = now_ms()
+  if @dinner.is_over() { return present_act(act, time) }
 
   resume()
-  ticks = ((now - @step_heard_at) / @step_ms * F64(ticks_per_step)).round()
+  ticks = ((time - @step_heard_at) / @step_ms * F64(ticks_per_step)).round()
   @recording.apply(act, Offset(ticks.to_int_clamped(-ticks_per_step, ticks_per_step)))
-  sound_act(act, now)
-  if @recording.evening.cues.size == 1 { sound_step() }
+  present_act(act, time)
+  if @recording.evening.cues.size == 1 { present_step() }
 }
 
 pub fn resume() {
@@ -45,26 +50,41 @@ task keep_time {
     // After a stall, the music goes on from where it was, and doesn't rush to catch up.
     @step_heard_at = max(due, now_ms())
     @recording.advance()
-    sound_step()
+    present_step()
   }
 
   @is_running = false
 }
 
+task animate {
+  run while @is_running
+
+  loop {
+    _ = await Window.next_frame()
+    @now = steps_at(now_ms())
+  }
+}
+
 // Setting up the audio takes a moment, which the first key shouldn't have to wait for.
 task warm_up { Speakers.warm_up() }
+
+fn steps_at(time: F64) -> F64 {
+  F64(@dinner.step) + min((time - @step_heard_at) / @step_ms, 1.0)
+}
 
 fn sleep_until(time: F64) {
   await sleep(Duration.from_ms((time - now_ms()).to_int_clamped(0, 1000)))
 }
 
-fn sound_step() {
+fn present_step() {
+  @motion.follow_step(@dinner)
   for sound in score.at_step(@dinner) {
     Speakers.play(sound, @step_heard_at, (F64(sound.steps) - 0.3) * @step_ms)
   }
 }
 
-fn sound_act(act: Act, at: F64) {
+fn present_act(act: Act, at: F64) {
+  @motion.follow_act(@dinner, act, steps_at(at))
   match act {
     :press(key) => Speakers.hold(key, score.for_key(@dinner, key), at)
     :release(key) => Speakers.let_go(key, at)

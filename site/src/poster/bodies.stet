@@ -1,12 +1,12 @@
 // The five bodies. Each is drawn downward from the top of its neck. `effort` runs from 0 at rest to
-// 1 at the height of a note, and `stride` swings the legs from -1 to 1.
+// 1 at the height of a note, `throw` from 0 to 1 as a note begins, and `stride` from -1 to 1.
 import math { pi }
 import ../rules/cast { Guest }
 
 // The distance from the neck to the soles.
 pub const stature = 270.0
 
-pub view Body(guest: Guest, effort: F64, strokes: F64, stride: F64) {
+pub view Body(guest: Guest, effort: F64, throw: F64, stride: F64) {
   <g style.color={guest.color}>
     <Leg side={-1} lift={max(stride, 0.0)}/>
     <Leg side={1} lift={max(-stride, 0.0)}/>
@@ -15,7 +15,7 @@ pub view Body(guest: Guest, effort: F64, strokes: F64, stride: F64) {
     <path class="wood" d="M-4 0v-12q4-4 8 0V0"/>
     match guest {
       :strongman => <Strongman effort={effort}/>
-      :juggler => <Juggler effort={effort} throws={strokes}/>
+      :juggler => <Juggler effort={effort} throw={throw}/>
       :seer => <Seer effort={effort}/>
       :clown => <Clown effort={effort}/>
       :wire_walker => <WireWalker effort={effort}/>
@@ -61,7 +61,7 @@ view Strongman(effort: F64) {
   </g>
 }
 
-view Juggler(effort: F64, throws: F64) {
+view Juggler(effort: F64, throw: F64) {
   for side in [-1, 1] {
     <g transform="scale({side} 1) rotate({-14.0 * effort} 28 36)">
       <Arm guest={:juggler} path="M28 36l22 44l26-12"/>
@@ -79,7 +79,7 @@ view Juggler(effort: F64, throws: F64) {
   />
   for ball in 0..3 {
     // Each note moves the oranges a third of the way round.
-    angle = 2.0 * pi * (throws + F64(ball)) / 3.0
+    angle = 2.0 * pi * (throw + F64(ball)) / 3.0
     <circle class="own" cx={82.0 + 17.0 * angle.sin()} cy={12.0 + 38.0 * angle.cos()} r="9"/>
   }
 }

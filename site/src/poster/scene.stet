@@ -1,9 +1,9 @@
-// The guests at their table.
-import ./bodies { Body }
-import ./heads { Expression, Head }
+// The guests at their table, from the back to the front.
+import ./figures { FloatingNote, MovingBody, MovingHead }
 import ./layout
 import ./tableware { Table }
 import ../rules/cast { Guest }
+import ../session
 
 pub view Scene() {
   <svg
@@ -12,14 +12,9 @@ pub view Scene() {
     role="group"
     aria-label="The dinner table"
   >
-    for guest in Guest.all {
-      <g transform="translate({layout.neck(guest).pair()})">
-        <Body guest={guest} effort={0.0} strokes={0.0} stride={0.0}/>
-        <g transform="translate(0 -40)">
-          <Head guest={guest} expression={Expression {}} keepsakes={[]}/>
-        </g>
-      </g>
-    }
-    <Table course={:soup}/>
+    for guest in Guest.all { <MovingBody guest={guest}/> }
+    <Table course={session.dinner.course}/>
+    for guest in Guest.all { <MovingHead guest={guest}/> }
+    for echo in session.motion.echoes { <FloatingNote echo={echo}/> }
   </svg>
 }

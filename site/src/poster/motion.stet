@@ -1,0 +1,91 @@
+// What has just happened at the table, which is all that the animation needs to know. Times here
+// are steps as they're heard, with fractions.
+import ../rules/cast { Guest }
+import ../rules/dinner { Act, Dinner }
+import ../rules/notes { Note }
+import ../rules/singing
+
+// How many steps a note stays in the air after it's sung.
+pub const float_steps = 9.0
+
+// `place` and `hit` say which note of the head's and which hit of the body's it was. A key that's
+// still down has no end.
+pub data Echo {
+  key id: Int,
+  head: Guest,
+  body: Guest,
+  note: Note,
+  place: Int,
+  hit: Int,
+  began: F64,
+  ends: F64?,
+}
+
+pub type Motion { pub readonly echoes: List<Echo> = [], next_id: Int = 0 }
+
+pub fn Motion.new() -> Motion { Motion {} }
+
+pub fn Motion.follow_step(edit self, dinner: Dinner) {
+  now = F64(dinner.step)
+  @echoes.retain(echo => (echo.ends else now) + float_steps + 1.0 > now)
+  for body in Guest.all {
+    singing.Sung { head, note, place, stroke, .. } = singing.sung_by(dinner, body) else continue
+    ends = now + F64(stroke.length) - 0.3
+    @add(Echo { id: @next_id, head, body, note, place, hit: stroke.hit, began: now, ends })
+  }
+}
+
+pub fn Motion.follow_act(edit self, dinner: Dinner, act: Act, now: F64) {
+  if act is :press(key) and dinner.lesson is some(lesson) {
+    (head, body) = (lesson.head, lesson.body)
+    note = Note { key, first_singer: head }
+    hit = lesson.rhythm.hits.size - 1
+    @add(Echo { id: @next_id, head, body, note, place: hit, hit, began: now, ends: none })
+  }
+
+  if act is :release(key) {
+    for edit echo in @echoes {
+      if echo.note.key == key and echo.ends is none { echo.ends = max(now, echo.began + 0.7) }
+    }
+  }
+}
+
+fn Motion.add(edit self, echo: Echo) {
+  @echoes.push(echo)
+  @next_id += 1
+}
+
+pub fn Motion.latest_from_head(self, head: Guest, now: F64) -> Echo? {
+  @echoes.last_where(echo => echo.head == head and echo.began <= now)
+}
+
+pub fn Motion.latest_from_body(self, body: Guest, now: F64) -> Echo? {
+  @echoes.last_where(echo => echo.body == body and echo.began <= now)
+}
+
+pub fn Echo.is_sounding(self, now: F64) -> Bool { @began <= now <= (@ends else now) }
+
+// Rises from 0 to 1 as the note begins, and falls back after it ends, taking `ramp` steps each way.
+pub fn Echo.swell(self, now: F64, ramp: F64) -> F64 {
+  end = min(@ends else now, now)
+  (min((end - @began) / ramp, 1.0) - (now - end) / ramp).clamp(0.0, 1.0)
+}
+
+table ramp_of(body: Guest) -> F64 {
+  :strongman                      => 1.6
+  :juggler                        => 0.4
+  :seer or :clown or :wire_walker => 1.0
+}
+
+// A body throws itself into each note and then relaxes, so even a legato rhythm can be seen.
+pub fn Motion.effort(self, body: Guest, now: F64) -> F64 {
+  var effort = 0.0
+  for echo in @echoes {
+    if echo.body != body or echo.began > now { continue }
+
+    age = (now - echo.began) / ramp_of(body)
+    effort = max(effort, age * age * (2.0 - 2.0 * age).exp())
+  }
+
+  if effort < 0.005 { 0.0 } else { effort }
+}
