@@ -59,8 +59,11 @@ body { display: grid; place-items: center; min-height: 100dvh; margin: 0; backgr
   padding: 0.6em 0.4em 0.2em;
 }
 
+.prompt { grid-area: prompt; max-width: none; margin: 0; font-size: 1.2em; font-style: italic; text-align: center; }
+
 @media (max-width: 700px) {
   .console { grid-template: "prompt prompt" "keys keys" "menu bell" / 1fr 1fr; gap: 0.8em; padding-inline: 0; }
+  .prompt { min-height: 2.5em; }
   body { place-items: stretch; }
   .poster { width: 100%; min-width: 0; padding: 0.5em; font-size: 14px; }
   .picture { aspect-ratio: 1200 / 660; }

@@ -1,6 +1,9 @@
 import ./audio/speakers { Speakers }
 import ./audio/web_audio { WebAudio }
 import ./controls/keys { Keys }
+import ./controls/places { Places }
+import ./controls/prompt
+import ./controls/service { Service }
 import ./poster/backdrop { Backdrop }
 import ./poster/lettering { Title }
 import ./poster/scene { Scene }
@@ -15,8 +18,11 @@ view Page() {
       <Title/>
       <Scene/>
     </div>
+    <Places/>
     <div class="console">
+      <p class="prompt" role="status">{prompt.for_dinner(session.dinner)}</p>
       <Keys/>
+      <Service/>
     </div>
   </main>
 }
@@ -25,4 +31,5 @@ fn key_down(event: KeyEvent) {
   if event.ctrl or event.meta or event.alt { return }
 
   keys.key_down(event)
+  places.key_down(event)
 }

@@ -19,6 +19,7 @@ pub var motion = Motion()
 pub var now = 0.0
 
 pub live dinner = @recording.dinner
+pub live can_host = not @dinner.is_closing()
 live step_ms = @dinner.course.step_ms()
 
 // Everything that the player does at the table comes through here.

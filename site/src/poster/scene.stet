@@ -12,6 +12,13 @@ pub view Scene() {
     role="group"
     aria-label="The dinner table"
   >
+    if session.dinner.picked is some(picked) {
+      <path
+        class="spotlight"
+        d="M-12-200h24L120 480h-240z"
+        style.translate="{layout.neck(picked).x}px 0"
+      />
+    }
     for guest in Guest.all { <MovingBody guest={guest}/> }
     <Table course={session.dinner.course}/>
     for guest in Guest.all { <MovingHead guest={guest}/> }

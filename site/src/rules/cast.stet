@@ -3,12 +3,12 @@ import json { Json }
 
 pub const guest_count = 5
 
-pub table Guest | title: Str | billing: Str      | color: Literal | octave: Int {
-  strongman     | "Osgood"   | "The Strongman"   | "#c4503a"      | -1
-  juggler       | "Pim"      | "The Juggler"     | "#d9982b"      | 1
-  seer          | "Vesper"   | "The Seer"        | "#8a5482"      | 0
-  clown         | "Hélas"    | "The Clown"       | "#4677a3"      | 0
-  wire_walker   | "Ottoline" | "The Wire Walker" | "#3f8f77"      | 1
+pub table Guest | title: Str | billing: Str      | color: Literal | octave: Int | possessive: Str {
+  strongman     | "Osgood"   | "the Strongman"   | "#c4503a"      | -1          | "his"
+  juggler       | "Pim"      | "the Juggler"     | "#d9982b"      | 1           | "his"
+  seer          | "Vesper"   | "the Seer"        | "#8a5482"      | 0           | "her"
+  clown         | "Hélas"    | "the Clown"       | "#4677a3"      | 0           | "his"
+  wire_walker   | "Ottoline" | "the Wire Walker" | "#3f8f77"      | 1           | "her"
 }
 
 pub Guest is Json

@@ -63,6 +63,11 @@ pub fn Dinner.new() -> Dinner {
 
 pub fn Dinner.body(self, guest: Guest) -> read Body { @bodies[Int(guest)] }
 
+// A body's rhythm, or as much of a new one as it has been taught.
+pub fn Dinner.rhythm_so_far(self, guest: Guest) -> Rhythm {
+  if @lesson is some(lesson) and lesson.body == guest { lesson.rhythm } else { @body(guest).rhythm }
+}
+
 // Once the last bell has rung, nobody can be taught.
 pub fn Dinner.is_closing(self) -> Bool { @course == :farewell or @flight?.course == :farewell }
 
