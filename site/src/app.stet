@@ -1,6 +1,7 @@
 import ./audio/speakers { Speakers }
 import ./audio/web_audio { WebAudio }
 import ./controls/keys { Keys }
+import ./controls/menu { Menu }
 import ./controls/places { Places }
 import ./controls/prompt
 import ./controls/service { Service }
@@ -22,6 +23,7 @@ view Page() {
     <div class="console">
       <p class="prompt" role="status">{prompt.for_dinner(session.dinner)}</p>
       <Keys/>
+      <Menu current={session.dinner.course}/>
       <Service/>
     </div>
   </main>

@@ -47,3 +47,15 @@ pub fn banner_colors(tab: BrowserTab, head: Guest) -> List<Text> {
     "{Guest.all.first_where(guest => fill == "{guest.color}")?.title else "nobody"}"
   })
 }
+
+// Where a head is drawn. Its transform begins "translate(X Y)".
+pub fn head_at(tab: BrowserTab, head: Guest) -> (F64, F64) {
+  transform =
+    tab.attribute(css(".head[data-head={head.name}]"), "transform") else panic("no transform")
+  numbers = transform.replace("translate(", "")
+    .cut(')').0
+    .words()
+    .list()
+    .filter_map(word => word.to_float())
+  (numbers[0], numbers[1])
+}

@@ -12,6 +12,7 @@ const lead = 90.0
 
 var recording = Recording()
 var step_heard_at = 0.0
+var waiting_move: Act? = none
 pub var is_running = false
 pub var motion = Motion()
 
@@ -34,6 +35,14 @@ pub fn perform(act: Act) {
   if @recording.evening.cues.size == 1 { present_step() }
 }
 
+// A trade or a ring has to wait for any heads that are already in the air.
+pub fn move_heads(act: Act) {
+  if @dinner.flight is none { return perform(act) }
+
+  @waiting_move = act
+  resume()
+}
+
 pub fn resume() {
   if @is_running { return }
 
@@ -52,6 +61,7 @@ task keep_time {
     @step_heard_at = max(due, now_ms())
     @recording.advance()
     present_step()
+    if @dinner.flight is none and @waiting_move.take() is some(act) { perform(act) }
   }
 
   @is_running = false

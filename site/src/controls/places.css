@@ -11,6 +11,7 @@
 
 .place {
   display: grid;
+  grid-template-columns: 100%;
   align-content: start;
   justify-items: center;
   gap: 0.25em;

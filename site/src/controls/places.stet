@@ -24,11 +24,6 @@ view PlaceCard(guest: Guest) {
   live head = session.dinner.seating.head_on(guest)
   live rhythm = session.dinner.rhythm_so_far(guest)
   live latest = session.motion.latest_from_body(guest, session.now)
-  live lit = if @latest is some(echo) and echo.is_sounding(session.now) {
-    some(echo.hit)
-  } else {
-    none
-  }
 
   <button
     class="plain place"
@@ -43,7 +38,7 @@ view PlaceCard(guest: Guest) {
     <span class="billing">
       <span class="number">"{Int(guest) + 1}"</span><b>{guest.title}</b><i>{guest.billing}</i>
     </span>
-    <PunchedStrip rhythm={@rhythm} lit={@lit}/>
+    <PunchedStrip rhythm={@rhythm} lit={@latest?.if_sounding(session.now)?.hit}/>
     <span class="wearing" id="wearing-{guest.name}">
       <span class="dot" style.background-color={@head.color}></span>
       {wearing(session.dinner, guest)}

@@ -10,8 +10,8 @@ pub fn for_dinner(dinner: Dinner) -> Text {
     return "{lesson.head.title} {state}. Stop for a moment to hear it back."
   }
 
-  if dinner.flight is some(flight) and flight.course != dinner.course {
-    return "Heads up! Here comes the {flight.course.name}."
+  if dinner.is_serving() and dinner.course.next() is some(next) {
+    return "Heads up! Here comes the {next.name}."
   }
 
   if dinner.picked is some(body) { return for_pupil(dinner, body) }

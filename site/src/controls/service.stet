@@ -13,5 +13,28 @@ pub view Service() {
       <svg class="inked" viewBox="-30 -56 60 60" aria-hidden="true"><WineGlass/></svg>
       "Play the glasses"
     </button>
+    <Bell/>
   </div>
+}
+
+// The bell stays enabled while a course is being served, so that it keeps the keyboard's focus.
+view Bell() {
+  <button
+    class="plain bell"
+    class.ringing={session.dinner.is_serving()}
+    disabled={not session.can_host}
+    on.click={if not session.dinner.is_serving() { session.move_heads(:ring) }}
+  >
+    <svg class="inked" viewBox="-40 -42 80 84" aria-hidden="true">
+      <circle class="ink" cy="33" r="6"/>
+      <path class="cream" d="M-4-14q-11-26 4-26t4 26z"/>
+      <path class="gold" d="M-31 30q12-8 13-26q2-20 18-20t18 20q1 18 13 26z"/>
+      <path class="gleam" d="M-13 16q3-8 3-14q1-8 6-10"/>
+    </svg>
+    match session.dinner.course.next() {
+      some(:farewell) => "Ring for the road home"
+      some(next) => "Ring for the {next.name}"
+      none => "Dinner is over"
+    }
+  </button>
 }

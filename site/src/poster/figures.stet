@@ -2,7 +2,7 @@
 // use are redrawn only when their arguments change.
 import ./banner { Banner }
 import ./bodies { Body }
-import ./heads { Expression, Head }
+import ./heads { Expression, Head, Wings }
 import ./layout { Point }
 import ./motion { Echo, float_steps }
 import ./poses { Pose }
@@ -22,17 +22,19 @@ pub view MovingBody(guest: Guest) {
   </g>
 }
 
+fn airborne_pose(head: Guest) -> Pose? { poses.in_flight(session.motion, head, session.now) }
+
+// Where a head is, without the nodding that its banner and its notes shouldn't share.
+fn position(head: Guest) -> Point {
+  airborne_pose(head)?.at else poses.perch(session.dinner.seating.body_under(head))
+}
+
 pub view MovingHead(guest: Guest) {
   live body = session.dinner.seating.body_under(guest)
-  live tune = session.dinner.memory.tune(guest)
   live keepsakes = session.dinner.memory.keepsakes(guest)
-  live pose = poses.on_neck(session.motion, @body, session.now)
+  live airborne = airborne_pose(guest)
+  live pose = @airborne else poses.on_neck(session.motion, @body, session.now)
   live latest = session.motion.latest_from_head(guest, session.now)
-  live lit = if @latest is some(echo) and echo.is_sounding(session.now) {
-    some(echo.place)
-  } else {
-    none
-  }
 
   // Everyone looks at the guest who's being taught, and shuts their eyes to sing.
   live expression = Expression {
@@ -41,14 +43,28 @@ pub view MovingHead(guest: Guest) {
     eyes_shut: @latest is some(echo) and session.now < (echo.ends else session.now) + 2.0,
   }
 
-  if not @tune.is_empty() or not @keepsakes.is_empty() or session.dinner.listener() == guest {
-    <g transform="translate({poses.perch(@body).pair()}) translate(0 -126)">
-      <Banner head={guest} tune={@tune} keepsakes={@keepsakes} lit={@lit}/>
-    </g>
-  }
   <g class="head" data-head={guest.name} transform={@pose.transform()}>
+    if @airborne is not none { <Wings flap={22.0 * (3.0 * session.now).sin()}/> }
     <Head guest={guest} expression={@expression} keepsakes={@keepsakes}/>
   </g>
+}
+
+pub view MovingBanner(guest: Guest) {
+  live tune = session.dinner.memory.tune(guest)
+  live keepsakes = session.dinner.memory.keepsakes(guest)
+  live head = position(guest)
+  live latest = session.motion.latest_from_head(guest, session.now)
+
+  if not @tune.is_empty() or not @keepsakes.is_empty() or session.dinner.listener() == guest {
+    <g transform="translate({@head.x} {max(@head.y - 126.0, 36.0)})">
+      <Banner
+        head={guest}
+        tune={@tune}
+        keepsakes={@keepsakes}
+        lit={@latest?.if_sounding(session.now)?.place}
+      />
+    </g>
+  }
 }
 
 // Each note drifts up from its singer's mouth, in the color of whoever sang it first.
@@ -64,7 +80,7 @@ pub view FloatingNote(echo: Echo) {
     <path
       class="floating-note"
       d="M2 0v-24q3 8 10 10q5 5 0 11q1-8-7-10V2q-1 7-9 7q-7 0-6-6q3-7 12-3z"
-      transform="translate({poses.perch(echo.body).pair()}) {Pose { at: @drift, tilt: 20.0 * @side * @age }.transform()}"
+      transform="translate({position(echo.head).pair()}) {Pose { at: @drift, tilt: 20.0 * @side * @age }.transform()}"
       fill={echo.note.first_singer.color}
       opacity={min(3.0 - 3.0 * @age, 1.0)}
     />

@@ -123,3 +123,14 @@ view Mouth(open: F64, y: F64, width: F64, height: F64) {
     <ellipse class="mouth" cy={y} rx={width} ry={height * open}/>
   }
 }
+
+// A head that's off its neck has these behind its ears. `flap` is in degrees.
+pub view Wings(flap: F64) {
+  for side in [-1, 1] {
+    <path
+      class="cream"
+      d="M36 0q18-30 62-32q0 14-14 18q4 10-12 13q0 10-16 9q-8 8-20 2z"
+      transform="scale({side} 1) rotate({flap} 36 4)"
+    />
+  }
+}

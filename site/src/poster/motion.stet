@@ -3,6 +3,7 @@
 import ../rules/cast { Guest }
 import ../rules/dinner { Act, Dinner }
 import ../rules/notes { Note }
+import ../rules/seating { Seating }
 import ../rules/singing
 
 // How many steps a note stays in the air after it's sung.
@@ -21,7 +22,14 @@ pub data Echo {
   ends: F64?,
 }
 
-pub type Motion { pub readonly echoes: List<Echo> = [], next_id: Int = 0 }
+// The latest flight. It outlasts the Dinner's own, which ends a little before the landing is heard.
+pub data Voyage { from: Seating, to: Seating, is_for_everyone: Bool, began: F64, lands: F64 }
+
+pub type Motion {
+  pub readonly echoes: List<Echo> = [],
+  pub readonly voyage: Voyage? = none,
+  next_id: Int = 0,
+}
 
 pub fn Motion.new() -> Motion { Motion {} }
 
@@ -41,6 +49,16 @@ pub fn Motion.follow_act(edit self, dinner: Dinner, act: Act, now: F64) {
     note = Note { key, first_singer: head }
     hit = lesson.rhythm.hits.size - 1
     @add(Echo { id: @next_id, head, body, note, place: hit, hit, began: now, ends: none })
+  }
+
+  if act is :trade(_, _) | :ring and dinner.flight is some(flight) {
+    @voyage = Voyage {
+      from: dinner.seating,
+      to: flight.seating,
+      is_for_everyone: act == :ring,
+      began: now,
+      lands: F64(flight.lands),
+    }
   }
 
   if act is :release(key) {
@@ -63,7 +81,9 @@ pub fn Motion.latest_from_body(self, body: Guest, now: F64) -> Echo? {
   @echoes.last_where(echo => echo.body == body and echo.began <= now)
 }
 
-pub fn Echo.is_sounding(self, now: F64) -> Bool { @began <= now <= (@ends else now) }
+pub fn Echo.if_sounding(self, now: F64) -> Echo? {
+  if @began <= now <= (@ends else now) { self } else { none }
+}
 
 // Rises from 0 to 1 as the note begins, and falls back after it ends, taking `ramp` steps each way.
 pub fn Echo.swell(self, now: F64, ramp: F64) -> F64 {

@@ -1,4 +1,5 @@
 // Where each head and body is at a moment, which is in steps.
+import math { pi }
 import ./layout { Point }
 import ./motion { Motion }
 import ../rules/cast { Guest }
@@ -25,3 +26,25 @@ pub fn on_neck(motion: Motion, body: Guest, now: F64) -> Pose {
   rest = perch(body)
   Pose { at: Point { ..rest, y: rest.y - 5.0 * effort }, tilt: 2.5 * lean * effort }
 }
+
+// A head's pose during a voyage, or none if it isn't in the air.
+pub fn in_flight(motion: Motion, head: Guest, now: F64) -> Pose? {
+  voyage = try motion.voyage
+  (from, to) = (voyage.from.body_under(head), voyage.to.body_under(head))
+  if (from == to and not voyage.is_for_everyone) or now >= voyage.lands { return none }
+
+  (start, end) = (perch(from), perch(to))
+  progress = max((now - voyage.began) / (voyage.lands - voyage.began), 0.0)
+  arc = (pi * progress).sin()
+  ground = start.toward(end, eased(progress))
+
+  // Heads that are going left fly higher, so that they pass over the others.
+  height = if end.x < start.x { min(70.0 + 0.25 * (start.x - end.x), 165.0) } else { 55.0 }
+  Pose {
+    at: Point { ..ground, y: ground.y - height * arc.sqrt() },
+    tilt: arc
+      * (((end.x - start.x) / 15.0).clamp(-20.0, 20.0) + 5.0 * (now + F64(Int(head))).sin()),
+  }
+}
+
+fn eased(progress: F64) -> F64 { progress * progress * (3.0 - 2.0 * progress) }

@@ -1,5 +1,5 @@
 // The guests at their table, from the back to the front.
-import ./figures { FloatingNote, MovingBody, MovingHead }
+import ./figures { FloatingNote, MovingBanner, MovingBody, MovingHead }
 import ./layout
 import ./tableware { Table }
 import ../rules/cast { Guest }
@@ -21,6 +21,7 @@ pub view Scene() {
     }
     for guest in Guest.all { <MovingBody guest={guest}/> }
     <Table course={session.dinner.course}/>
+    for guest in Guest.all { <MovingBanner guest={guest}/> }
     for guest in Guest.all { <MovingHead guest={guest}/> }
     for echo in session.motion.echoes { <FloatingNote echo={echo}/> }
   </svg>

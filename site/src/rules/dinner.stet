@@ -71,6 +71,8 @@ pub fn Dinner.rhythm_so_far(self, guest: Guest) -> Rhythm {
 // Once the last bell has rung, nobody can be taught.
 pub fn Dinner.is_closing(self) -> Bool { @course == :farewell or @flight?.course == :farewell }
 
+pub fn Dinner.is_serving(self) -> Bool { @flight is some(flight) and flight.course != @course }
+
 pub fn Dinner.can_move_heads(self) -> Bool { @course != :farewell and @flight is none }
 
 pub fn Dinner.whereabouts(self, guest: Guest) -> Whereabouts {
