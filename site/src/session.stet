@@ -1,6 +1,8 @@
 // The evening in progress. This is where musical time meets the clock and the speakers.
 import ./audio/speakers { Speakers, now_ms }
-import ./poster/motion { Motion }
+import ./poster/layout { Point }
+import ./poster/motion { Drop, Motion }
+import ./rules/cast { Guest }
 import ./rules/dinner { Act, Offset }
 import ./rules/evening { Recording }
 import ./rules/pulse { ticks_per_step }
@@ -12,7 +14,7 @@ const lead = 90.0
 
 var recording = Recording()
 var step_heard_at = 0.0
-var waiting_move: Act? = none
+var waiting_moves = List<Act>()
 pub var is_running = false
 pub var motion = Motion()
 
@@ -35,11 +37,30 @@ pub fn perform(act: Act) {
   if @recording.evening.cues.size == 1 { present_step() }
 }
 
+pub fn can_lift(head: Guest) -> Bool {
+  body = @dinner.seating.body_under(head)
+  is_flying = @dinner.flight is some(flight) and flight.seating.head_on(body) != head
+  @can_host and @waiting_moves.is_empty() and not is_flying
+}
+
+// Trades a head for the one on another body. It sets off from the point where it was let go.
+pub fn send_head(head: Guest, to: Guest, at: Point) {
+  from = @dinner.seating.body_under(head)
+  if from == to { return }
+
+  @motion.hovering = Drop { head, at }
+  move_heads(:trade(from, to))
+}
+
+pub fn ring() {
+  if not @dinner.is_serving() and not @waiting_moves.has(:ring) { move_heads(:ring) }
+}
+
 // A trade or a ring has to wait for any heads that are already in the air.
-pub fn move_heads(act: Act) {
+fn move_heads(act: Act) {
   if @dinner.flight is none { return perform(act) }
 
-  @waiting_move = act
+  @waiting_moves.push(act)
   resume()
 }
 
@@ -61,7 +82,9 @@ task keep_time {
     @step_heard_at = max(due, now_ms())
     @recording.advance()
     present_step()
-    if @dinner.flight is none and @waiting_move.take() is some(act) { perform(act) }
+    if @dinner.flight is none and not @waiting_moves.is_empty() {
+      perform(@waiting_moves.remove(0))
+    }
   }
 
   @is_running = false

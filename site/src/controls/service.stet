@@ -23,7 +23,7 @@ view Bell() {
     class="plain bell"
     class.ringing={session.dinner.is_serving()}
     disabled={not session.can_host}
-    on.click={if not session.dinner.is_serving() { session.move_heads(:ring) }}
+    on.click={session.ring()}
   >
     <svg class="inked" viewBox="-40 -42 80 84" aria-hidden="true">
       <circle class="ink" cy="33" r="6"/>

@@ -6,6 +6,7 @@ import ./heads { Expression, Head, Wings }
 import ./layout { Point }
 import ./motion { Echo, float_steps }
 import ./poses { Pose }
+import ../controls/handles
 import ../rules/cast { Guest }
 import ../session
 
@@ -22,7 +23,10 @@ pub view MovingBody(guest: Guest) {
   </g>
 }
 
-fn airborne_pose(head: Guest) -> Pose? { poses.in_flight(session.motion, head, session.now) }
+fn airborne_pose(head: Guest) -> Pose? {
+  if handles.carried_at(head) is some(at) { return Pose { at, scale: 1.1 } }
+  poses.in_flight(session.motion, head, session.now)
+}
 
 // Where a head is, without the nodding that its banner and its notes shouldn't share.
 fn position(head: Guest) -> Point {

@@ -1,5 +1,6 @@
 // What has just happened at the table, which is all that the animation needs to know. Times here
 // are steps as they're heard, with fractions.
+import ./layout { Point }
 import ../rules/cast { Guest }
 import ../rules/dinner { Act, Dinner }
 import ../rules/notes { Note }
@@ -22,12 +23,23 @@ pub data Echo {
   ends: F64?,
 }
 
+// Where the player let go of a head.
+pub data Drop { head: Guest, at: Point }
+
 // The latest flight. It outlasts the Dinner's own, which ends a little before the landing is heard.
-pub data Voyage { from: Seating, to: Seating, is_for_everyone: Bool, began: F64, lands: F64 }
+pub data Voyage {
+  from: Seating,
+  to: Seating,
+  is_for_everyone: Bool,
+  began: F64,
+  lands: F64,
+  drop: Drop?,
+}
 
 pub type Motion {
   pub readonly echoes: List<Echo> = [],
   pub readonly voyage: Voyage? = none,
+  pub hovering: Drop? = none,
   next_id: Int = 0,
 }
 
@@ -56,6 +68,7 @@ pub fn Motion.follow_act(edit self, dinner: Dinner, act: Act, now: F64) {
       from: dinner.seating,
       to: flight.seating,
       is_for_everyone: act == :ring,
+      drop: @hovering.take(),
       began: now,
       lands: F64(flight.lands),
     }

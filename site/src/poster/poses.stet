@@ -29,12 +29,18 @@ pub fn on_neck(motion: Motion, body: Guest, now: F64) -> Pose {
 
 // A head's pose during a voyage, or none if it isn't in the air.
 pub fn in_flight(motion: Motion, head: Guest, now: F64) -> Pose? {
+  if motion.hovering is some(drop) and drop.head == head { return Pose { at: drop.at } }
+
   voyage = try motion.voyage
   (from, to) = (voyage.from.body_under(head), voyage.to.body_under(head))
   if (from == to and not voyage.is_for_everyone) or now >= voyage.lands { return none }
 
   (start, end) = (perch(from), perch(to))
   progress = max((now - voyage.began) / (voyage.lands - voyage.began), 0.0)
+  if voyage.drop is some(drop) and drop.head == head {
+    return Pose { at: drop.at.toward(end, eased(progress)) }
+  }
+
   arc = (pi * progress).sin()
   ground = start.toward(end, eased(progress))
 

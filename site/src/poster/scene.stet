@@ -1,7 +1,9 @@
 // The guests at their table, from the back to the front.
 import ./figures { FloatingNote, MovingBanner, MovingBody, MovingHead }
 import ./layout
+import ./poses
 import ./tableware { Table }
+import ../controls/handles { Handles }
 import ../rules/cast { Guest }
 import ../session
 
@@ -11,6 +13,7 @@ pub view Scene() {
     viewBox="0 0 {layout.width} {layout.height}"
     role="group"
     aria-label="The dinner table"
+    on.pointermove={handles.pull(event)}
   >
     if session.dinner.picked is some(picked) {
       <path
@@ -22,7 +25,15 @@ pub view Scene() {
     for guest in Guest.all { <MovingBody guest={guest}/> }
     <Table course={session.dinner.course}/>
     for guest in Guest.all { <MovingBanner guest={guest}/> }
-    for guest in Guest.all { <MovingHead guest={guest}/> }
+    if handles.target is some(body) {
+      <circle class="target" cx={poses.perch(body).x} cy={poses.perch(body).y} r="76"/>
+    }
+    for guest in Guest.all.sorted_by(head => handles.carried_at(head) is not none) {
+      <MovingHead guest={guest}/>
+    }
     for echo in session.motion.echoes { <FloatingNote echo={echo}/> }
+    if session.can_host {
+      for guest in Guest.all { <Handles body={guest}/> }
+    }
   </svg>
 }

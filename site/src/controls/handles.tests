@@ -1,0 +1,71 @@
+import test_tabs { BrowserTab, css, open_tab, wait }
+import ../audio/speakers { Speakers }
+import ../listening { SilentSpeakers, head_at, play, sung_by }
+
+with test_tabs, Speakers = SilentSpeakers {}
+
+fn carry(tab: BrowserTab, from: F64, to: F64) {
+  tab.point_at(css(".scene"), from, 300.0)
+  tab.pointer_down()
+  tab.point_at(css(".scene"), to, 250.0)
+}
+
+// How far along the table each head is, in the order of the cast.
+fn heads(tab: BrowserTab) -> List<Int> {
+  Guest.all.map(head => head_at(tab, head).0.round().to_int_clamped(0, 1200))
+}
+
+test "a head that's dropped on another neck trades places, on the beat" {
+  tab = open_tab("/")
+  play(tab, "d")
+  wait(3s)
+  carry(tab, 160.0, 790.0)
+  expect (heads(tab)[0] - 790).abs() <= 1 and tab.attribute(css(".target"), "cx") == "820"
+  tab.pointer_up()
+  wait(1s)
+  expect heads(tab) == [820, 380, 600, 160, 1040]
+
+  // It was dropped just after beat 5, and beat 6 is at 3913 ms.
+  expect (sung_by(:clown)[0].at - Speakers.hold.calls[0].args.at).round() == 3913.0
+}
+
+test "a click on a head or a body picks it, and a head that's put back changes nothing" {
+  tab = open_tab("/")
+  tab.click(css(".torso:has(+ #head-on-clown)"))
+  expect tab.attribute("Teach Hélas", "aria-pressed") == "true"
+  tab.click("Vesper’s head")
+  carry(tab, 380.0, 420.0)
+  tab.pointer_up()
+  expect heads(tab) == [160, 380, 600, 820, 1040]
+  expect tab.attribute("Teach Vesper", "aria-pressed") == "true"
+}
+
+test "a second trade waits for the first to land" {
+  tab = open_tab("/")
+  tab.press_in("Osgood’s head", "right")
+  carry(tab, 1040.0, 380.0)
+  tab.pointer_up()
+  wait(2s)
+  expect heads(tab) == [1040, 160, 600, 820, 380]
+}
+
+test "the bell waits for a trade, and takes a head out of the hand" {
+  tab = open_tab("/")
+  tab.press_in("Pim’s head", "left")
+  carry(tab, 600.0, 100.0)
+  tab.press_in("Ring for the fish", "enter")
+  tab.pointer_up()
+  wait(3s)
+  expect heads(tab) == [600, 380, 820, 1040, 160]
+}
+
+test "a touch that's interrupted puts the head back, and no head goes off the end" {
+  tab = open_tab("/")
+  tab.finger_down(css(".scene"), 160.0, 300.0)
+  tab.finger_move(css(".scene"), 600.0, 200.0)
+  expect heads(tab)[0] > 590
+  tab.cancel_touch()
+  tab.press_in("Osgood’s head", "left")
+  wait(1s)
+  expect heads(tab) == [160, 380, 600, 820, 1040]
+}
