@@ -33,7 +33,8 @@
 
 .inked .earring, .inked .floating-note { stroke: var(--cream); stroke-width: 2; }
 .inked .earring, .inked .dish { animation: appear 0.5s ease-out; }
+.inked .souvenir { animation: appear 2s ease-out; }
 
 @keyframes appear {
-  from { opacity: 0; translate: 0 -16px; }
+  from { opacity: 0; }
 }

@@ -59,3 +59,12 @@ pub fn head_at(tab: BrowserTab, head: Guest) -> (F64, F64) {
     .filter_map(word => word.to_float())
   (numbers[0], numbers[1])
 }
+
+pub fn ring_until_farewell(tab: BrowserTab) {
+  for course in ["fish", "roast", "cheese", "dessert"] {
+    tab.click("Ring for the {course}")
+    wait(5s)
+  }
+
+  tab.click("Ring for the road home")
+}

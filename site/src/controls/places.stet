@@ -47,6 +47,8 @@ view PlaceCard(guest: Guest) {
 }
 
 fn wearing(dinner: Dinner, body: Guest) -> Text {
+  if dinner.whereabouts(body) == :gone { return "has gone" }
+
   head = dinner.seating.head_on(body)
   match (head == body, dinner.memory.tune(head).is_empty()) {
     (true, true) => "has no tune yet"

@@ -10,7 +10,7 @@ import ../controls/handles
 import ../rules/cast { Guest }
 import ../session
 
-pub view MovingBody(guest: Guest) {
+pub view MovingBody(guest: Guest, stride: F64 = 0.0) {
   live latest = session.motion.latest_from_body(guest, session.now)
 
   <g transform="translate({layout.neck(guest).pair()})">
@@ -18,7 +18,7 @@ pub view MovingBody(guest: Guest) {
       guest={guest}
       effort={session.motion.effort(guest, session.now)}
       throw={if @latest is some(echo) { min(session.now - echo.began, 1.0) } else { 1.0 }}
-      stride={0.0}
+      stride={stride}
     />
   </g>
 }

@@ -1,4 +1,5 @@
 // The guests at their table, from the back to the front.
+import ./departure { Souvenirs, Walker }
 import ./figures { FloatingNote, MovingBanner, MovingBody, MovingHead }
 import ./layout
 import ./poses
@@ -8,6 +9,8 @@ import ../rules/cast { Guest }
 import ../session
 
 pub view Scene() {
+  live seated = Guest.all.filter(guest => session.dinner.whereabouts(guest) == :seated)
+
   <svg
     class="scene inked"
     viewBox="0 0 {layout.width} {layout.height}"
@@ -22,16 +25,24 @@ pub view Scene() {
         style.translate="{layout.neck(picked).x}px 0"
       />
     }
-    for guest in Guest.all { <MovingBody guest={guest}/> }
+    for guest in Guest.all {
+      if session.dinner.whereabouts(guest) is :walking(steps) {
+        <Walker guest={guest} steps={steps}/>
+      }
+    }
+    for guest in @seated { <MovingBody guest={guest}/> }
     <Table course={session.dinner.course}/>
-    for guest in Guest.all { <MovingBanner guest={guest}/> }
+    for guest in @seated { <MovingBanner guest={guest}/> }
     if handles.target is some(body) {
       <circle class="target" cx={poses.perch(body).x} cy={poses.perch(body).y} r="76"/>
     }
-    for guest in Guest.all.sorted_by(head => handles.carried_at(head) is not none) {
+    for guest in @seated.sorted_by(head => handles.carried_at(head) is not none) {
       <MovingHead guest={guest}/>
     }
-    for echo in session.motion.echoes { <FloatingNote echo={echo}/> }
+    for echo in session.motion.echoes {
+      if @seated.has(echo.head) { <FloatingNote echo={echo}/> }
+    }
+    if session.dinner.is_over() { <Souvenirs memory={session.dinner.memory}/> }
     if session.can_host {
       for guest in Guest.all { <Handles body={guest}/> }
     }
