@@ -1,10 +1,12 @@
+import widgets/dialog
 import ./audio/speakers { Speakers }
 import ./audio/web_audio { WebAudio }
 import ./controls/keys { Keys }
 import ./controls/menu { Menu }
 import ./controls/places { Places }
-import ./controls/prompt
+import ./controls/prompt { Prompt }
 import ./controls/service { Service }
+import ./controls/tickets { Tickets }
 import ./poster/backdrop { Backdrop }
 import ./poster/lettering { Title }
 import ./poster/scene { Scene }
@@ -21,11 +23,13 @@ view Page() {
     </div>
     <Places/>
     <div class="console">
-      <p class="prompt" role="status">{prompt.for_dinner(session.dinner)}</p>
+      <Prompt/>
       <Keys/>
       <Menu current={session.dinner.course}/>
       <Service/>
     </div>
+    <Tickets/>
+    <dialog.ConfirmDialog/>
   </main>
 }
 

@@ -4,8 +4,9 @@ import ./poster/layout { Point }
 import ./poster/motion { Drop, Motion }
 import ./rules/cast { Guest }
 import ./rules/dinner { Act, Offset }
-import ./rules/evening { Recording }
+import ./rules/evening { Evening, Recording }
 import ./rules/pulse { ticks_per_step }
+import ./rules/replay { Replay }
 import ./rules/score
 
 // Each step is worked out this many milliseconds before it's heard, so that a busy page still keeps
@@ -13,6 +14,11 @@ import ./rules/score
 const lead = 90.0
 
 var recording = Recording()
+
+// While this plays, the player's own evening waits as they left it.
+pub var replay: Replay? = none
+var replays_started = 0
+
 var step_heard_at = 0.0
 var waiting_moves = List<Act>()
 pub var is_running = false
@@ -21,20 +27,35 @@ pub var motion = Motion()
 // The moment that's being drawn, in steps.
 pub var now = 0.0
 
-pub live dinner = @recording.dinner
-pub live can_host = not @dinner.is_closing()
+pub live dinner = if @replay is some(replay) { replay.so_far.dinner } else { @recording.dinner }
+pub live evening = @recording.evening
+pub live has_begun = not @evening.cues.is_empty()
+pub live can_host = @replay is none and not @dinner.is_closing()
+
+pub live can_resume = if @replay is some(replay) {
+  not replay.is_finished()
+} else {
+  @has_begun and not @dinner.is_over()
+}
+
 live step_ms = @dinner.course.step_ms()
 
 // Everything that the player does at the table comes through here.
 pub fn perform(act: Act) {
   time = now_ms()
-  if @dinner.is_over() { return present_act(act, time) }
+  if @replay is not none or @dinner.is_over() {
+    if act is :press(key) { Speakers.play(score.glass(key), time, 0.0) }
+    return
+  }
+
+  // A pause has let go of this key already.
+  if act is :release(key) and not @dinner.held_keys.has(key) { return }
 
   resume()
   ticks = ((time - @step_heard_at) / @step_ms * F64(ticks_per_step)).round()
   @recording.apply(act, Offset(ticks.to_int_clamped(-ticks_per_step, ticks_per_step)))
   present_act(act, time)
-  if @recording.evening.cues.size == 1 { present_step() }
+  if @recording.evening.cues.size == 1 { present_step() }  // The first act strikes up the band.
 }
 
 pub fn can_lift(head: Guest) -> Bool {
@@ -68,18 +89,46 @@ pub fn resume() {
   if @is_running { return }
 
   @is_running = true
-  @step_heard_at = now_ms()
+  @step_heard_at = now_ms() + if @replay is none { 0.0 } else { 2.0 * lead }
+}
+
+pub fn pause() {
+  for key in copy @dinner.held_keys { perform(:release(key)) }
+  @is_running = false
+  @motion.fall_silent()
+  Speakers.hush()
+}
+
+pub fn start_over() {
+  clear_stage()
+  @recording = Recording()
+}
+
+pub fn start_replay(take script: Evening) {
+  clear_stage()
+  @replay = Replay(script)
+  @replays_started += 1
+  resume()
+}
+
+pub fn leave_replay() {
+  clear_stage()
+  @replay = none
+  @now = F64(@dinner.step)
+}
+
+fn clear_stage() {
+  pause()
+  @waiting_moves.clear()
+  @motion = Motion()
+  @now = 0.0
 }
 
 task keep_time {
-  run while @is_running
+  run while @is_running and @replay is none
 
   while not @dinner.is_over() {
-    due = @step_heard_at + @step_ms
-    await sleep_until(due - lead)
-
-    // After a stall, the music goes on from where it was, and doesn't rush to catch up.
-    @step_heard_at = max(due, now_ms())
+    await reach_next_step(lead)
     @recording.advance()
     present_step()
     if @dinner.flight is none and not @waiting_moves.is_empty() {
@@ -88,6 +137,43 @@ task keep_time {
   }
 
   @is_running = false
+}
+
+task play_back {
+  run while @is_running and @replay is not none
+  restart on @replays_started
+
+  while @can_resume {
+    if @replay?.due_cue() is some(cue) {
+      at = @step_heard_at + F64(cue.offset) / F64(ticks_per_step) * @step_ms
+      await sleep_until(at - lead)
+      advance_replay()
+      present_act(cue.act, at)
+      if @replay?.so_far.evening.cues.size == 1 { present_step() }
+    } else {
+      // A cue may be heard up to one lead before its step, and needs a lead of its own.
+      await reach_next_step(2.0 * lead)
+      advance_replay()
+      present_step()
+    }
+  }
+
+  // An evening that was saved halfway through may end with a key down.
+  for key in @dinner.held_keys { Speakers.let_go(key, @step_heard_at + @step_ms) }
+  @motion.fall_silent()
+  @is_running = false
+}
+
+fn advance_replay() {
+  if edit @replay is some(replay) { replay.advance() }
+}
+
+fn reach_next_step(early_by: F64) {
+  due = @step_heard_at + @step_ms
+  await sleep_until(due - early_by)
+
+  // After a stall, the music goes on from where it was, and doesn't rush to catch up.
+  @step_heard_at = max(due, now_ms())
 }
 
 task animate {

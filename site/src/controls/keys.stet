@@ -82,7 +82,9 @@ pub view Keys() {
       key = Key(i)
       <button
         class="plain"
-        class.down={@fingers.values().has(key) or session.dinner.held_keys.has(key)}
+        class.down={
+          @fingers.values().has(key) or (session.is_running and session.dinner.held_keys.has(key))
+        }
         aria-label="Key {letters[key]}, {syllables[key]}"
         on.click={if event.click_count == 0 { tap(key) }}
       >

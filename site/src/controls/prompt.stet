@@ -1,8 +1,30 @@
 // The line above the keys, which says what's happening and what to try next.
 import ../rules/cast { Guest }
 import ../rules/dinner { Dinner }
+import ../rules/replay { Replay }
+import ../session
 
-pub fn for_dinner(dinner: Dinner) -> Text {
+pub view Prompt() {
+  <p class="prompt" role="status">
+    if session.can_resume and not session.is_running {
+      "The table is paused."
+    } else if session.replay is some(replay) {
+      {for_replay(replay)}
+    } else {
+      {for_dinner(session.dinner)}
+    }
+  </p>
+}
+
+fn for_replay(replay: Replay) -> Text {
+  dinner = replay.so_far.dinner
+  if replay.is_finished() { return "That’s the end of the replay." }
+  if dinner.is_closing() or dinner.is_serving() { return "Replay: {for_dinner(dinner)}" }
+  if dinner.lesson is some(lesson) { return "Replay: {lesson.head.title} is learning a phrase." }
+  "Replay: you can play along on the glasses."
+}
+
+fn for_dinner(dinner: Dinner) -> Text {
   if dinner.course == :farewell { return for_farewell(dinner) }
   if dinner.is_closing() { return "The heads are going home." }
   if dinner.lesson is some(lesson) {

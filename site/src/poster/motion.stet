@@ -81,6 +81,8 @@ pub fn Motion.follow_act(edit self, dinner: Dinner, act: Act, now: F64) {
   }
 }
 
+pub fn Motion.fall_silent(edit self) { @echoes.clear() }
+
 fn Motion.add(edit self, echo: Echo) {
   @echoes.push(echo)
   @next_id += 1

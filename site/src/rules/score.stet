@@ -51,10 +51,13 @@ pub fn at_step(dinner: Dinner) -> List<Sound> {
 
 // A key sounds in the voice of the head that's listening.
 pub fn for_key(dinner: Dinner, key: Key) -> Sound {
-  (some(head), some(body)) = (dinner.listener(), dinner.picked)
-    else return Sound { instrument: :glass, pitch: notes.pitch_of(key) + 12 }
+  (some(head), some(body)) = (dinner.listener(), dinner.picked) else return glass(key)
 
   Sound { instrument: :voice(head, body), pitch: Note { key, first_singer: head }.pitch() }
+}
+
+pub fn glass(key: Key) -> Sound {
+  Sound { instrument: :glass, pitch: notes.pitch_of(key) + 12 }
 }
 
 fn voice_of(sung: Sung) -> Sound {

@@ -1,0 +1,45 @@
+// The buttons in the poster's corners, which stop, start and replay an evening.
+import icons { Icon }
+import widgets/dialog
+import ../rules/last_night
+import ../session
+
+pub view Tickets() {
+  <div class="tickets">
+    <div>
+      if session.can_resume {
+        <button on.click={if session.is_running { session.pause() } else { session.resume() }}>
+          if session.is_running {
+            <Icon name={icons.pause}/>"Pause"
+          } else {
+            <Icon name={icons.play}/>"Carry on"
+          }
+        </button>
+      }
+      if session.replay is not none {
+        <button on.click={session.leave_replay()}>
+          <Icon name={icons.arrow_left}/>"Back to my table"
+        </button>
+      } else if session.has_begun {
+        <button on.click={await start_over()}><Icon name={icons.rotate_ccw}/>"New evening"</button>
+      } else {
+        <button on.click={session.start_replay(last_night.evening())}>
+          <Icon name={icons.play}/>"Hear last night’s dinner"
+        </button>
+      }
+    </div>
+  </div>
+}
+
+fn start_over() {
+  has_work = session.evening.note_count() > 0
+  if not has_work
+      or await dialog.confirm(
+        "Clear the table?",
+        detail: "The guests will forget this evening’s tunes.",
+        accept: "Clear it",
+        is_destructive: true,
+      ) {
+    session.start_over()
+  }
+}

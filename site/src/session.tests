@@ -1,0 +1,45 @@
+import test_tabs { css, open_tab, wait }
+import ./listening { SilentSpeakers, banner_colors, play, sung_by }
+
+with test_tabs, Speakers = SilentSpeakers {}
+
+test "a pause silences the table, even with a key down, until it's told to carry on" {
+  tab = open_tab("/")
+  tab.key_down("d")
+  wait(300ms)
+  tab.click("Pause")
+  tab.key_up("d")
+  played = Speakers.play.calls.size
+  wait(1m)
+  expect Speakers.hush.calls.size == 1 and Speakers.play.calls.size == played
+  tab.click("Carry on")
+  wait(3s)
+  expect sung_by(:strongman).size == 1
+}
+
+test "a new evening asks before it forgets a tune" {
+  tab = open_tab("/")
+  play(tab, "dg")
+  tab.click("New evening")
+  tab.click("Cancel")
+  expect banner_colors(tab, :strongman).size == 2
+  tab.click("New evening")
+  tab.click("Clear it")
+  wait(5s)
+  expect banner_colors(tab, :strongman).is_empty() and sung_by(:strongman).is_empty()
+}
+
+test "last night's dinner plays to its end, and playing along doesn't change it" {
+  tab = open_tab("/")
+  tab.set_frame_rate(1)
+  tab.click("Hear last night’s dinner")
+  wait(500ms)
+  expect tab.texts(css(".down b")) == ["D"] and tab.is_disabled("Ring for the fish")
+  play(tab, "l3l")
+  expect Speakers.play.calls.count(call => call.args.sound.instrument == :glass) == 2
+  wait(3m)
+  expect tab.is_visible("That’s the end of the replay.")
+  expect banner_colors(tab, :strongman)[4..] == ["Osgood", "Pim", "Vesper", "Hélas", "Ottoline"]
+  tab.click("Back to my table")
+  expect tab.texts(css(".banner")) == ["Play me a tune…"]
+}
