@@ -61,6 +61,11 @@ body { display: grid; place-items: center; min-height: 100dvh; margin: 0; backgr
 
 .prompt { grid-area: prompt; max-width: none; margin: 0; font-size: 1.2em; font-style: italic; text-align: center; }
 
+/* Dialogs and toasts keep their size when the poster shrinks. */
+dialog, .toast { font-size: 1rem; color: var(--ink); background: var(--cream); }
+dialog { border: 4px double var(--ink); }
+.toasts { --toasts-inset: 6.5rem 1rem auto auto; }
+
 @media (max-width: 700px) {
   .console { grid-template: "prompt prompt" "keys keys" "menu bell" / 1fr 1fr; gap: 0.8em; padding-inline: 0; }
   .prompt { min-height: 2.5em; }

@@ -1,4 +1,5 @@
 import widgets/dialog
+import widgets/toasts
 import ./audio/speakers { Speakers }
 import ./audio/web_audio { WebAudio }
 import ./controls/keys { Keys }
@@ -30,6 +31,7 @@ view Page() {
     </div>
     <Tickets/>
     <dialog.ConfirmDialog/>
+    <toasts.ToastList/>
   </main>
 }
 

@@ -80,6 +80,7 @@ pub view Handles(body: Guest) {
 
   <rect
     class="torso"
+    role="presentation"
     x={@at.x - 90.0}
     y={@at.y + 46.0}
     width="180"

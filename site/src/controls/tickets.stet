@@ -1,10 +1,13 @@
-// The buttons in the poster's corners, which stop, start and replay an evening.
+// The buttons in the poster's corners, which stop, start, save and replay an evening.
 import icons { Icon }
 import widgets/dialog
+import ./shelf { Shelf }
 import ../rules/last_night
 import ../session
 
 pub view Tickets() {
+  var is_shelf_open = false
+
   <div class="tickets">
     <div>
       if session.can_resume {
@@ -28,7 +31,17 @@ pub view Tickets() {
         </button>
       }
     </div>
+    <div>
+      <button
+        disabled={not session.has_begun or session.replay is not none}
+        on.click={shelf.save()}
+      >
+        <Icon name={icons.bookmark}/>"Save this evening"
+      </button>
+      <button on.click={@is_shelf_open = true}><Icon name={icons.library}/>"Saved evenings"</button>
+    </div>
   </div>
+  if @is_shelf_open { <Shelf on.close={@is_shelf_open = false}/> }
 }
 
 fn start_over() {

@@ -1,5 +1,6 @@
 // An evening is everything that the player did, and when. The dinner follows from it.
 import json { Json }
+import ./courses { Course }
 import ./dinner { Act, Dinner, Offset }
 
 // `wait` is the number of steps since the cue before.
@@ -9,7 +10,10 @@ pub data Cue { wait: Size, offset: Offset, act: Act }
 pub data Evening { cues: List<Cue>, tail: Size }
 pub Evening is Json
 
-pub fn Evening.steps(self) -> Int { @cues.sum(cue => cue.wait) + @tail }
+// The last course that was rung for.
+pub fn Evening.last_course(self) -> Course {
+  Course.all.get(@cues.count(cue => cue.act == :ring)) else :farewell
+}
 
 pub fn Evening.note_count(self) -> Int { @cues.count(cue => cue.act is :press(_)) }
 

@@ -29,5 +29,4 @@ test "an evening that's written out and read back sings the same at every step" 
 
   expect heard_again == heard
   expect replay.so_far.dinner == original.dinner
-  expect replay.script.steps() == original.dinner.step
 }

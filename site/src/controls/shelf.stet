@@ -1,0 +1,94 @@
+// The evenings that have been saved in this browser, and the dialog that lists them.
+import icons { Icon }
+import locale
+import page
+import storage
+import uploads
+import widgets/dialog
+import widgets/toasts
+import ../rules/evening { Evening }
+import ../rules/last_night
+import ../rules/saved { Saved }
+import ../session
+
+live shelf = storage.records<Saved>("evenings")
+
+live newest_first =
+  @shelf.all.map((id, kept) => (id, kept)).sorted_by(((_, kept)) => kept.saved_at).reversed()
+
+pub fn save() {
+  evening = session.evening
+
+  // Saving again, with nothing done in between, only makes the same evening longer.
+  same = @newest_first.find_where(
+    ((_, kept)) => kept.evening.cues == evening.cues and kept.evening.tail <= evening.tail
+  )
+  id = if same is some(i) { @newest_first[i].0 } else { page.uuid() }
+  @shelf.set(id, Saved { edition: 1, saved_at: Clock.now(), evening })
+  if not @shelf.is_unavailable {
+    toasts.show("Saved. You’ll find it under Saved evenings.", kind: :success)
+  }
+}
+
+action delete(id: Text, kept: Saved) {
+  overlap if running
+
+  @shelf.remove(id)
+  if await toasts.show_with_button("Evening deleted", "Undo") { @shelf.set(id, kept) }
+}
+
+fn download(kept: Saved) {
+  Files.download(Files.from_bytes("who-has-my-tune.json", "application/json", kept.to_file()))
+}
+
+pub view Shelf(on.close) {
+  fn replay(evening: Evening) {
+    session.start_replay(evening)
+    on.close()
+  }
+
+  <dialog.Dialog aria-label="Saved evenings" on.close={on.close()}>
+    <h2>"Saved evenings"</h2>
+    <ul class="list" tabindex="-1">
+      for (id, kept) in @newest_first key id {
+        <li>
+          <div>{locale.date_time(kept.saved_at)}<small>{summary(kept.evening)}</small></div>
+          <button on.click={replay(kept.evening)}>"Replay"</button>
+          <button class="ghost icon" aria-label="Download" on.click={download(kept)}>
+            <Icon name={icons.download}/>
+          </button>
+          <button class="ghost icon" aria-label="Delete" on.click={delete(id, kept)}>
+            <Icon name={icons.trash}/>
+          </button>
+        </li>
+      }
+      <li>
+        <div>"Last night’s dinner"<small>"The troupe’s own tunes"</small></div>
+        <button on.click={replay(last_night.evening())}>"Hear it"</button>
+      </li>
+    </ul>
+    if @newest_first.is_empty() {
+      <p class="muted">"You haven’t saved an evening of your own yet."</p>
+    }
+    <footer class="row">
+      <uploads.FileButton accept=".json" on.files={for file in value { add_file(file) }}>
+        "Add from a file"
+      </uploads.FileButton>
+      <button class="primary" on.click={on.close()}>"Close"</button>
+    </footer>
+  </dialog.Dialog>
+}
+
+action add_file(file: File) {
+  queue if running
+
+  kept = saved.from_file(await Files.read_text(file) else "")
+    else return toasts.show("That file isn’t an evening that this page can replay.", kind: :error)
+
+  if @shelf.all.values().has(kept) { return toasts.show("That evening is here already.") }
+  @shelf.set(page.uuid(), kept)
+}
+
+fn summary(evening: Evening) -> Text {
+  "{evening.note_count().with_noun("note", "notes")}, as far as the {evening.last_course().name}"
+}
