@@ -105,8 +105,8 @@ fn Synth.vibrato(self, patch: Patch, reed: OscillatorNode, at: F64) -> Oscillato
 fn Synth.breath(self, patch: Patch, mouth: AudioNode, at: F64) -> AudioBufferSourceNode {
   air = AudioBufferSourceNode(@context, buffer: @noise, loop_value: true)
   band = BiquadFilterNode(@context, type: :bandpass, frequency: patch.breath_hertz, q: 1.3)
-  amount = GainNode(@context, gain: patch.breath * 2.2)
-  amount.gain.set_target_at_time(patch.breath * 0.8, at + 0.03, 0.06)
+  amount = GainNode(@context, gain: patch.breath * 1.4)
+  amount.gain.set_target_at_time(patch.breath * 0.55, at + 0.03, 0.06)
   air.connect(band).connect(amount).connect(mouth)
   air.start(at)
   air

@@ -31,14 +31,9 @@ fn start_engine() {
 }
 
 fn start(sound: Sound, at: F64) -> Tone? {
+  wake()
   time = audio_time(at)
-  if edit @engine is some(engine) {
-    // A browser keeps the sound off until there has been a click or a key press.
-    if engine.context.state != :running { resume(engine.context) }
-    return engine.start(sound, time)
-  }
-
-  none
+  if edit @engine is some(engine) { engine.start(sound, time) } else { none }
 }
 
 fn press(key: Key, sound: Sound, at: F64) {
@@ -47,6 +42,7 @@ fn press(key: Key, sound: Sound, at: F64) {
 }
 
 fn release(key: Key, at: F64) {
+  wake()
   if @held.swap_remove(key) is some(tone) { tone.release(audio_time(at)) }
 }
 
@@ -65,8 +61,13 @@ fn audio_time(at: F64) -> F64 {
   max(at / 1000.0 + @clock_gap, audio_now)
 }
 
-action resume(context: AudioContext) {
+// A browser keeps the sound off until there has been a click or a key press. A touch counts only
+// as it ends, so letting go of a key asks too.
+action wake() {
   overlap if running
+
+  context = @engine?.context else return
+  if context.state == :running { return }
 
   // If the browser refuses, the next sound asks again.
   await context.resume() catch _ {}
