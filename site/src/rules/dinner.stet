@@ -102,6 +102,11 @@ pub fn Dinner.apply(edit self, act: Act, offset: Offset) {
       and flight.lands <= @step + 6
   }
 
+  // So is the bell, which brings the next course.
+  claim if act == :ring and old @can_move_heads() {
+    @flight?.course == @course.next() and @is_serving()
+  }
+
   now = @step * ticks_per_step + offset
   match act {
     :pick(body) => if not @is_closing() { @pick(body) }
@@ -136,7 +141,8 @@ pub fn Dinner.advance(edit self) {
   @step += 1
   if arrival is some(flight) { @land(flight) }
   if @lesson is some(lesson) and @held_keys.is_empty() and lesson.is_over(@step) {
-    @pick(@next_pupil(lesson.body))
+    @picked = @next_pupil(lesson.body)
+    @end_lesson(@step)
   }
 }
 
@@ -146,11 +152,14 @@ pub fn Dinner.listener(self) -> Guest? {
 }
 
 fn Dinner.pick(edit self, body: Guest?) {
-  if @lesson.take() is some(lesson) {
-    @bodies[Int(lesson.body)] = Body { rhythm: lesson.rhythm, since: lesson.entrance(@step) }
-  }
-
+  @end_lesson(@step + 1)  // This step has been sung already.
   @picked = body
+}
+
+fn Dinner.end_lesson(edit self, earliest: Int) {
+  if @lesson.take() is some(lesson) {
+    @bodies[Int(lesson.body)] = Body { rhythm: lesson.rhythm, since: lesson.entrance(earliest) }
+  }
 }
 
 // The next place along the table where a lesson wouldn't overwrite anything.
@@ -210,8 +219,10 @@ fn Dinner.land(edit self, flight: Flight) {
     @memory.borrow(Loan { head, lender: body })
     if head == @seating.head_on(body) and not is_new_course { continue }
 
-    // Starting from the top lets the swap be heard on the very beat where it lands.
-    @bodies[Int(body)].since = @step
+    // A trade starts from the top, so that it's heard on the very beat where it lands. In a new
+    // course each body keeps its place in the bar, or they would all come in at once.
+    delay = if is_new_course { (@body(body).since - @step).floor_mod(steps_per_bar) } else { 0 }
+    @bodies[Int(body)].since = @step + delay
 
     // The player didn't pick this head, so a stray key mustn't wipe out its tune.
     if @picked == body and @lesson is none and not @memory.tune(head).is_empty() { @picked = none }

@@ -88,6 +88,8 @@ fn accompaniment(dinner: Dinner) -> List<Sound> {
     else => []
   }
 
+  if elapsed == 0 and dinner.course != :soup { sounds.push(cork) }  // The heads have just landed.
+
   // A spoon marks the beat for as long as there's anyone to teach.
   if pulse.is_beat(elapsed) and dinner.course != :farewell {
     sounds.push(Sound {

@@ -66,3 +66,22 @@ test "a voice fades on the road, while those at the table sing on" {
   expect sung_by(dinner, :juggler)?.loudness == 100
   expect listen(edit dinner, :strongman, 32) == ""
 }
+
+test "a phrase keeps its place in the bar when a course is served" {
+  var dinner = Dinner()
+  pass(edit dinner, 6)
+  teach(edit dinner, :seer, [3])
+  serve(edit dinner, courses: 5)
+  expect listen(edit dinner, :seer, 16) == "6:3V"
+}
+
+test "a guest whose lesson is cut short on the bar line still starts from the first note" {
+  var dinner = Dinner()
+  dinner.apply(:press(2), 0)
+  pass(edit dinner, 4)
+  dinner.apply(:press(5), 0)
+  pass(edit dinner, 12)
+  dinner.apply(:pick(:clown), 0)
+  dinner.advance()
+  expect listen(edit dinner, :strongman, 20) == "15:2O 19:5O"
+}
