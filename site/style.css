@@ -22,7 +22,7 @@ body { display: grid; place-items: center; min-height: 100dvh; margin: 0; backgr
   box-sizing: border-box;
   width: 78em;
   padding: 0.9em;
-  font-size: min(100vw / 80, max(100dvh / 51, 11px));
+  font-size: min(100vw / 80, 100dvh / 51);
   line-height: 1.25;
   color: var(--ink);
   background: var(--paper);
@@ -64,7 +64,18 @@ body { display: grid; place-items: center; min-height: 100dvh; margin: 0; backgr
 /* Dialogs and toasts keep their size when the poster shrinks. */
 dialog, .toast { font-size: 1rem; color: var(--ink); background: var(--cream); }
 dialog { border: 4px double var(--ink); }
+dialog button:not(.primary, .danger, .ghost) { color: var(--ink); background: var(--paper); border: 1px solid #47322f55; }
 .toasts { --toasts-inset: 6.5rem 1rem auto auto; }
+
+@media (prefers-reduced-motion: reduce) {
+  .floating-note { display: none; }
+}
+
+/* On a phone that's turned sideways, the picture shrinks so that the keys stay in view. */
+@media (min-width: 701px) and (max-height: 560px) {
+  .poster { font-size: min(100vw / 80, 100dvh / 54); }
+  .console, .cloth, .tickets { font-size: 1.15em; }
+}
 
 @media (max-width: 700px) {
   .console { grid-template: "prompt prompt" "keys keys" "menu bell" / 1fr 1fr; gap: 0.8em; padding-inline: 0; }

@@ -18,7 +18,7 @@ with Speakers = WebAudio {}
 view Page() {
   <main class="poster light" on.keydown={key_down(event)} on.keyup={keys.key_up(event)}>
     <div class="picture">
-      <Backdrop course={session.dinner.course}/>
+      <Backdrop course={session.dinner.course} spotlit={session.dinner.picked}/>
       <Title/>
       <Scene/>
     </div>

@@ -58,7 +58,9 @@ fn for_pupil(dinner: Dinner, body: Guest) -> Text {
 }
 
 fn for_farewell(dinner: Dinner) -> Text {
-  if dinner.is_over() { return "The table is empty. Good night!" }
+  if dinner.is_over() {
+    return "Good night! Save this evening if you’d like to hear it again."
+  }
 
   walker = Guest.all.first_where(guest => dinner.whereabouts(guest) is :walking(_))
     else return "Every head is home. Listen for the notes that they’ve kept."

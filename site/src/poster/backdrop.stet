@@ -1,11 +1,12 @@
 // The field behind the table. The sun goes down a little with each course.
 import ./layout { Point, horizon }
+import ../rules/cast { Guest }
 import ../rules/courses { Course }
 
 const ray_count = 20
 const road_samples = 60
 
-pub view Backdrop(course: Course) {
+pub view Backdrop(course: Course, spotlit: Guest?) {
   <svg
     class="backdrop {course.name}"
     viewBox="0 0 {layout.width} {layout.height}"
@@ -31,6 +32,13 @@ pub view Backdrop(course: Course) {
     <Wagon/>
     for (x, y) in [(478, 310), (499, 307), (702, 306), (30, 330), (1150, 322), (1174, 328)] key x {
       <path class="poplar" d="M{x} {y}v-7q-13-8 1-46q14 38 2 46v7z"/>
+    }
+    if spotlit is some(guest) {
+      <path
+        class="spotlight"
+        d="M-12-200h24L120 480h-240z"
+        style.translate="{layout.neck(guest).x}px 0"
+      />
     }
   </svg>
 }

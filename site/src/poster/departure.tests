@@ -17,7 +17,8 @@ test "after dessert the guests walk off one at a time, with each other's notes"
   }
 
   wait(7s)
-  expect tab.is_visible("The table is empty. Good night!") and tab.count(css(".head")) == 0
+  expect tab.is_visible("Good night! Save this evening if you’d like to hear it again.")
+    and tab.count(css(".head")) == 0
   expect tab.texts(css(".wearing"))[0] == "has gone"
   expect banner_colors(tab, :strongman) == ["Osgood", "Osgood", "Hélas"]
   expect banner_colors(tab, :juggler) == ["Osgood", "Hélas"]

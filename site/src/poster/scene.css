@@ -1,3 +1,2 @@
 .scene { position: absolute; bottom: 0; width: 100%; overflow: visible; touch-action: none; }
-.spotlight { fill: #fff6cf; stroke: none; opacity: 0.45; transition: translate 0.3s; }
 .target { fill: #fff6cf66; stroke: var(--cream); stroke-width: 4; stroke-dasharray: 2 10; }

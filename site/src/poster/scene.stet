@@ -18,13 +18,6 @@ pub view Scene() {
     aria-label="The dinner table"
     on.pointermove={handles.pull(event)}
   >
-    if session.dinner.picked is some(picked) {
-      <path
-        class="spotlight"
-        d="M-12-200h24L120 480h-240z"
-        style.translate="{layout.neck(picked).x}px 0"
-      />
-    }
     for guest in Guest.all {
       if session.dinner.whereabouts(guest) is :walking(steps) {
         <Walker guest={guest} steps={steps}/>
