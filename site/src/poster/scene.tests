@@ -26,3 +26,19 @@ test "a mouth is open, and a note is lit, just while it sounds" {
   wait(250ms)
   expect tab.count(css(".mouth, .note.lit, .floating-note")) == 3
 }
+
+test "on a borrowed body, a keepsake is shown in its lender's color and the rhythm stays put" {
+  tab = open_tab("/")
+  play(tab, "dg")
+  wait(2100ms)
+  tab.press_in("Osgood’s head", "right")
+
+  // The heads land on beat 5, at 3261 ms. This is during Osgood's second hit after that.
+  wait(1s)
+  expect tab.count(css("[data-body=strongman] .hit")) == 2 and tab.count(css(".hit")) == 2
+  expect tab.attribute(css(".hit.lit"), "x") == "2"
+  expect tab.attribute(css("[data-head=juggler] .note.lit"), "fill") == "#c4503a"
+  expect tab.count(css(".floating-note")) == tab.count(css(".floating-note[fill='#c4503a']"))
+  expect tab.attribute(css("[data-body=strongman] .dot"), "style")
+    == "background-color: rgb(217, 152, 43);"
+}
