@@ -24,6 +24,8 @@ pub fn play(tab: BrowserTab, letters: Str, each_for: Duration = 326ms) {
   }
 }
 
+pub fn keys_let_go() -> List<Int> { Speakers.let_go.calls.map(call => Int(call.args.key)) }
+
 pub data Heard { pitch: Int, at: F64 }
 
 // What a body has sung so far.

@@ -1,6 +1,6 @@
 import test_tabs { css, open_tab, wait }
 import ../audio/speakers { Speakers }
-import ../listening { SilentSpeakers, play, sung_by }
+import ../listening { SilentSpeakers, keys_let_go, play, sung_by }
 
 with test_tabs, Speakers = SilentSpeakers {}
 
@@ -53,4 +53,58 @@ test "a finger slides across the keys, and lets go if it's interrupted" {
   expect pitches_pressed() == [62, 43, 45, 48] and tab.texts(css(".down b")) == ["D"]
   tab.cancel_touch()
   expect tab.count(css(".down")) == 0
+}
+
+test "a key stops when it comes up, and doesn't wait for a step" {
+  tab = open_tab("/")
+  play(tab, "g", each_for: 211ms)
+  expect keys_let_go() == [4]
+  expect (Speakers.let_go.calls[0].args.at - Speakers.hold.calls[0].args.at).round() == 211.0
+}
+
+test "held keys are let go each time that the window loses the focus" {
+  tab = open_tab("/")
+  tab.key_down("d")
+  tab.key_down("g")
+  tab.hide()
+  expect keys_let_go() == [2, 4]
+  tab.show()
+  expect tab.count(css(".down")) == 0
+
+  // The lesson can end, though the page never heard those keys come up.
+  wait(3s)
+  expect sung_by(:strongman).map(note => note.pitch) == [48, 52]
+
+  tab.key_down("l")
+  tab.hide()
+  expect keys_let_go() == [2, 4, 8]
+}
+
+test "held keys are let go when Command comes up" {
+  tab = open_tab("/")
+  tab.key_down("d")
+  tab.key_down("meta")
+  expect keys_let_go().is_empty()
+  tab.key_up("meta")
+  expect keys_let_go() == [2]
+}
+
+test "a key is let go even if a dialog has opened meanwhile" {
+  tab = open_tab("/")
+  tab.key_down("d")
+  tab.click(each("Saved evenings", "New evening"))
+  tab.key_up("d")
+  expect keys_let_go() == [2]
+}
+
+test "a key under two fingers sounds until both have lifted, wherever the pointer has gone" {
+  tab = open_tab("/")
+  tab.key_down("a")
+  tab.point_at(css(".keys"), 10.0, 40.0)
+  tab.pointer_down()
+  tab.key_up("a")
+  tab.point_at(css(".scene"), 10.0, 200.0)
+  expect keys_let_go().is_empty()
+  tab.pointer_up()
+  expect keys_let_go() == [0]
 }
