@@ -136,7 +136,7 @@ task keep_time {
     }
   }
 
-  @is_running = false
+  come_to_rest()
 }
 
 task play_back {
@@ -158,7 +158,11 @@ task play_back {
     }
   }
 
-  // An evening that was saved halfway through may end with a key down.
+  come_to_rest()
+}
+
+// A key may still be down when the last guest has gone, or where an evening was saved.
+fn come_to_rest() {
   for key in @dinner.held_keys { Speakers.let_go(key, @step_heard_at + @step_ms) }
   @motion.fall_silent()
   @is_running = false

@@ -1,5 +1,7 @@
 import test_tabs { css, open_tab, wait }
-import ./listening { SilentSpeakers, banner_colors, play, sung_by }
+import ./listening {
+  SilentSpeakers, banner_colors, keys_let_go, play, ring_until_farewell, sung_by,
+}
 
 with test_tabs, Speakers = SilentSpeakers {}
 
@@ -42,4 +44,16 @@ test "last night's dinner plays to its end, and playing along doesn't change it"
   expect banner_colors(tab, :strongman)[4..] == ["Osgood", "Pim", "Vesper", "Hélas", "Ottoline"]
   tab.click("Back to my table")
   expect tab.texts(css(".banner")) == ["Play me a tune…"]
+}
+
+test "a key that's held until the last guest has gone doesn't drone on" {
+  tab = open_tab("/")
+  tab.set_frame_rate(1)
+  tab.key_down("d")
+  ring_until_farewell(tab)
+  wait(50s)
+  expect keys_let_go().is_empty()
+  wait(10s)
+  tab.key_up("d")
+  expect keys_let_go() == [2]
 }
