@@ -1,0 +1,182 @@
+// Plays an evening on the page, replays it, and compares all that the speakers were told.
+import test_tabs { BrowserTab, css, open_tab, wait }
+import ./audio/speakers { Speakers }
+import ./listening { SilentSpeakers, keys_let_go, play }
+import ./rules/cast { Guest }
+import ./rules/notes { Key }
+import ./rules/score { Sound }
+
+with test_tabs, Speakers = SilentSpeakers {}
+
+type Signal = hold(Key, Sound) | let_go(Key) | play(sound: Sound, length: F64)
+
+// Every signal from one press of a key onward, with its time since that press.
+fn signals_since(press: Int) -> List<(Signal, F64)> {
+  began = Speakers.hold.calls[press].args.at
+  holds =
+    Speakers.hold.calls.map(call => (Signal.hold(call.args.key, call.args.sound), call.args.at))
+  ends = Speakers.let_go.calls.map(call => (Signal.let_go(call.args.key), call.args.at))
+  notes =
+    Speakers.play.calls.map(call => (Signal.play(call.args.sound, call.args.length), call.args.at))
+  (holds + ends + notes)
+    .filter(((_, at)) => at >= began)
+    .map(((signal, at)) => (signal, at - began))
+}
+
+fn expect_same(replayed: [(Signal, F64)], original: [(Signal, F64)]) {
+  expect replayed.size == original.size
+  for i, (signal, at) in replayed {
+    // An act is recorded to the nearest tick, which is within a millisecond.
+    expect signal == original[i].0 and (at - original[i].1).abs() < 1.0
+  }
+}
+
+fn open_table() -> BrowserTab {
+  tab = open_tab("/")
+  tab.set_frame_rate(1)
+  tab
+}
+
+fn save_and_pause(tab: BrowserTab) {
+  tab.click("Save this evening")
+  tab.click("Pause")
+  wait(1s)
+}
+
+fn start_replay(tab: BrowserTab) {
+  tab.click("Saved evenings")
+  tab.click("Replay")
+}
+
+fn play_until_the_fish(tab: BrowserTab) {
+  play(tab, "dg2lkj", each_for: 211ms)
+  tab.press_in("Osgood’s head", "right")
+  tab.click("Ring for the fish")
+  wait(5s)
+  play(tab, "5as", each_for: 97ms)
+}
+
+test "after a reload, a saved evening makes the same sounds at the same times" {
+  set_time_limit(120s)
+  tab = open_table()
+  play_until_the_fish(tab)
+  save_and_pause(tab)
+  original = signals_since(0)
+
+  tab.reload()
+  tab.set_frame_rate(1)
+  wait(1m)
+  tab.click("Saved evenings")
+  expect tab.texts(css("li:not(:last-child) small")) == ["7 notes, as far as the fish"]
+  tab.click("Replay")
+  wait(9s)
+  expect original.size > 40
+  expect_same(signals_since(7), original)
+}
+
+test "a whole evening replays, with keys in every course, to its last chord" {
+  set_time_limit(120s)
+  tab = open_table()
+  play_until_the_fish(tab)
+  for (course, letters) in [("roast", "3fh"), ("cheese", "4kd"), ("dessert", "1sl")] {
+    tab.click("Ring for the {course}")
+    wait(5s)
+    play(tab, letters, each_for: 433ms)
+    tab.press_in(css("#head-on-seer"), "left")
+  }
+
+  tab.key_down("j")
+  tab.click("Ring for the road home")
+  wait(30s)
+  play(tab, "ad", each_for: 701ms)
+  wait(30s)
+  tab.key_up("j")
+  tab.click("Save this evening")
+  original = signals_since(0)
+  expect original.last()?.0 is some(:play(Sound { instrument: :glass, loudness: 30, .. }, _))
+  expect keys_let_go().size == 16
+
+  start_replay(tab)
+  wait(2m)
+  expect tab.is_visible("That’s the end of the replay.")
+  expect_same(signals_since(16), original)
+}
+
+type Gesture = toggle(Key) | pick(Guest) | glasses | nudge(Guest) | ring
+type Delay = Int where 0 <= it <= 700
+type Gestures = List<(Gesture, Delay)> where it.size <= 12
+
+test "any playing replays the same, however its keys and trades overlap" (gestures: Gestures) {
+  set_time_limit(180s)
+  letters = ["a", "s", "d", "f", "g", "h", "j", "k", "l"]
+  tab = open_table()
+  play(tab, "d")
+  var held = Set<Key>()
+  for (gesture, delay) in gestures {
+    match gesture {
+      :toggle(key) if held.has(key) => {
+        tab.key_up(letters[key])
+        held.swap_remove(key)
+      }
+      :toggle(key) => {
+        tab.key_down(letters[key])
+        held.add(key)
+      }
+      :pick(guest) => tab.click("Teach {guest.title}")
+      :glasses => tab.click("Play the glasses")
+      :nudge(head) => tab.press_in("{head.title}’s head", "right")
+      :ring => tab.click(css(".bell"))
+    }
+
+    wait(Duration.from_ms(delay))
+  }
+
+  for key in held { tab.key_up(letters[key]) }
+  save_and_pause(tab)
+  original = signals_since(0)
+  presses = Speakers.hold.calls.size
+  expect keys_let_go().size == presses
+
+  start_replay(tab)
+  wait(10s)
+  expect_same(signals_since(presses), original)
+}
+
+test "an evening that was saved with a key down lets go of it as the replay ends" {
+  tab = open_table()
+  tab.key_down("d")
+  wait(1s)
+  save_and_pause(tab)
+  tab.key_up("d")
+  start_replay(tab)
+  wait(900ms)
+  expect keys_let_go() == [2]
+  wait(1s)
+  expect keys_let_go() == [2, 2]
+}
+
+test "a replay that's paused carries on with the same sounds" {
+  tab = open_table()
+  play_until_the_fish(tab)
+  save_and_pause(tab)
+  original = signals_since(0).map(((signal, _)) => signal)
+
+  start_replay(tab)
+  wait(each(300ms, 2s))
+  tab.click("Pause")
+  wait(10s)
+  expect signals_since(7).size < original.size
+  tab.click("Carry on")
+  wait(9s)
+  expect signals_since(7).map(((signal, _)) => signal) == original
+}
+
+test "leaving a replay silences it, even with one of its keys down" {
+  tab = open_table()
+  tab.click("Hear last night’s dinner")
+  wait(500ms)
+  (hushes, sent) = (Speakers.hush.calls.size, signals_since(0))
+  tab.click("Back to my table")
+  wait(10s)
+  expect Speakers.hush.calls.size == hushes + 1 and signals_since(0) == sent
+}
