@@ -73,7 +73,11 @@ pub fn Dinner.is_closing(self) -> Bool { @course == :farewell or @flight?.course
 
 pub fn Dinner.is_serving(self) -> Bool { @flight is some(flight) and flight.course != @course }
 
-pub fn Dinner.can_move_heads(self) -> Bool { @course != :farewell and @flight is none }
+pub fn Dinner.can_move_heads(self) -> Bool {
+  claim result or @course == :farewell or @flight is not none
+
+  @course != :farewell and @flight is none
+}
 
 pub fn Dinner.whereabouts(self, guest: Guest) -> Whereabouts {
   if @course != :farewell { return :seated }
@@ -85,6 +89,7 @@ pub fn Dinner.is_over(self) -> Bool { Guest.all.all(guest => @whereabouts(guest)
 pub fn Dinner.apply(edit self, act: Act, offset: Offset) {
   // No act moves a head at once.
   claim identical(@seating, old @seating) and @course == old @course and @step == old @step
+  claim @served_at == old @served_at
   claim keeps_keepsakes(old @memory, @memory)
   claim every loan: Loan { @memory.loans.has(loan) == (old @memory).loans.has(loan) }
 
@@ -99,12 +104,32 @@ pub fn Dinner.apply(edit self, act: Act, offset: Offset) {
   claim if act is :trade(a, b) and a != b and old @can_move_heads() {
     @flight is some(flight)
       and flight.seating == @seating.traded(a, b)
+      and flight.course == @course
       and flight.lands <= @step + 6
   }
 
   // So is the bell, which brings the next course.
   claim if act == :ring and old @can_move_heads() {
     @flight?.course == @course.next() and @is_serving()
+  }
+
+  // It sends every head one place along, or home after dessert, to land on one of the next two bar
+  // lines.
+  claim if act == :ring and old @can_move_heads() {
+    @flight is some(flight)
+      and pulse.is_bar_line(flight.lands)
+      and flight.lands < @step + 2 * steps_per_bar
+      and if @course == :dessert {
+        flight.seating.is_home()
+      } else {
+        flight.seating == @seating.passed_along()
+          and every body: Guest { flight.seating.head_on(body) != @seating.head_on(body) }
+      }
+  }
+
+  // Nothing else sends heads up, and nothing diverts or delays those that are in the air.
+  claim if old @flight is not none or act is not :trade(_, _) | :ring {
+    identical(@flight, old @flight)
   }
 
   now = @step * ticks_per_step + offset
@@ -123,8 +148,12 @@ pub fn Dinner.advance(edit self) {
   claim @step == old @step + 1
   claim is_beat(@step) or (identical(@seating, old @seating) and @course == old @course)
   claim if old @flight is some(flight) and flight.lands == @step {
-    identical(@seating, flight.seating) and @course == flight.course
+    identical(@seating, flight.seating) and @course == flight.course and @flight is none
+  } else {
+    identical(@seating, old @seating) and @course == old @course and identical(@flight, old @flight)
   }
+
+  claim @served_at == if @course == old @course { old @served_at } else { @step }
 
   claim identical(@memory.played, old @memory.played)
   claim keeps_keepsakes(old @memory, @memory)

@@ -21,7 +21,11 @@ pub fn Seating.body_under(self, head: Guest) -> Guest {
   Guest.all.first_where(body => @head_on(body) == head) else panic("every head is on a neck")
 }
 
-pub fn Seating.is_home(self) -> Bool { Guest.all.all(guest => @head_on(guest) == guest) }
+pub fn Seating.is_home(self) -> Bool {
+  claim result == every guest: Guest { @head_on(guest) == guest }
+
+  Guest.all.all(guest => @head_on(guest) == guest)
+}
 
 // The seating after two bodies have traded heads.
 pub fn Seating.traded(self, a: Guest, b: Guest) -> Seating {
@@ -37,6 +41,10 @@ pub fn Seating.traded(self, a: Guest, b: Guest) -> Seating {
 
 // The seating after each head has moved one place to the right, and the last has gone round.
 pub fn Seating.passed_along(self) -> Seating {
+  claim every place in 0..guest_count {
+    result.head_on(Guest.all[(place + 1) % guest_count]) == @head_on(Guest.all[place])
+  }
+
   [a, b, c, d, e] = @heads
   Seating { heads: [e, a, b, c, d] }
 }
