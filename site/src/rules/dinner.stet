@@ -54,6 +54,14 @@ pub type Dinner {
   // After dessert, every head goes home and stays there.
   claim if @flight is some(flight) and flight.course == :farewell { flight.seating.is_home() }
   claim if @course == :farewell { @seating.is_home() and @flight is none }
+  // A lesson is given at the picked place, and its head has a note for each of its body's hits.
+  claim if @lesson is some(lesson) {
+    @picked == lesson.body and lesson.rhythm.hits.size == @memory.tune(lesson.head).size
+  }
+  // Once the last bell has rung, nobody can be taught.
+  claim if @course == :farewell or @flight?.course == :farewell { @picked is none }
+  // Nobody waits for more than a bar to come in.
+  claim every body in @bodies { body.since <= @step + steps_per_bar }
 
 pub fn Dinner.new() -> Dinner {
   claim result.memory.played.is_empty() and result.memory.loans.is_empty()
@@ -65,6 +73,8 @@ pub fn Dinner.body(self, guest: Guest) -> read Body { @bodies[Int(guest)] }
 
 // A body's rhythm, or as much of a new one as it has been taught.
 pub fn Dinner.rhythm_so_far(self, guest: Guest) -> Rhythm {
+  claim @lesson?.body == guest or result == @body(guest).rhythm
+
   if @lesson is some(lesson) and lesson.body == guest { lesson.rhythm } else { @body(guest).rhythm }
 }
 
@@ -98,6 +108,35 @@ pub fn Dinner.apply(edit self, act: Act, offset: Offset) {
     if @memory.played.has(note) and not (old @memory).played.has(note) {
       act == :press(note.key) and (old self).listener() == note.first_singer
     }
+  }
+
+  // A tune survives everything but a key that's played to its own head, and a rhythm everything but
+  // one that's played to its own body.
+  claim every head: Guest {
+    @memory.tune(head) == (old @memory).tune(head)
+      or (act is :press(_) and (old self).listener() == head)
+  }
+
+  claim every body: Guest {
+    @rhythm_so_far(body) == (old self).rhythm_so_far(body)
+      or (act is :press(_) | :release(_) and old @picked == body)
+  }
+
+  // The first key of a lesson begins a new tune. Later ones add to it, for as long as there's room.
+  claim if act is :press(key) and (old self).listener() is some(head) {
+    spec note = Note { key, first_singer: head }
+    spec known = (old @memory).tune(head)
+    @lesson?.head == head and match old @lesson {
+      none => @memory.tune(head) == [note]
+      some(lesson) if lesson.has_room(@step * ticks_per_step + offset) =>
+        @memory.tune(head) == known + [note]
+      some(_) => @memory.tune(head) == known
+    }
+  }
+
+  // A body keeps its place in its rhythm, unless it's the one that's being taught.
+  claim every body: Guest {
+    @body(body) == (old self).body(body) or old @lesson?.body == body
   }
 
   // A trade is taken up whenever heads can move, and lands within a beat and a half.
@@ -158,6 +197,23 @@ pub fn Dinner.advance(edit self) {
   claim identical(@memory.played, old @memory.played)
   claim keeps_keepsakes(old @memory, @memory)
 
+  // No tune or rhythm is changed by time, by a landing or by the end of a lesson.
+  claim every head: Guest { @memory.tune(head) == (old @memory).tune(head) }
+  claim every body: Guest { @rhythm_so_far(body) == (old self).rhythm_so_far(body) }
+
+  // A body keeps its place in its rhythm, until it gets a new head, a new course or a new phrase.
+  claim every body: Guest {
+    @body(body) == (old self).body(body)
+      or @seating.head_on(body) != (old @seating).head_on(body)
+      or @course != old @course
+      or old @lesson?.body == body
+  }
+
+  // The keys never pass by themselves to a head whose tune they would wipe out.
+  claim if @listener() is some(head) and not @memory.tune(head).is_empty() {
+    (old self).listener() == head and identical(@lesson, old @lesson)
+  }
+
   // A head takes nothing from a neck that it isn't on.
   claim every loan: Loan {
     if @memory.loans.has(loan) and not (old @memory).loans.has(loan) {
@@ -170,22 +226,30 @@ pub fn Dinner.advance(edit self) {
   @step += 1
   if arrival is some(flight) { @land(flight) }
   if @lesson is some(lesson) and @held_keys.is_empty() and lesson.is_over(@step) {
-    @picked = @next_pupil(lesson.body)
+    pupil = @next_pupil(lesson.body)
     @end_lesson(@step)
+    @picked = pupil
   }
 }
 
 // The head that would learn the next key to be pressed.
 pub fn Dinner.listener(self) -> Guest? {
+  claim (result is none) == (@picked is none)
+  claim if @picked is some(body) { result == (@lesson?.head else @seating.head_on(body)) }
+
   if @lesson is some(lesson) { lesson.head } else { @seating.head_on(try @picked) }
 }
 
 fn Dinner.pick(edit self, body: Guest?) {
+  proved require body is none or not @is_closing()
+
   @end_lesson(@step + 1)  // This step has been sung already.
   @picked = body
 }
 
 fn Dinner.end_lesson(edit self, earliest: Int) {
+  proved require earliest <= @step + 1
+
   if @lesson.take() is some(lesson) {
     @bodies[Int(lesson.body)] = Body { rhythm: lesson.rhythm, since: lesson.entrance(earliest) }
   }
@@ -193,6 +257,10 @@ fn Dinner.end_lesson(edit self, earliest: Int) {
 
 // The next place along the table where a lesson wouldn't overwrite anything.
 fn Dinner.next_pupil(self, previous: Guest) -> Guest? {
+  claim if result is some(body) {
+    @body(body).rhythm.hits.is_empty() and not @has_tune_on(body)
+  }
+
   for distance in 1..guest_count {
     body = Guest.all[(Int(previous) + distance) % guest_count]
     if @body(body).rhythm.hits.is_empty() and not @has_tune_on(body) { return body }
@@ -241,6 +309,7 @@ fn Dinner.ring(edit self) {
 
 fn Dinner.land(edit self, flight: Flight) {
   proved require @flight is none and (flight.course != :farewell or flight.seating.is_home())
+  proved require flight.course != :farewell or @picked is none
 
   is_new_course = flight.course != @course
   for body in Guest.all {

@@ -25,9 +25,28 @@ pub fn Lesson.new(head: Guest, body: Guest, now: Int) -> Lesson {
   Lesson { head, body, began: now, last_touch: now }
 }
 
+// A phrase holds 16 notes or four bars.
+pub spec fn Lesson.has_room(self, now: Int) -> Bool {
+  @rhythm.hits.size < 16 and @next_onset(now) < 64
+}
+
+// A note falls on the nearest step, unless an earlier note has got that far.
+spec fn Lesson.next_onset(self, now: Int) -> Int {
+  nearest = (now - @began + 50).floor_div(100)
+  latest = @rhythm.hits.last()?.onset else -1
+  if nearest > latest { nearest } else { latest + 1 }
+}
+
 // Returns false if the phrase has no room for the note.
 pub fn Lesson.press(edit self, key: Key, now: Int) -> Bool {
   claim @rhythm.hits.size == old @rhythm.hits.size + if result { 1 } else { 0 }
+  claim result == (old self).has_room(now)
+  claim @rhythm.hits[..old @rhythm.hits.size] == old @rhythm.hits
+  claim if result {
+    @rhythm.hits.last()?.onset == (old self).next_onset(now) and @sounding == key
+  }
+
+  claim @head == old @head and @body == old @body and @began == old @began
 
   @last_touch = now
 
@@ -45,6 +64,17 @@ pub fn Lesson.press(edit self, key: Key, now: Int) -> Bool {
 }
 
 pub fn Lesson.release(edit self, key: Key, now: Int) {
+  // Only the latest note's own key ends it, and it then lasts from one step to a bar.
+  claim @rhythm.hits.size == old @rhythm.hits.size
+  claim every i, before in old @rhythm.hits {
+    spec is_ended = i == @rhythm.hits.size - 1 and old @sounding == key
+    spec held = (now - @began + 50).floor_div(100) - before.onset
+    @rhythm.hits[i].onset == before.onset
+      and @rhythm.hits[i].length == if is_ended { min(max(held, 1), 16) } else { before.length }
+  }
+
+  claim @head == old @head and @body == old @body and @began == old @began
+
   @last_touch = now
   if @sounding != key { return }
 

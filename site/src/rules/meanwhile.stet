@@ -1,5 +1,6 @@
 // Rules that hold over a stretch of the evening, whatever the player does meanwhile. The page never
 // calls these functions, which are here for their claims.
+import ./cast { Guest }
 import ./dinner { Act, Dinner, Offset }
 
 pub type Event = step | act(Act, Offset)
@@ -19,13 +20,36 @@ pub fn until_landing(start: Dinner, events: [Event]) -> Dinner {
     invariant identical(dinner.flight, start.flight) or start.flight is none
     invariant dinner.step == start.step + events[..at].count(other => other == :step)
 
-    match event {
-      :step => dinner.advance()
-      :act(act, offset) => dinner.apply(act, offset)
-    }
-
+    happen(edit dinner, event)
     if dinner.flight is none { return dinner }
   }
 
   dinner
+}
+
+// The table after the events, leaving out any keys that are played to this head or this body.
+pub fn without_teaching(start: Dinner, events: [Event], head: Guest, body: Guest) -> Dinner {
+  // A tune and a rhythm survive any number of trades, courses and other guests' lessons.
+  claim result.memory.tune(head) == start.memory.tune(head)
+  claim result.rhythm_so_far(body) == start.rhythm_so_far(body)
+
+  var dinner = start
+  for event in events {
+    invariant dinner.memory.tune(head) == start.memory.tune(head)
+    invariant dinner.rhythm_so_far(body) == start.rhythm_so_far(body)
+
+    is_listening = dinner.listener() == head or dinner.picked == body
+    if is_listening and event is :act(:press(_) | :release(_), _) { continue }
+
+    happen(edit dinner, event)
+  }
+
+  dinner
+}
+
+fn happen(edit dinner: Dinner, event: Event) {
+  match event {
+    :step => dinner.advance()
+    :act(act, offset) => dinner.apply(act, offset)
+  }
 }
