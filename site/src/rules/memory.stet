@@ -46,6 +46,16 @@ pub fn Memory.keepsake(self, loan: Loan) -> Note? {
 pub fn Memory.keepsakes(self, head: Guest) -> List<Note> {
   claim every note in result { @played.has(note) }
 
+  // It has every keepsake of this head's, each of them once, and nothing else.
+  claim every lender: Guest {
+    if @keepsake(Loan { head, lender }) is some(note) { result.has(note) }
+  }
+
+  claim every note in result { @keepsake(Loan { head, lender: note.first_singer }) == note }
+  claim every i in 1..result.size {
+    Int(result[i - 1].first_singer) < Int(result[i].first_singer)
+  }
+
   Guest.all.filter_map(lender => @keepsake(Loan { head, lender }))
 }
 
@@ -60,6 +70,11 @@ pub fn Memory.learn(edit self, head: Guest, key: Key, starts_over: Bool) {
   claim every other: Guest { other == head or @tune(other) == (old self).tune(other) }
   claim every loan: Loan { @loans.has(loan) == (old @loans).has(loan) }
   claim keeps_keepsakes(old self, self)
+
+  // A keepsake that was owed is paid with this very note.
+  claim every loan: Loan {
+    @keepsake(loan) == (old self).keepsake(loan) or @keepsake(loan) == learned
+  }
 
   note = Note { key, first_singer: head }
   var tune = if starts_over { List<Note>() } else { @tune(head) }
@@ -79,6 +94,11 @@ pub fn Memory.borrow(edit self, loan: Loan) {
 
   claim identical(self, Memory { ..old self, loans: @loans })
   claim keeps_keepsakes(old self, self)
+
+  // A new keepsake comes from the tune that the lender has now.
+  claim if not (old @loans).has(loan) and @keepsake(loan) is some(note) {
+    @tune(loan.lender).has(note)
+  }
 
   if loan.head == loan.lender or @loans.has(loan) { return }
 
