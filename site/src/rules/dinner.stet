@@ -60,8 +60,10 @@ pub type Dinner {
   }
   // Once the last bell has rung, nobody can be taught.
   claim if @course == :farewell or @flight?.course == :farewell { @picked is none }
-  // Nobody waits for more than a bar to come in.
-  claim every body in @bodies { body.since <= @step + steps_per_bar }
+  // Every body can play its rhythm, and none waits for more than a bar to come in.
+  claim every body in @bodies {
+    body.rhythm.is_playable() and body.since <= @step + steps_per_bar
+  }
 
 pub fn Dinner.new() -> Dinner {
   claim result.memory.played.is_empty() and result.memory.loans.is_empty()

@@ -20,6 +20,7 @@ pub type Lesson {
   last_touch: Int,
   sounding: Key? = none,
 }
+  claim @rhythm.is_playable()
 
 pub fn Lesson.new(head: Guest, body: Guest, now: Int) -> Lesson {
   Lesson { head, body, began: now, last_touch: now }
