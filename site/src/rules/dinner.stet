@@ -92,11 +92,23 @@ pub fn Dinner.can_move_heads(self) -> Bool {
 }
 
 pub fn Dinner.whereabouts(self, guest: Guest) -> Whereabouts {
+  // Nobody leaves with another's head.
+  claim result == :seated or (@course == :farewell and @seating.head_on(guest) == guest)
+
   if @course != :farewell { return :seated }
   farewell.whereabouts(guest, @step - @served_at - homecoming_steps)
 }
 
-pub fn Dinner.is_over(self) -> Bool { Guest.all.all(guest => @whereabouts(guest) == :gone) }
+pub fn Dinner.is_over(self) -> Bool {
+  // The last guest has gone sixteen bars after the heads came home.
+  claim result == (@course == :farewell and @step - @served_at >= 16 * steps_per_bar)
+
+  Guest.all.all(guest => @whereabouts(guest) == :gone)
+}
+
+pub proof fn one_on_the_road(dinner: Dinner, a: Guest, b: Guest) {
+  claim if dinner.whereabouts(a) is :walking(_) and dinner.whereabouts(b) is :walking(_) { a == b }
+}
 
 pub fn Dinner.apply(edit self, act: Act, offset: Offset) {
   // No act moves a head at once.
@@ -214,6 +226,13 @@ pub fn Dinner.advance(edit self) {
   // The keys never pass by themselves to a head whose tune they would wipe out.
   claim if @listener() is some(head) and not @memory.tune(head).is_empty() {
     (old self).listener() == head and identical(@lesson, old @lesson)
+  }
+
+  // A voice is softer after each step on the road, and is otherwise as loud as it was.
+  claim every guest: Guest {
+    spec was = (old self).whereabouts(guest)
+    spec fall = was.loudness() - @whereabouts(guest).loudness()
+    if was is :walking(_) { 0 < fall <= 4 } else { fall == 0 }
   }
 
   // A head takes nothing from a neck that it isn't on.

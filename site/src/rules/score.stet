@@ -45,12 +45,45 @@ table figure(course: Course) -> Str {
 }
 
 pub fn at_step(dinner: Dinner) -> List<Sound> {
+  // Every note that's sung is heard, and no other voice is.
+  claim every body: Guest {
+    if singing.sung_by(dinner, body) is some(sung) {
+      any sound in result { carries(sound, sung) }
+    }
+  }
+
+  claim every sound in result {
+    if sound.instrument is :voice(_, body) {
+      singing.sung_by(dinner, body) is some(sung) and carries(sound, sung)
+    }
+  }
+
   voices = Guest.all.filter_map(body => singing.sung_by(dinner, body))
   voices.map(sung => voice_of(sung)) + accompaniment(dinner)
 }
 
+// A note keeps its first singer's voice and pitch on any neck, and is as loud as its guest is near.
+pub spec fn carries(sound: Sound, sung: Sung) -> Bool {
+  sound.instrument == :voice(sung.note.first_singer, sung.body)
+    and sound.pitch == sung.note.pitch()
+    and sound.steps == sung.stroke.length
+    and sound.loudness == sung.loudness
+}
+
 // A key sounds in the voice of the head that's listening.
 pub fn for_key(dinner: Dinner, key: Key) -> Sound {
+  // So it has the voice and the pitch in which it will be sung back.
+  claim if dinner.listener() is some(first_singer) {
+    result.instrument is :voice(singer, lungs)
+      and singer == first_singer
+      and dinner.picked == lungs
+      and result.pitch == Note { key, first_singer }.pitch()
+  } else {
+    result.instrument == :glass
+  }
+
+  claim result.loudness == 100
+
   (some(head), some(body)) = (dinner.listener(), dinner.picked) else return glass(key)
 
   Sound { instrument: :voice(head, body), pitch: Note { key, first_singer: head }.pitch() }
