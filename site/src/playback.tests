@@ -3,6 +3,7 @@ import test_tabs { BrowserTab, css, open_tab, wait }
 import ./audio/speakers { Speakers }
 import ./listening { SilentSpeakers, keys_let_go, play }
 import ./rules/cast { Guest }
+import ./rules/fingerprinting { Fingerprint }
 import ./rules/notes { Key }
 import ./rules/score { Sound }
 
@@ -180,3 +181,28 @@ test "leaving a replay silences it, even with one of its keys down" {
   wait(10s)
   expect Speakers.hush.calls.size == hushes + 1 and signals_since(0) == sent
 }
+
+// This is a fingerprint, like those in rules/last_night.tests. It adds the page's part: the bell
+// and the cork, and when each sound begins and ends.
+test "the page plays an evening of the first edition as it always has" {
+  set_time_limit(120s)
+  tab = open_table()
+  tab.click("Hear last night’s dinner")
+  wait(3m)
+  var heard = Fingerprint {}
+  for (signal, at) in signals_since(0) {
+    heard.add([whole_ms(at)])
+    match signal {
+      :hold(_, sound) => heard.add_sound(sound)
+      :let_go(key) => heard.add([key])
+      :play(sound, length) => {
+        heard.add_sound(sound)
+        heard.add([whole_ms(length)])
+      }
+    }
+  }
+
+  expect heard.value == 620_227_652
+}
+
+fn whole_ms(time: F64) -> Int { time.round().to_int() else panic("a time is finite") }

@@ -1,19 +1,63 @@
+// These are fingerprints, and weren't worked out by hand. If a change to the rules alters one, then
+// people's saved evenings have changed too. See Edition, in saved.stet.
+import ./dinner { Act, Offset }
+import ./evening { Cue }
+import ./fingerprinting { Fingerprint }
 import ./replay { Replay }
 import ./score
 
-// This is a fingerprint, and wasn't worked out by hand. If a change to the rules alters it, then
-// people's saved evenings have changed too. See Edition, in saved.stet.
-test "an evening of the first edition sounds as it always has" {
-  var replay = Replay(evening()), fingerprint = 0
+fn fingerprint_of(script: Evening) -> Int {
+  var replay = Replay(script), heard = Fingerprint {}
   while not replay.is_finished() {
+    act = replay.due_cue()?.act
     replay.advance()
     dinner = replay.so_far.dinner
-    for sound in score.at_step(dinner) {
-      for number in [dinner.step, dinner.course.tempo, sound.pitch, sound.steps, sound.loudness] {
-        fingerprint = (fingerprint * 31 + number) % 1_000_000_007
-      }
+    heard.add([dinner.step, dinner.course.tempo])
+    if act is some(:press(key)) { heard.add_sound(score.for_key(dinner, key)) }
+    for sound in score.at_step(dinner) { heard.add_sound(sound) }
+  }
+
+  heard.value
+}
+
+test "an evening of the first edition sounds as it always has" {
+  expect fingerprint_of(evening()) == 467_970_629
+}
+
+// This has its own arithmetic, so that no change to a library can alter the evenings.
+fn draw(edit seed: Int, below: Int) -> Int {
+  seed = seed * 48_271 % 2_147_483_647
+  seed % below
+}
+
+// Last night's dinner is tidy. This has what it lacks, such as keys between the steps, chords,
+// overlong phrases, the glasses, and heads that leave in the middle of a lesson.
+fn unruly_evening(edit seed: Int) -> Evening {
+  var cues = List<Cue>()
+  while cues.size < 200 {
+    (a, b) = (Guest.all[draw(edit seed, 5)], Guest.all[draw(edit seed, 5)])
+    (key, other) = (Key(draw(edit seed, 9)), Key(draw(edit seed, 9)))
+    acts: List<Act> = match draw(edit seed, 32) {
+      0 | 1 => [:ring]
+      2..=4 => [:trade(a, b)]
+      5..=7 => [:pick(a)]
+      8 => [:pick_nobody]
+      9..=14 => [:press(key), :press(other), :release(key), :release(other)]
+      else => [:press(key), :release(key)]
+    }
+
+    for act in acts {
+      longest = if draw(edit seed, 12) == 0 { 40 } else { 4 }
+      wait = Size(draw(edit seed, longest))
+      cues.push(Cue { wait, offset: Offset(draw(edit seed, 201) - 100), act })
     }
   }
 
-  expect fingerprint == 439_575_847
+  Evening { cues, tail: 64 }
+}
+
+test "twenty unruly evenings of the first edition sound as they always have" {
+  var seed = 1, heard = Fingerprint {}
+  for _ in 0..20 { heard.add([fingerprint_of(unruly_evening(edit seed))]) }
+  expect heard.value == 146_952_656
 }

@@ -1,3 +1,6 @@
+import ./dinner { Act }
+import ./evening { Cue }
+
 const one_note = `{"edition":1,"saved_at":"2027-01-08T19:00:00Z","evening":{"cues":[{"wait":0,"offset":0,"act":{"press":8}}],"tail":3}}`
 
 expect from_file(one_note)?.evening.note_count() == 1
@@ -6,4 +9,20 @@ test "a file from another edition, or with a key or a time that can't be, is ref
   (good, bad) =
     each((`"edition":1`, `"edition":2`), (`"press":8`, `"press":9`), (`"wait":0`, `"wait":-1`))
   expect from_file(one_note.replace(good, bad)) is none
+}
+
+test "a file of the first edition still names the same acts and guests" {
+  (written, act) = each(
+    (`{"pick":"strongman"}`, Act.pick(:strongman)),
+    (`"pick_nobody"`, Act.pick_nobody),
+    (`{"press":0}`, Act.press(0)),
+    (`{"release":8}`, Act.release(8)),
+    (`{"trade":["juggler","seer"]}`, Act.trade(:juggler, :seer)),
+    (`{"trade":["wire_walker","clown"]}`, Act.trade(:wire_walker, :clown)),
+    (`"ring"`, Act.ring),
+  )
+  file = one_note
+    .replace(`{"press":8}`, written)
+    .replace(`"wait":0,"offset":0`, `"wait":5,"offset":-100`)
+  expect from_file(file)?.evening == Evening { cues: [Cue { wait: 5, offset: -100, act }], tail: 3 }
 }
