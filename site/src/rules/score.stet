@@ -59,7 +59,15 @@ pub fn at_step(dinner: Dinner) -> List<Sound> {
   }
 
   voices = Guest.all.filter_map(body => singing.sung_by(dinner, body))
-  voices.map(sung => voice_of(sung)) + accompaniment(dinner)
+  sounds = voices.map(sung => voice_of(sung))
+
+  // These steps keep the proof short.
+  prove every body: Guest {
+    if singing.sung_by(dinner, body) is some(sung) { voices.has(sung) }
+  }
+
+  prove every i, sung in voices { carries(sounds[i], sung) }
+  sounds + accompaniment(dinner)
 }
 
 // A note keeps its first singer's voice and pitch on any neck, and is as loud as its guest is near.
@@ -103,6 +111,8 @@ fn voice_of(sung: Sung) -> Sound {
 }
 
 fn accompaniment(dinner: Dinner) -> List<Sound> {
+  claim every sound in result { sound.instrument is not :voice(_, _) }
+
   elapsed = dinner.step - dinner.served_at
   chord = chords(dinner.course)[elapsed / steps_per_bar % 4]
   if dinner.is_over() {
