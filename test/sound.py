@@ -44,7 +44,7 @@ class Browser:
         self.process.wait(30)
 
 
-def measure(script):
+def measure(script, expression):
     handler = functools.partial(QuietHandler, directory=os.environ["SITE"])
     server = http.server.ThreadingHTTPServer(("127.0.0.1", 0), handler)
     threading.Thread(target=server.serve_forever, daemon=True).start()
@@ -55,18 +55,80 @@ def measure(script):
             browser.call("Page.navigate", url=f"http://127.0.0.1:{server.server_port}/")
             browser.wait_for("method", "Page.loadEventFired")
             reply = browser.call(
-                "Runtime.evaluate", expression="measure()", awaitPromise=True, returnByValue=True)
+                "Runtime.evaluate", expression=expression, awaitPromise=True, returnByValue=True)
         finally:
             browser.close()
     assert "exceptionDetails" not in reply, reply
     return reply["result"]["value"]
 
 
-if __name__ == "__main__":
-    voices = measure((pathlib.Path(__file__).parent / "sound" / "measure.js").read_text())
+def source(name):
+    return (pathlib.Path(__file__).parent / "sound" / name).read_text()
+
+
+def listen(scene, seconds):
+    """Runs one of evening.js's scenes, with room to record this much."""
+    heard = measure(f"const recordedSeconds = {seconds};\n{source('evening.js')}", f"{scene}()")
+    print(scene, heard)
+    return heard
+
+
+def is_near(measured, expected, tolerance):
+    return all(abs(a - b) <= tolerance for a, b in zip(measured, expected, strict=True))
+
+
+def each_voice_is_in_tune_and_prompt():
+    voices = measure(source("measure.js"), "measure()")
     for voice, hertz in zip(voices, [220, 880, 440, 440, 880], strict=True):
         print(voice)
         assert abs(voice["hertz"] / hertz - 1) < 0.02, "the A is out of tune"
         assert 0.03 < voice["held"] and voice["peak"] < 1, "it's too quiet, or it clips"
         assert voice["after25ms"] > voice["held"] / 10, "it doesn't sound at once"
         assert voice["released"] < voice["held"] / 100, "it goes on after the key is up"
+
+
+def notes_fall_on_their_steps():
+    key, *sung = listen("singBack", seconds=33)
+    bar = 4 * 60_000 / 92
+    assert key["at"] < 10, "the key doesn't sound at once"
+
+    # The audio clock moves in jumps of 4 ms.
+    times = [note["at"] - key["at"] for note in sung]
+    assert is_near(times, [bar, 2 * bar, 3 * bar - 500, 4 * bar - 500], 4.5), "a note is off its step"
+
+    # Four steps, less a breath, take 603 ms, and then a note takes a moment to die away.
+    assert is_near([note["length"] for note in sung], [620] * 4, 20), "a note has the wrong length"
+
+
+def a_replayed_key_begins_and_ends_on_time():
+    key, replayed = listen("replay", seconds=25)
+
+    # A replay begins 180 ms after it's asked for.
+    assert abs(replayed["at"] - key["at"] - 4180) < 1, "it begins at the wrong time"
+    assert is_near([key["length"], replayed["length"]], [420, 420], 20), "it ends at the wrong time"
+
+
+def a_voice_fades_down_the_road():
+    levels = listen("walkAway", seconds=141)
+    assert levels[0] > 0.03, "it's too quiet to begin with"
+    shares = [level / levels[0] for level in levels]
+    assert is_near(shares, [1 - beat / 8 for beat in range(9)], 0.03), "it doesn't fade evenly"
+
+
+def a_pause_is_silent():
+    levels = listen("pause", seconds=5)
+    assert levels["during"] < levels["before"] / 1000, "something goes on sounding"
+    assert levels["after"] > 0.01, "the band doesn't come back"
+
+
+def a_whole_evening_never_clips():
+    assert 0.3 < listen("lastNight", seconds=160) < 1, "it's too quiet, or it clips"
+
+
+if __name__ == "__main__":
+    each_voice_is_in_tune_and_prompt()
+    notes_fall_on_their_steps()
+    a_replayed_key_begins_and_ends_on_time()
+    a_pause_is_silent()
+    a_voice_fades_down_the_road()
+    a_whole_evening_never_clips()

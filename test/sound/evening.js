@@ -1,0 +1,215 @@
+// This runs in the page before its own script. It gives the page a clock that moves only in `pass`,
+// and an audio context that renders to memory in step with it. Times here are in milliseconds.
+const samplesPerMs = 32;
+const quantum = 128 / samplesPerMs;  // The audio clock moves in jumps of this much.
+
+let context, rendering, rendered = 0;
+let now = 0, eveningBegan = 0, audioLag = 0, timerDelays = [0];
+const timers = new Map();
+let timerCount = 0;
+
+const realTimeout = window.setTimeout.bind(window);
+performance.now = () => now + 12345;  // The two clocks of a real page don't start together either.
+window.clearTimeout = id => timers.delete(id);
+window.setTimeout = (run, delay = 0) => {
+  const lateness = timerDelays[Math.floor((now - eveningBegan) / 100) % timerDelays.length];
+  timers.set(++timerCount, { run, due: now + delay + lateness });
+  return timerCount;
+};
+
+window.AudioContext = class extends OfflineAudioContext {
+  constructor() { super(2, recordedSeconds * 1000 * samplesPerMs, 1000 * samplesPerMs); context = this; }
+  get state() { return "running"; }
+};
+
+// Lets the page finish whatever it has begun.
+const settle = () => scheduler.postTask(() => {});
+
+async function moveClocksTo(time) {
+  now = Math.max(now, time);
+  const audioTime = Math.floor((now - audioLag) / quantum) * quantum;
+  if (audioTime <= rendered) return;
+
+  rendered = audioTime;
+  const stopped = context.suspend((audioTime - quantum / 2) / 1000);  // This rounds up to a jump.
+  if (rendering) context.resume(); else rendering = context.startRendering();
+  await stopped;
+}
+
+async function pass(time) {
+  const end = now + time;
+  for (;;) {
+    await settle();
+    const [id, timer] = [...timers].sort(([, a], [, b]) => a.due - b.due)[0] ?? [];
+    if (!timer || timer.due > end) return moveClocksTo(end);
+
+    timers.delete(id);
+    await moveClocksTo(timer.due);
+    timer.run();
+  }
+}
+
+function sendKey(type, code) {
+  document.querySelector("main").dispatchEvent(new KeyboardEvent(type, { code, key: code.at(-1), bubbles: true }));
+}
+
+async function hold(code, time) {
+  sendKey("keydown", code);
+  await pass(time);
+  sendKey("keyup", code);
+}
+
+async function waitFor(find) {
+  for (let tries = 0; tries < 600; tries++) {
+    const found = find();
+    if (found) return found;
+    await new Promise(done => realTimeout(done, 50));
+  }
+
+  throw new Error(`gave up on ${find}`);
+}
+
+async function click(label) {
+  const button = await waitFor(() =>
+    [...document.querySelectorAll("button:enabled")].find(each => each.textContent.trim() === label));
+  button.click();
+  await settle();
+}
+
+// Returns the left and right channels.
+async function record(perform) {
+  await waitFor(() => context);
+  await perform();
+  context.resume();
+  const buffer = await rendering;
+  return [buffer.getChannelData(0), buffer.getChannelData(1)];
+}
+
+// The audio clock stands still until the first key, as it does in a browser.
+async function begin(audioTime) {
+  await pass(audioTime + audioLag - now);
+  audioLag += 2000;
+  eveningBegan = now = audioTime + audioLag;
+}
+
+// Plays an evening twice, first with rests in place of its keys, and takes one from the other. That
+// cancels the band, and leaves the voices.
+async function recordVoices(perform) {
+  const leadIn = 1000;  // The limiter takes a moment to settle.
+  const half = (recordedSeconds * 1000 - leadIn) / 2;
+  const [left, right] = await record(async () => {
+    await begin(leadIn);
+    await perform((_, time) => pass(time));
+    await click("New evening");
+    await begin(leadIn + half);
+    await perform(hold);
+    await click("New evening");
+    await click("Clear it");
+  });
+
+  const [first, second] = [leadIn, leadIn + half].map(time => time * samplesPerMs);
+  return new Float32Array(half * samplesPerMs).map((_, i) =>
+    Math.hypot(left[second + i] - left[first + i], right[second + i] - right[first + i]));
+}
+
+function loudness(samples, from, length) {
+  const part = samples.subarray(from * samplesPerMs, (from + length) * samplesPerMs);
+  return Math.sqrt(part.reduce((sum, x) => sum + x * x, 0) / part.length);
+}
+
+// When each sound begins, and for how long it's at more than half its strength. Sounds have to have
+// silence between them.
+function notes(samples) {
+  const onsets = [];
+  let lastHeard = -Infinity;
+  samples.forEach((x, i) => {
+    if (x < 0.002) return;
+    if (i - lastHeard > 300 * samplesPerMs) onsets.push(i / samplesPerMs);
+    lastHeard = i;
+  });
+
+  return onsets.map(at => {
+    const levels = Array.from({ length: 200 }, (_, i) => loudness(samples, at + 10 * i, 10));
+    return { at, length: 10 * levels.findLastIndex(level => level > Math.max(...levels) / 2) };
+  });
+}
+
+const bar = tempo => 4 * 60000 / tempo;
+
+// Pim learns a note of one beat, and sings it back for four bars, on a page whose timers are late.
+// Before the last two, the audio device loses half a second.
+async function singBack() {
+  timerDelays = [0, 55, 10, 35, 70];
+  return notes(await recordVoices(async play => {
+    sendKey("keydown", "Digit2");
+    await play("KeyJ", 652);
+    await pass(6348);
+    audioLag += 500;
+    await pass(5600);
+  }));
+}
+
+// A key is held for 400 ms, a second after the band strikes up. That's saved, and replayed at 4 s.
+async function replay() {
+  return notes(await recordVoices(async play => {
+    sendKey("keydown", "Digit2");
+    await pass(1000);
+    await play("KeyJ", 400);
+    await pass(1000);
+    await click("Save this evening");
+    await click("Pause");
+    await pass(1600);
+    await click("Saved evenings");
+    await click("Replay");
+    await pass(4000);
+    await click("Back to my table");
+  }));
+}
+
+// Hélas learns a note on each beat. He leaves last, so he sings alone for two bars on the road.
+async function walkAway() {
+  const courses = [["fish", 92], ["roast", 104], ["cheese", 116], ["dessert", 132], ["road home", 80]];
+  const voices = await recordVoices(async play => {
+    sendKey("keydown", "Digit4");
+    for (let beat = 0; beat < 4; beat++) {
+      await play("KeyJ", bar(92) / 16);
+      await pass(bar(92) * 3 / 16);
+    }
+
+    for (const [next, tempo] of courses) {
+      await click(`Ring for the ${next}`);
+      await pass(bar(tempo));
+    }
+
+    await pass(16 * bar(76));
+  });
+
+  const setsOff = courses.reduce((time, [, tempo]) => time + bar(tempo), bar(92)) + 14 * bar(76);
+  return Array.from({ length: 9 }, (_, beat) => loudness(voices, setsOff + beat * bar(76) / 4, 130));
+}
+
+// The table is paused with a key down and the bell ringing, and then carries on.
+async function pause() {
+  const [left] = await record(async () => {
+    sendKey("keydown", "KeyJ");
+    await pass(900);
+    await click("Ring for the fish");
+    await pass(100);
+    await click("Pause");
+    await pass(2000);
+    await click("Carry on");
+    await pass(1000);
+  });
+
+  return { before: loudness(left, 0, 1000), during: loudness(left, 2300, 200), after: loudness(left, 3000, 1000) };
+}
+
+async function lastNight() {
+  const channels = await record(async () => {
+    await click("Hear last night’s dinner");
+    await pass((recordedSeconds - 1) * 1000);
+    await waitFor(() => document.body.textContent.includes("That’s the end of the replay."));
+  });
+
+  return Math.max(...channels.map(samples => samples.reduce((peak, x) => Math.max(peak, Math.abs(x)), 0)));
+}
