@@ -12,6 +12,7 @@ import ../rules/saved { Saved }
 import ../session
 
 live shelf = storage.records<Saved>("evenings")
+var being_saved: Text? = none
 
 live newest_first =
   @shelf.all.map((id, kept) => (id, kept)).sorted_by(((_, kept)) => kept.saved_at).reversed()
@@ -25,7 +26,14 @@ pub fn save() {
   )
   id = if same is some(i) { @newest_first[i].0 } else { page.uuid() }
   @shelf.set(id, Saved { edition: 1, saved_at: Clock.now(), evening })
-  if not @shelf.is_unavailable {
+  @being_saved = id
+}
+
+// The device takes a moment to store an evening, and may turn out to be full.
+task confirm_save {
+  run while @being_saved is not none and @shelf.is_saved
+
+  if @being_saved.take() is some(id) and @shelf.all.has(id) and not @shelf.is_unavailable {
     toasts.show("Saved. You’ll find it under Saved evenings.", kind: :success)
   }
 }

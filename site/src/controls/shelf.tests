@@ -47,3 +47,33 @@ test "a file that isn't an evening is turned away" {
   tab.type(css("input[type=file]"), "list.json")
   expect tab.is_visible("That file isn’t an evening that this page can replay.")
 }
+
+test "saving another evening keeps the first" {
+  tab = open_tab("/")
+  play(tab, "d")
+  tab.click("Save this evening")
+  tab.click("New evening")
+  tab.click("Clear it")
+  play(tab, "gh")
+  wait(1s)
+  tab.click("Save this evening")
+  tab.click("Saved evenings")
+  expect summaries(tab) == ["2 notes, as far as the soup", "1 note, as far as the soup"]
+}
+
+test "the page says that an evening is saved only once it is" {
+  saved = "Saved. You’ll find it under Saved evenings."
+  tab = open_tab("/")
+  play(tab, "d")
+  tab.set_storage_full(true)
+  tab.click("Save this evening")
+  wait(1s)
+  expect tab.has_text(css("body"), "couldn't be saved") and not tab.is_visible(saved)
+
+  tab.set_storage_full(false)
+  tab.click("Save this evening")
+  expect tab.is_visible(saved)
+  tab.reload()
+  tab.click("Saved evenings")
+  expect summaries(tab) == ["1 note, as far as the soup"]
+}
