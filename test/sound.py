@@ -100,6 +100,19 @@ def notes_fall_on_their_steps():
     assert is_near([note["length"] for note in sung], [620] * 4, 20), "a note has the wrong length"
 
 
+def the_music_does_not_rush_after_a_stall():
+    key, sung = listen("stall", seconds=21)
+
+    # Step 7 is heard as the stall ends, and the note is on step 16.
+    assert abs(sung["at"] - key["at"] - (3000 + 9 * 15_000 / 92)) < 1, "it doesn't go on from where it was"
+
+
+def a_key_that_is_struck_twice_stops():
+    levels = listen("strikeTwice", seconds=13)
+    assert levels["held"] > 0.1, "it stops while the key is still down"
+    assert levels["released"] < levels["held"] / 1000, "it drones on"
+
+
 def a_replayed_key_begins_and_ends_on_time():
     key, replayed = listen("replay", seconds=25)
 
@@ -128,6 +141,8 @@ def a_whole_evening_never_clips():
 if __name__ == "__main__":
     each_voice_is_in_tune_and_prompt()
     notes_fall_on_their_steps()
+    the_music_does_not_rush_after_a_stall()
+    a_key_that_is_struck_twice_stops()
     a_replayed_key_begins_and_ends_on_time()
     a_pause_is_silent()
     a_voice_fades_down_the_road()

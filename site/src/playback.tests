@@ -172,6 +172,20 @@ test "a replay that's paused carries on with the same sounds" {
   expect signals_since(7).map(((signal, _)) => signal) == original
 }
 
+test "a replay that interrupts another is the same as one that doesn't" {
+  tab = open_table()
+  play_until_the_fish(tab)
+  save_and_pause(tab)
+  original = signals_since(0)
+
+  start_replay(tab)
+  wait(each(250ms, 2s))
+  presses = Speakers.hold.calls.size
+  start_replay(tab)
+  wait(9s)
+  expect_same(signals_since(presses), original)
+}
+
 test "leaving a replay silences it, even with one of its keys down" {
   tab = open_table()
   tab.click("Hear last night’s dinner")

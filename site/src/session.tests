@@ -57,3 +57,13 @@ test "a key that's held until the last guest has gone doesn't drone on" {
   tab.key_up("d")
   expect keys_let_go() == [2]
 }
+
+test "a ring that was waiting doesn't carry over to a new evening" {
+  tab = open_tab("/")
+  tab.press_in("Osgood’s head", "right")
+  tab.click("Ring for the fish")
+  tab.click("New evening")
+  play(tab, "d")
+  wait(6s)
+  expect tab.is_visible("Ring for the fish")
+}

@@ -53,8 +53,9 @@ function sendKey(type, code) {
   document.querySelector("main").dispatchEvent(new KeyboardEvent(type, { code, key: code.at(-1), bubbles: true }));
 }
 
-async function hold(code, time) {
+async function hold(code, time, meanwhile) {
   sendKey("keydown", code);
+  meanwhile?.();
   await pass(time);
   sendKey("keyup", code);
 }
@@ -149,21 +150,45 @@ async function singBack() {
   }));
 }
 
-// A key is held for 400 ms, a second after the band strikes up. That's saved, and replayed at 4 s.
+// Pim learns a note, and after one second the page is stuck for two.
+async function stall() {
+  return notes(await recordVoices(async play => {
+    sendKey("keydown", "Digit2");
+    await play("KeyJ", 200);
+    await pass(800);
+    await moveClocksTo(now + 2000);
+    await pass(3000);
+  }));
+}
+
+// A key is held for 400 ms, from just before a step. That's saved, and replayed at 4 s with late timers.
 async function replay() {
   return notes(await recordVoices(async play => {
     sendKey("keydown", "Digit2");
-    await pass(1000);
+    await pass(1060);
     await play("KeyJ", 400);
-    await pass(1000);
+    await pass(940);
     await click("Save this evening");
     await click("Pause");
     await pass(1600);
     await click("Saved evenings");
+    timerDelays = [40];
     await click("Replay");
     await pass(4000);
+    timerDelays = [0];
     await click("Back to my table");
   }));
+}
+
+// A key that's down is struck again, through its button, and is let go at 400 ms.
+async function strikeTwice() {
+  const voices = await recordVoices(async play => {
+    sendKey("keydown", "Digit2");
+    await play("KeyJ", 400, () => document.querySelector("[aria-label='Key J, la']").click());
+    await pass(2000);
+  });
+
+  return { held: loudness(voices, 300, 100), released: loudness(voices, 2200, 100) };
 }
 
 // Hélas learns a note on each beat. He leaves last, so he sings alone for two bars on the road.

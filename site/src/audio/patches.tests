@@ -18,3 +18,12 @@ test "no two guests have the same vowel or the same vibrato" {
   b = each(Guest.all)
   expect a == b or (throat(a).vowel != throat(b).vowel and throat(a).vibrato != throat(b).vibrato)
 }
+
+test "on another neck a voice keeps its own throat, and takes the body's lungs and place" {
+  singer = each(Guest.all)
+  body = each(Guest.all)
+  pitch = Note { key: 4, first_singer: singer }.pitch()
+  visiting = patch_for(Sound { instrument: :voice(singer, body), pitch })
+  Patch { attack, release, scoop, opening, pan, .. } = own_voice(body, 4)
+  expect visiting == Patch { ..own_voice(singer, 4), attack, release, scoop, opening, pan }
+}

@@ -33,3 +33,12 @@ test "ringing twice doesn't skip a course" {
   wait(10s)
   expect tab.is_visible("Ring for the roast")
 }
+
+test "ringing twice while a trade is in the air doesn't skip a course" {
+  tab = open_tab("/")
+  tab.press_in("Osgood’s head", "right")
+  tab.press_in("Ring for the fish", "enter")
+  tab.press("enter")
+  wait(10s)
+  expect tab.is_visible("Ring for the roast")
+}
