@@ -181,9 +181,8 @@ pub fn Dinner.apply(edit self, act: Act, offset: Offset) {
   }
 
   // Nothing else sends heads up, and nothing diverts or delays those that are in the air.
-  claim if old @flight is not none or act is not :trade(_, _) | :ring {
-    identical(@flight, old @flight)
-  }
+  spec is_a_send = act == :ring or (act is :trade(a, b) and a != b)
+  claim if old @flight is not none or not is_a_send { identical(@flight, old @flight) }
 
   now = @step * ticks_per_step + offset
   match act {
@@ -233,6 +232,11 @@ pub fn Dinner.advance(edit self) {
     spec was = (old self).whereabouts(guest)
     spec fall = was.loudness() - @whereabouts(guest).loudness()
     if was is :walking(_) { 0 < fall <= 4 } else { fall == 0 }
+  }
+
+  // A keepsake that's still owed isn't forgotten.
+  claim every loan: Loan {
+    if (old @memory).loans.has(loan) { @memory.loans.has(loan) }
   }
 
   // A head takes nothing from a neck that it isn't on.

@@ -43,7 +43,7 @@ pub proof fn guests_leave_singly(a: Guest, b: Guest, elapsed: Int) {
 
 // A voice never grows or drops suddenly, and it's softer after each step on the road.
 pub proof fn voices_fade(guest: Guest, elapsed: Int, next: Int) {
-  require next == elapsed + 1
+  require elapsed.checked_add(1) == next
 
   spec fall = whereabouts(guest, elapsed).loudness() - whereabouts(guest, next).loudness()
   claim 0 <= fall <= 4
