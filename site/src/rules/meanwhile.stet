@@ -35,6 +35,7 @@ pub fn without_teaching(start: Dinner, events: [Event], head: Guest, body: Guest
 
   var dinner = start
   for event in events {
+    // Each event leaves both as they were.
     invariant dinner.memory.tune(head) == start.memory.tune(head)
     invariant dinner.rhythm_so_far(body) == start.rhythm_so_far(body)
 
