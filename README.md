@@ -24,30 +24,60 @@ It's written in Stet, whose pages are experimental, and it has been tried only i
 
 ## The rules that it keeps
 
-These are proved about the code in site/src/rules, for any sequence of moves. A proof says nothing
-about a call that panics.
+### Proved
+
+These are proved about the code in site/src/rules, for any sequence of moves.
 
 - **Every remembered note is one you played.** Each note that a head holds or sings came from a
-  press of that key while its first singer was listening, and still names that singer.
+  press of that key while its first singer was listening, and still names that singer. A listening
+  head takes down every key, in order, until the phrase is full.
+- **Heads keep their tunes, and bodies their rhythms.** Only keys that are played to that head or
+  that body change them, and no trade, course or other guest's lesson does. The keys never pass by
+  themselves to a head that has a tune.
 - **A head keeps one note from each guest whose neck it borrows,** as soon as that guest has a tune.
-  It never loses or exchanges that keepsake, and gets none from a neck that it hasn't been on.
+  It never loses or exchanges that keepsake, and gets none from a neck that it hasn't been on. The
+  list that it sings from has each of its keepsakes once, and nothing else.
+- **The body says when, and the head says what.** Once a guest has come in, they sing on every hit
+  of their body's rhythm and at no other time, unless they're being taught, have gone, or have a
+  head with no notes. Each hit takes the next note of that head's verse, which opens with its whole
+  tune and has all its keepsakes. The score has each of those notes in its first singer's voice, and
+  no other voices.
 - **Swaps land on the beat.** The seating and the course change at no other time. While no heads are
-  in the air and dinner isn't over, the bell is always answered, and a trade is set to land within a
-  beat and a half. No head is ever lost or doubled.
-- **After dessert every head is home.** One guest at most is on the road at a time, their notes get
-  softer with each step, and they sing nothing once they've gone.
+  in the air and the last bell hasn't rung, a trade is set to land within a beat and a half. The
+  bell is always answered then too, and sends every head one place along, or home after dessert, to
+  land on a bar line. Heads in the air land where and when they were sent, whatever is done
+  meanwhile. No head is ever lost or doubled.
+- **After dessert every head is home,** and nobody can be taught. One guest at most is on the road
+  at a time, their notes are scored softer with each step, and they sing nothing once they've gone.
+  Everyone has gone after sixteen bars.
 - **A saved evening replays exactly.** Its file reads back as the same evening, and at each point of
   a replay the whole table is as it was at that point of the original.
 
-These are only tested.
+The proofs begin at a move and end at the score, and count time in steps. They don't cover the keys,
+the clock, the speakers, the drawing or the browser's storage. They take the length of a beat, the
+order of the courses and each note's pitch as the code gives them. A proof says nothing about a call
+that panics: indexes and sums that aren't proved safe are checked at run time, as are a file's
+edition, keys and times when it's read.
 
-- Keys sound at once. The keys and the clock feed the rules the right moves at the right times, and
-  a replay sends the speakers the same sounds, to within a millisecond.
-- A body takes down the rhythm that you played, and a head sings its tune and keepsakes to it.
-- A note is drawn in its first singer's color, and keeps its pitch. Page tests also read back the
-  banners and place cards, and try dragging and saving.
-- test/sound.py renders one note from each real voice, and finds it in tune, prompt and unclipped.
-  Nothing checks that the voices are pleasant, and nobody has yet listened to them.
+### Only tested
+
+- **Timing a phrase.** How a lesson rounds a key's time to a step is proved. That it's given the
+  right time, when it ends, and on which step a guest comes in after a lesson or a landing are
+  tested.
+- **The keys** sound and stop at once. A held key is let go when the window loses the focus, when
+  the table is paused, and when the evening ends.
+- **A replay** tells the speakers to begin and end the same sounds, to within a millisecond. That's
+  compared for a whole evening, for generated playing, and for one that interrupts another.
+- **First-edition evenings sound as they always have.** Fingerprints pin the step, pitch, length,
+  loudness, voice and body of every note, and the keys' sounds, in last night's dinner and twenty
+  unruly ones. They leave out timbre, so the voices can be retuned.
+- **A note is drawn in its first singer's color,** and keeps its pitch. Page tests also read back
+  the banners and place cards, and try dragging, and saving on a device that's full.
+- **The real sound.** test/sound.py renders the page's audio in Chromium and measures the samples.
+  One note from each voice is in tune and prompt. A sung note falls on its step and lasts as long as
+  it should, even if timers are late or the audio device loses time. A voice fades evenly down the
+  road, a pause is silent, and last night's dinner never clips. Nothing checks that the voices are
+  pleasant, or that a browser lets the first one through, and nobody has yet listened to them.
 
 ## Choices where the brief is silent
 
@@ -61,6 +91,7 @@ These are only tested.
   time.
 - If a head with a tune lands on the picked neck between lessons, the keys go over to the glasses,
   so that you don't wipe it by accident.
+- A key that's still down when the last guest has gone, or when a replay ends, is let go for you.
 - A replay has every key, pick, trade and ring. It leaves out pauses, and the path along which you
   dragged a head. Your own evening waits meanwhile.
 
