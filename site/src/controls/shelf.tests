@@ -77,3 +77,10 @@ test "the page says that an evening is saved only once it is" {
   tab.click("Saved evenings")
   expect summaries(tab) == ["1 note, as far as the soup"]
 }
+
+test "the browser asks before a reload loses a tune" {
+  tab = open_tab("/")
+  play(tab, "dg")
+  tab.reload()
+  expect tab.browser_messages() == ["Leave site?"]
+}
