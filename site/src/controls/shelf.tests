@@ -1,6 +1,6 @@
 import test_tabs { BrowserTab, css, open_tab, wait }
 import ../audio/speakers { Speakers }
-import ../listening { SilentSpeakers, banner_colors, play }
+import ../listening { SilentSpeakers, banner_colors, play, ring_until_farewell }
 
 with test_tabs, Speakers = SilentSpeakers {}
 
@@ -83,4 +83,63 @@ test "the browser asks before a reload loses a tune" {
   play(tab, "dg")
   tab.reload()
   expect tab.browser_messages() == ["Leave site?"]
+}
+
+type Deed = teach | pick | save | delete_newest | clear | hear_last_night
+type Deeds = List<Deed> where it.size <= 6
+
+test "the browser asks before leaving just when that would lose some playing" (deeds: Deeds) {
+  set_time_limit(180s)
+  tab = open_tab("/")
+  tab.set_frame_rate(1)
+
+  // Each act makes a new version of the evening.
+  var version = 0, has_notes = false, saved_versions = List<Int>()
+  for deed in [Deed.teach] + deeds {
+    if tab.is_visible("Back to my table") { tab.press_in("Back to my table", "enter") }
+    match deed {
+      :teach | :pick => {
+        tab.press(if deed == :teach { "d" } else { "3" })
+        version += 1
+        has_notes = has_notes or deed == :teach
+      }
+      :save if has_notes => {
+        press_each(tab, ["Save this evening"])
+        if not saved_versions.has(version) { saved_versions.push(version) }
+      }
+      :delete_newest if not saved_versions.is_empty() => {
+        press_each(tab, ["Saved evenings", css("li:first-child [aria-label=Delete]"), "Close"])
+        _ = saved_versions.pop()
+      }
+      :clear if has_notes => {
+        press_each(tab, ["New evening", "Clear it"])
+        has_notes = false
+      }
+      :hear_last_night => press_each(tab, ["Saved evenings", "Hear it"])
+      :save | :delete_newest | :clear => {}
+    }
+
+    wait(100ms)
+  }
+
+  tab.reload()
+  expect tab.browser_messages().has("Leave site?")
+    == (has_notes and not saved_versions.has(version))
+}
+
+fn press_each(tab: BrowserTab, buttons: [Text]) {
+  for button in buttons { tab.press_in(button, "enter") }
+}
+
+test "a farewell that was heard after the last save counts as unsaved" {
+  tab = open_tab("/")
+  tab.set_frame_rate(1)
+  play(tab, "d")
+  ring_until_farewell(tab)
+  tab.click("Save this evening")
+  wait(1m)
+  saves_again = each(false, true)
+  if saves_again { tab.click("Save this evening") }
+  tab.reload()
+  expect tab.browser_messages().is_empty() == saves_again
 }
