@@ -18,7 +18,7 @@ It's written in Stet, whose pages are experimental, and it has been tried only i
   one place along. After dessert it sends them home, and then down the road.
 - **Play the glasses** to join in without teaching anyone.
 - **Save this evening** at any time. Under **Saved evenings** you can replay one, download it, or
-  add a friend's. A reload loses an evening that isn't saved.
+  add a friend's. The browser asks before you leave with playing that isn't saved.
 
 **Hear last night's dinner** shows all of it in two and a half minutes.
 

@@ -30,6 +30,8 @@ pub var now = 0.0
 pub live dinner = if @replay is some(replay) { replay.so_far.dinner } else { @recording.dinner }
 pub live evening = @recording.evening
 pub live has_begun = not @evening.cues.is_empty()
+pub live has_notes = @evening.note_count() > 0
+pub live has_ended = @recording.dinner.is_over()
 pub live can_host = @replay is none and not @dinner.is_closing()
 
 pub live can_resume = if @replay is some(replay) {

@@ -2,6 +2,7 @@
 import icons { Icon }
 import locale
 import page
+import router
 import storage
 import uploads
 import widgets/dialog
@@ -36,6 +37,18 @@ task confirm_save {
   if @being_saved.take() is some(id) and @shelf.all.has(id) and not @shelf.is_unavailable {
     toasts.show("Saved. You’ll find it under Saved evenings.", kind: :success)
   }
+}
+
+// Time that has passed since a save is no loss, unless it took in the end of the evening.
+live is_evening_kept = not @shelf.is_unavailable and @shelf.all.any((_, kept) => {
+  kept.evening.cues == session.evening.cues
+    and (not session.has_ended or kept.evening.tail == session.evening.tail)
+})
+
+task ask_before_losing {
+  run while session.has_notes and not @is_evening_kept
+
+  await router.ask_before_leaving("Leave without saving this evening?")
 }
 
 action delete(id: Text, kept: Saved) {

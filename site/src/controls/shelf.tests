@@ -93,13 +93,13 @@ test "the browser asks before leaving just when that would lose some playing" (d
   tab = open_tab("/")
   tab.set_frame_rate(1)
 
-  // Each act makes a new version of the evening.
+  // Each act makes a new version of the evening. No key is used twice, so no two are alike.
   var version = 0, has_notes = false, saved_versions = List<Int>()
   for deed in [Deed.teach] + deeds {
     if tab.is_visible("Back to my table") { tab.press_in("Back to my table", "enter") }
     match deed {
       :teach | :pick => {
-        tab.press(if deed == :teach { "d" } else { "3" })
+        tab.press(if deed == :teach { "asdfghj"[version..version + 1] } else { "3" })
         version += 1
         has_notes = has_notes or deed == :teach
       }

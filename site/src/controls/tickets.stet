@@ -45,8 +45,7 @@ pub view Tickets() {
 }
 
 fn start_over() {
-  has_work = session.evening.note_count() > 0
-  if not has_work
+  if not session.has_notes
       or await dialog.confirm(
         "Clear the table?",
         detail: "The guests will forget this evening’s tunes.",
