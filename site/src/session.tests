@@ -67,3 +67,16 @@ test "a ring that was waiting doesn't carry over to a new evening" {
   wait(6s)
   expect tab.is_visible("Ring for the fish")
 }
+
+test "a ring that was waiting is still answered after a replay" {
+  tab = open_tab("/")
+  tab.press_in("Osgood’s head", "right")
+  for button in [
+    "Ring for the fish", "Pause", "Saved evenings", "Hear it", "Back to my table", "Carry on",
+  ] {
+    tab.click(button)
+  }
+
+  wait(6s)
+  expect tab.is_visible("Ring for the roast")
+}
