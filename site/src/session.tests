@@ -80,3 +80,35 @@ test "a ring that was waiting is still answered after a replay" {
   wait(6s)
   expect tab.is_visible("Ring for the roast")
 }
+
+type Move = nudge_osgood | nudge_helas | ring
+
+// What the place cards and the bell say, once the moves have played out.
+fn table_after(moves: [Move], interruption: [Str]) -> List<Text> {
+  tab = open_tab("/")
+  tab.set_frame_rate(1)
+  for move in moves {
+    match move {
+      :nudge_osgood => tab.press_in("Osgood’s head", "right")
+      :nudge_helas => tab.press_in("Hélas’s head", "right")
+      :ring => tab.press_in(css(".bell"), "enter")
+    }
+  }
+
+  for button in interruption { tab.press_in(button, "enter") }
+  wait(8s)
+  cards = tab.texts(css(".wearing, .bell"))
+  tab.close()
+  cards
+}
+
+test "moves come to the same, whether or not a pause or a replay interrupts them" {
+  moves = [each(Move.all), each(Move.all), each(Move.all)]
+  interruption: List<Str> = if each(false, true) {
+    ["Saved evenings", "Hear it", "Back to my table", "Carry on"]
+  } else {
+    ["Pause", "Carry on"]
+  }
+
+  expect table_after(moves, interruption) == table_after(moves, [])
+}
