@@ -104,6 +104,7 @@ pub fn pause() {
 pub fn start_over() {
   clear_stage()
   @recording = Recording()
+  @waiting_moves.clear()
 }
 
 pub fn start_replay(take script: Evening) {
@@ -121,7 +122,6 @@ pub fn leave_replay() {
 
 fn clear_stage() {
   pause()
-  @waiting_moves.clear()
   @motion = Motion()
   @now = 0.0
 }
