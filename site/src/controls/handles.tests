@@ -69,3 +69,11 @@ test "a touch that's interrupted puts the head back, and no head goes off the en
   wait(1s)
   expect heads(tab) == [160, 380, 600, 820, 1040]
 }
+
+test "a click on a head picks it while a ring is waiting" {
+  tab = open_tab("/")
+  tab.press_in("Osgood’s head", "right")
+  tab.click("Ring for the fish")
+  tab.click("Hélas’s head")
+  expect tab.attribute("Teach Hélas", "aria-pressed") == "true"
+}
