@@ -77,3 +77,16 @@ test "a click on a head picks it while a ring is waiting" {
   tab.click("Hélas’s head")
   expect tab.attribute("Teach Hélas", "aria-pressed") == "true"
 }
+
+test "every way of picking a place works, whichever heads are moving or waiting to" {
+  set_time_limit(180s)
+  tab = open_tab("/")
+  if each(false, true) { tab.press_in("Osgood’s head", "right") }
+  if each(false, true) { tab.press_in("Ring for the fish", "enter") }
+  for way in ["[data-body=BODY]", ".torso:has(+ #head-on-BODY)", "#head-on-BODY"] {
+    for body in reverse Guest.all {
+      tab.click(css(way.replace("BODY", body.name)))
+      expect tab.attribute("Teach {body.title}", "aria-pressed") == "true"
+    }
+  }
+}
