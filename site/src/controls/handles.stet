@@ -27,7 +27,7 @@ fn nearest_body(at: Point) -> Guest {
 
 fn grab(body: Guest, event: PointerEvent) {
   head = session.dinner.seating.head_on(body)
-  if event.button != 0 or @grip is not none or not session.can_lift(head) { return }
+  if event.button != 0 or @grip is not none { return }
 
   @grip = Grip { head, pointer: event.id, from: Point { x: event.client_x, y: event.client_y } }
 }
@@ -47,13 +47,13 @@ pub fn pull(event: PointerEvent) {
   }
 }
 
-fn let_go(event: PointerEvent) {
+fn let_go(body: Guest, event: PointerEvent) {
   if @grip?.pointer != event.id { return }
 
   Grip { head, at, .. } = @grip.take() else return
   match at {
     some(point) => session.send_head(head, nearest_body(point), point)
-    none => places.pick(session.dinner.seating.body_under(head))
+    none => places.pick(body)
   }
 }
 
@@ -66,9 +66,14 @@ fn nudge(body: Guest, direction: Int) {
   Window.focus("head-on-{neighbor.name}")
 }
 
+// A head that can't be lifted can still be clicked.
+fn can_hold(grip: Grip) -> Bool {
+  if grip.at is none { session.can_host } else { session.can_lift(grip.head) }
+}
+
 // The bell can call a head away while it's being carried.
 task lose_grip {
-  run while @grip is some(grip) and not session.can_lift(grip.head)
+  run while @grip is some(grip) and not can_hold(grip)
 
   @grip = none
 }
@@ -101,7 +106,7 @@ pub view Handles(body: Guest) {
     aria-description="The left and right arrow keys move it to the next neck."
     on.pointerdown={grab(body, event)}
     on.pointermove={}
-    on.pointerup={let_go(event)}
+    on.pointerup={let_go(body, event)}
     on.pointercancel={if @grip?.pointer == event.id { @grip = none }}
     on.keydown.left.prevent={nudge(body, -1)}
     on.keydown.right.prevent={nudge(body, 1)}

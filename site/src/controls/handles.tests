@@ -90,3 +90,13 @@ test "every way of picking a place works, whichever heads are moving or waiting 
     }
   }
 }
+
+test "pulling at a head that's in the air neither moves it nor picks it" {
+  tab = open_tab("/")
+  tab.press_in("Osgood’s head", "right")
+  carry(tab, 380.0, 1040.0)
+  tab.pointer_up()
+  wait(2s)
+  expect heads(tab) == [380, 160, 600, 820, 1040]
+  expect tab.attribute("Teach Osgood", "aria-pressed") == "true"
+}
