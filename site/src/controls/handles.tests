@@ -1,6 +1,6 @@
 import test_tabs { BrowserTab, css, open_tab, wait }
 import ../audio/speakers { Speakers }
-import ../listening { SilentSpeakers, head_at, play, sung_by }
+import ../listening { SilentSpeakers, banner_colors, head_at, play, sung_by }
 
 with test_tabs, Speakers = SilentSpeakers {}
 
@@ -99,4 +99,14 @@ test "pulling at a head that's in the air neither moves it nor picks it" {
   wait(2s)
   expect heads(tab) == [380, 160, 600, 820, 1040]
   expect tab.attribute("Teach Osgood", "aria-pressed") == "true"
+}
+
+test "the keyboard carries a head past a neck without borrowing it" {
+  tab = open_tab("/")
+  play(tab, "a2s3d", each_for: 50ms)
+  tab.focus("Osgood’s head")
+  for key in ["up", "right", "right", "down"] { tab.press(key) }
+  wait(2s)
+  expect heads(tab) == [600, 380, 160, 820, 1040]
+  expect banner_colors(tab, :strongman) == ["Osgood", "Vesper"]
 }
