@@ -110,3 +110,21 @@ test "the keyboard carries a head past a neck without borrowing it" {
   expect heads(tab) == [600, 380, 160, 820, 1040]
   expect banner_colors(tab, :strongman) == ["Osgood", "Vesper"]
 }
+
+test "the keyboard can trade any two heads, and leaves the others alone" {
+  (from, to) = (each(Guest.all), each(Guest.all))
+  tab = open_tab("/")
+  tab.set_frame_rate(2)
+  tab.press_in("{from.title}’s head", "up")
+  distance = Int(to) - Int(from)
+  for _ in 0..distance.abs() {
+    tab.press(if distance < 0 { "left" } else { "right" })
+  }
+
+  tab.press("down")
+  wait(2s)
+
+  var expected: List<Int> = [160, 380, 600, 820, 1040]
+  expected.swap(Int(from), Int(to))
+  expect heads(tab) == expected and tab.is_focused("{from.title}’s head")
+}
