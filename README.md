@@ -14,6 +14,7 @@ It's written in Stet, whose pages are experimental, and it has been tried only i
 - **Teach.** Pick a guest by clicking them, or with 1 to 5. Play a phrase on the keys, with A to L,
   the mouse or your fingers. When you stop, they sing it back, and the next untaught guest listens.
 - **Trade.** Drag a head to another neck, or give it the focus and press the left or right arrow.
+  To take it further, lift it first with the up arrow, and drop it with the down arrow.
 - **Ring** the bell for the next course, which has its own tempo and harmony, and moves every head
   one place along. After dessert it sends them home, and then down the road.
 - **Play the glasses** to join in without teaching anyone.

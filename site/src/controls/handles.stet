@@ -8,11 +8,18 @@ import ../session
 // A press that moves less than this many pixels is a click.
 const click_slop = 8.0
 
-// `from` is where the pointer went down, in the window's pixels, and `at` is where the head is on
-// the poster, once it has been pulled off.
-data Grip { head: Guest, pointer: Int, from: Point, at: Point? = none }
+// The keyboard carries a head this far above the necks.
+const lift_height = 70.0
+
+// `from` is where the pointer went down, in the window's pixels.
+type Hand = pointer(id: Int, from: Point) | keyboard
+
+// `at` is where the head is on the poster, once it has been pulled off.
+data Grip { head: Guest, hand: Hand, at: Point? = none }
 
 var grip: Grip? = none
+
+live is_lifted = @grip?.hand == :keyboard
 
 // The neck that the head would go to, if it were let go now.
 pub live target = if @grip?.at is some(at) { some(nearest_body(at)) } else { none }
@@ -25,17 +32,21 @@ fn nearest_body(at: Point) -> Guest {
   Guest.all.min_by(body => (layout.neck(body).x - at.x).abs()) else panic("the table has guests")
 }
 
-fn grab(body: Guest, event: PointerEvent) {
-  head = session.dinner.seating.head_on(body)
-  if event.button != 0 or @grip is not none { return }
+fn is_held_by(event: PointerEvent) -> Bool {
+  @grip?.hand is some(:pointer(id, _)) and id == event.id
+}
 
-  @grip = Grip { head, pointer: event.id, from: Point { x: event.client_x, y: event.client_y } }
+fn grab(body: Guest, event: PointerEvent) {
+  if event.button != 0 or @grip?.hand is some(:pointer(_, _)) { return }
+
+  from = Point { x: event.client_x, y: event.client_y }
+  @grip = Grip { head: session.dinner.seating.head_on(body), hand: :pointer(event.id, from) }
 }
 
 // This has to be given the scene's event, since that has the scene's width.
 pub fn pull(event: PointerEvent) {
-  if edit @grip is some(grip) and grip.pointer == event.id {
-    (dx, dy) = (event.client_x - grip.from.x, event.client_y - grip.from.y)
+  if edit @grip is some(grip) and grip.hand is :pointer(id, from) and id == event.id {
+    (dx, dy) = (event.client_x - from.x, event.client_y - from.y)
     if grip.at is none and dx.abs() + dy.abs() < click_slop { return }
 
     scale = layout.width / event.width
@@ -47,23 +58,34 @@ pub fn pull(event: PointerEvent) {
   }
 }
 
-fn let_go(body: Guest, event: PointerEvent) {
-  if @grip?.pointer != event.id { return }
+// Drops the head that's being carried. If none has left its neck, this was a click on the place.
+fn let_go(body: Guest) {
+  some(Grip { head, hand, at: some(point) }) = @grip.take() else return places.pick(body)
 
-  Grip { head, at, .. } = @grip.take() else return
-  match at {
-    some(point) => session.send_head(head, nearest_body(point), point)
-    none => places.pick(body)
-  }
+  to = nearest_body(point)
+  session.send_head(head, to, point)
+  if hand == :keyboard { Window.focus("head-on-{to.name}") }
 }
 
+fn lift(head: Guest, above: Guest) {
+  perch = poses.perch(above)
+  @grip = Grip { head, hand: :keyboard, at: Point { ..perch, y: perch.y - lift_height } }
+}
+
+// A head that has been lifted stays in the air. Any other lands on the next neck.
 fn nudge(body: Guest, direction: Int) {
   head = session.dinner.seating.head_on(body)
-  neighbor = Guest.all.get(Int(body) + direction) else return
+  from = if @is_lifted and @target is some(below) { below } else { body }
+  neighbor = Guest.all.get(Int(from) + direction) else return
   if not session.can_lift(head) { return }
+  if @is_lifted { return lift(head, neighbor) }
 
   session.send_head(head, neighbor, poses.perch(body))
   Window.focus("head-on-{neighbor.name}")
+}
+
+fn put_back() {
+  if @is_lifted { @grip = none }
 }
 
 // A head that can't be lifted can still be clicked.
@@ -103,14 +125,21 @@ pub view Handles(body: Guest) {
     role="button"
     tabindex="0"
     aria-label="{@head.title}’s head"
-    aria-description="The left and right arrow keys move it to the next neck."
+    aria-description="Left and Right move it to the next neck. To go further, Up lifts it and Down drops it."
     on.pointerdown={grab(body, event)}
     on.pointermove={}
-    on.pointerup={let_go(body, event)}
-    on.pointercancel={if @grip?.pointer == event.id { @grip = none }}
+    on.pointerup={if is_held_by(event) { let_go(body) }}
+    on.pointercancel={if is_held_by(event) { @grip = none }}
     on.keydown.left.prevent={nudge(body, -1)}
     on.keydown.right.prevent={nudge(body, 1)}
-    on.keydown.enter={places.pick(body)}
-    on.keydown.space.prevent={places.pick(body)}
+    on.keydown.up.prevent={if @grip is none { lift(@head, body) }}
+    on.keydown.down.prevent={if @is_lifted { let_go(body) }}
+    on.keydown.enter={let_go(body)}
+    on.keydown.space.prevent={let_go(body)}
+    on.keydown.escape={put_back()}
+    on.blur={put_back()}
   />
+  <text class="hint" x={@at.x} y={@at.y + 90.0} aria-hidden="true">
+    if @is_lifted { "← → carry, ↓ drop" } else { "← → trade, ↑ lift" }
+  </text>
 }

@@ -128,3 +128,14 @@ test "the keyboard can trade any two heads, and leaves the others alone" {
   expected.swap(Int(from), Int(to))
   expect heads(tab) == expected and tab.is_focused("{from.title}’s head")
 }
+
+test "a lifted head goes back on Escape or when the focus leaves, and Enter drops it" {
+  (key, lands_at) = each(("escape", 160), ("tab", 160), ("enter", 380))
+  tab = open_tab("/")
+  tab.press_in("Osgood’s head", "up")
+  tab.press("right")
+  expect tab.attribute(css(".target"), "cx") == "380"
+  tab.press(key)
+  wait(1s)
+  expect tab.count(css(".target")) == 0 and heads(tab)[0] == lands_at
+}
