@@ -134,6 +134,11 @@ def a_pause_is_silent():
     assert levels["after"] > 0.01, "the band doesn't come back"
 
 
+def only_the_key_that_is_down_sounds_as_the_first_touch_ends():
+    one_key = listen("firstTouchOnOneKey", seconds=1)
+    assert is_near([listen("firstTouchSliding", seconds=1) / one_key], [1], 0.01), "old sounds pile up"
+
+
 def a_whole_evening_never_clips():
     assert 0.3 < listen("lastNight", seconds=160) < 1, "it's too quiet, or it clips"
 
@@ -145,5 +150,6 @@ if __name__ == "__main__":
     a_key_that_is_struck_twice_stops()
     a_replayed_key_begins_and_ends_on_time()
     a_pause_is_silent()
+    only_the_key_that_is_down_sounds_as_the_first_touch_ends()
     a_voice_fades_down_the_road()
     a_whole_evening_never_clips()

@@ -4,7 +4,7 @@ const samplesPerMs = 32;
 const quantum = 128 / samplesPerMs;  // The audio clock moves in jumps of this much.
 
 let context, rendering, rendered = 0;
-let now = 0, eveningBegan = 0, audioLag = 0, timerDelays = [0];
+let now = 0, eveningBegan = 0, audioLag = 0, timerDelays = [0], isSoundAllowed = true;
 const timers = new Map();
 let timerCount = 0;
 
@@ -19,13 +19,16 @@ window.setTimeout = (run, delay = 0) => {
 
 window.AudioContext = class extends OfflineAudioContext {
   constructor() { super(2, recordedSeconds * 1000 * samplesPerMs, 1000 * samplesPerMs); context = this; }
-  get state() { return "running"; }
+  get state() { return isSoundAllowed ? "running" : "suspended"; }
 };
+
+Object.defineProperty(navigator.userActivation, "isActive", { get: () => isSoundAllowed });
 
 // Lets the page finish whatever it has begun.
 const settle = () => scheduler.postTask(() => {});
 
 async function moveClocksTo(time) {
+  if (!isSoundAllowed) audioLag += Math.max(time - now, 0);
   now = Math.max(now, time);
   const audioTime = Math.floor((now - audioLag) / quantum) * quantum;
   if (audioTime <= rendered) return;
@@ -228,6 +231,28 @@ async function pause() {
 
   return { before: loudness(left, 0, 1000), during: loudness(left, 2300, 200), after: loudness(left, 3000, 1000) };
 }
+
+// A browser allows no sound until the first touch ends. This one ends on L, after whatever came before.
+async function firstTouch(before) {
+  isSoundAllowed = false;
+  const [left] = await record(async () => {
+    await before();
+    sendKey("keydown", "Digit1");
+    sendKey("keydown", "KeyL");
+    await pass(4000 - now);  // The band then has nothing to play for half a second.
+    isSoundAllowed = true;
+    sendKey("keyup", "KeyL");
+    await pass(400);
+  });
+
+  return loudness(left, 0, 400);
+}
+
+const firstTouchOnOneKey = () => firstTouch(() => {});
+
+const firstTouchSliding = () => firstTouch(async () => {
+  for (const letter of "ASDFGHJK") await hold(`Key${letter}`, 300);
+});
 
 async function lastNight() {
   const channels = await record(async () => {
