@@ -3,7 +3,7 @@
 
 The page tests stop at the Speakers port, so this is the only check of what the synth does.
 """
-import functools, http.server, json, os, pathlib, shutil, subprocess, tempfile, threading
+import contextlib, functools, http.server, json, os, pathlib, shutil, subprocess, tempfile, threading
 
 
 class QuietHandler(http.server.SimpleHTTPRequestHandler):
@@ -39,12 +39,18 @@ class Browser:
             if message.get(field) == value:
                 return message
 
+    def evaluate(self, expression):
+        reply = self.call("Runtime.evaluate", expression=expression, awaitPromise=True, returnByValue=True)
+        assert "exceptionDetails" not in reply, reply
+        return reply["result"]["value"]
+
     def close(self):
         self.process.stdin.close()
         self.process.wait(30)
 
 
-def measure(script, expression):
+@contextlib.contextmanager
+def open_page(script):
     handler = functools.partial(QuietHandler, directory=os.environ["SITE"])
     server = http.server.ThreadingHTTPServer(("127.0.0.1", 0), handler)
     threading.Thread(target=server.serve_forever, daemon=True).start()
@@ -54,12 +60,14 @@ def measure(script, expression):
             browser.call("Page.addScriptToEvaluateOnNewDocument", source=script)
             browser.call("Page.navigate", url=f"http://127.0.0.1:{server.server_port}/")
             browser.wait_for("method", "Page.loadEventFired")
-            reply = browser.call(
-                "Runtime.evaluate", expression=expression, awaitPromise=True, returnByValue=True)
+            yield browser
         finally:
             browser.close()
-    assert "exceptionDetails" not in reply, reply
-    return reply["result"]["value"]
+
+
+def measure(script, expression):
+    with open_page(script) as browser:
+        return browser.evaluate(expression)
 
 
 def source(name):
@@ -135,8 +143,31 @@ def a_pause_is_silent():
 
 
 def only_the_key_that_is_down_sounds_as_the_first_touch_ends():
-    one_key = listen("firstTouchOnOneKey", seconds=1)
-    assert is_near([listen("firstTouchSliding", seconds=1) / one_key], [1], 0.01), "old sounds pile up"
+    tap = listen("firstTouchTapping", seconds=1)
+    assert tap > 0.03, "the first tap is silent"
+    for scene in ["firstTouchOnOneKey", "firstTouchSliding", "firstTouchWhilePimSings"]:
+        assert abs(listen(scene, seconds=1) / tap - 1) < 0.01, "old sounds pile up"
+
+
+def the_first_key_click_or_touch_turns_the_sound_on():
+    def key(_):
+        return [("Key", dict(type=kind, code="KeyG", key="g")) for kind in ["keyDown", "keyUp"]]
+
+    def click(point):
+        return [("Mouse", dict(type=kind, button="left", clickCount=1, **point))
+                for kind in ["mousePressed", "mouseReleased"]]
+
+    def touch(point):
+        return [("Touch", dict(type="touchStart", touchPoints=[point])),
+                ("Touch", dict(type="touchEnd", touchPoints=[]))]
+
+    for gesture in [key, click, touch]:
+        with open_page(source("unlock.js")) as browser:
+            point, state = browser.evaluate("getReady()")
+            assert state == "suspended", "this browser doesn't hold the sound back"
+            for device, event in gesture(point):
+                browser.call(f"Input.dispatch{device}Event", **event)
+            assert browser.evaluate("hearsSomething()"), f"a {gesture.__name__} makes no sound"
 
 
 def a_whole_evening_never_clips():
@@ -151,5 +182,6 @@ if __name__ == "__main__":
     a_replayed_key_begins_and_ends_on_time()
     a_pause_is_silent()
     only_the_key_that_is_down_sounds_as_the_first_touch_ends()
+    the_first_key_click_or_touch_turns_the_sound_on()
     a_voice_fades_down_the_road()
     a_whole_evening_never_clips()

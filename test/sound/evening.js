@@ -232,14 +232,15 @@ async function pause() {
   return { before: loudness(left, 0, 1000), during: loudness(left, 2300, 200), after: loudness(left, 3000, 1000) };
 }
 
-// A browser allows no sound until the first touch ends. This one ends on L, after whatever came before.
-async function firstTouch(before) {
+// A browser allows no sound until the first touch ends. This one ends on L, just after a beat, so the
+// band has nothing new to play.
+async function firstTouch(beats, before = () => {}) {
   isSoundAllowed = false;
   const [left] = await record(async () => {
     await before();
     sendKey("keydown", "Digit1");
     sendKey("keydown", "KeyL");
-    await pass(4000 - now);  // The band then has nothing to play for half a second.
+    await pass(beats * bar(92) / 4 + 80 - now);
     isSoundAllowed = true;
     sendKey("keyup", "KeyL");
     await pass(400);
@@ -248,10 +249,16 @@ async function firstTouch(before) {
   return loudness(left, 0, 400);
 }
 
-const firstTouchOnOneKey = () => firstTouch(() => {});
+const firstTouchTapping = () => firstTouch(0);
+const firstTouchOnOneKey = () => firstTouch(6);
 
-const firstTouchSliding = () => firstTouch(async () => {
+const firstTouchSliding = () => firstTouch(6, async () => {
   for (const letter of "ASDFGHJK") await hold(`Key${letter}`, 300);
+});
+
+const firstTouchWhilePimSings = () => firstTouch(20, async () => {
+  sendKey("keydown", "Digit2");
+  await hold("KeyD", 300);
 });
 
 async function lastNight() {

@@ -1,0 +1,29 @@
+// This runs in the page before its own script. It leaves the audio context real, so the browser decides
+// when sound may begin, and taps what goes to the speakers.
+let ear;
+
+const connect = AudioNode.prototype.connect;
+AudioNode.prototype.connect = function (target) {
+  if (target === this.context.destination) connect.call(this, ear = new AnalyserNode(this.context, { fftSize: 32768 }));
+  return connect.call(this, target);
+};
+
+async function becomesTrue(condition) {
+  for (let tries = 0; !condition() && tries < 1000; tries++) await new Promise(done => setTimeout(done, 20));
+  return Boolean(condition());
+}
+
+// Returns the middle of the G key, and the state of the audio before anything has been pressed.
+async function getReady() {
+  await becomesTrue(() => ear);
+  const { x, y, width, height } = document.querySelector(".keys").getBoundingClientRect();
+  return [{ x: x + width / 2, y: y + height / 2 }, ear.context.state];
+}
+
+function hearsSomething() {
+  const samples = new Float32Array(ear.fftSize);
+  return becomesTrue(() => {
+    ear.getFloatTimeDomainData(samples);
+    return samples.some(x => x > 0.03);
+  });
+}
