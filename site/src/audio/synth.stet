@@ -68,6 +68,10 @@ pub fn Tone.release(self, at: F64) {
   if @patch.decay is none { @fade(max(at, @began + shortest_note), @patch.release) }
 }
 
+pub fn Tone.cancel(self) {
+  for source in @sources { source.stop(@began) }
+}
+
 // Silences everything that has been started, by giving later sounds a new way to the room.
 pub fn Synth.hush(edit self) {
   @bus.gain.set_target_at_time(0, @context.current_time, 0.03)

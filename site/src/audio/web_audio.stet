@@ -18,6 +18,7 @@ pub WebAudio is Speakers {
   fn warm_up(self) { start_engine() }
 
   fn play(self, sound: Sound, at: F64, length: F64) {
+    if is_held_back() { return wake() }
     if start(sound, at) is some(tone) { tone.release(audio_time(at + length)) }
   }
 
@@ -43,12 +44,21 @@ fn press(key: Key, sound: Sound, at: F64) {
 
 fn release(key: Key, at: F64) {
   wake()
-  if @held.swap_remove(key) is some(tone) { tone.release(audio_time(at)) }
+  tone = @held.swap_remove(key) else return
+  if is_held_back() { tone.cancel() } else { tone.release(audio_time(at)) }
 }
 
 fn silence() {
   for key in @held.keys() { release(key, 0.0) }
   if edit @engine is some(engine) { engine.hush() }
+}
+
+// The audio clock stands still while the browser allows no sound. So a sound that's over by the
+// time that it does has to be dropped, or they would all be heard at once.
+fn is_held_back() -> Bool {
+  @engine?.context.state != :running
+    and window.navigator.supports("userActivation")
+    and not window.navigator.user_activation.is_active
 }
 
 fn audio_time(at: F64) -> F64 {
