@@ -85,3 +85,12 @@ test "a guest whose lesson is cut short on the bar line still starts from the fi
   dinner.advance()
   expect listen(edit dinner, :strongman, 20) == "15:2O 19:5O"
 }
+
+test "a phrase of four bars gets to its keepsake before its singer leaves" {
+  var dinner = Dinner()
+  teach(edit dinner, :strongman, [0])
+  pass(edit dinner, 8)
+  teach(edit dinner, :seer, [1, 2, 3, 4, 5, 6, 7, 8], gap: 8)
+  serve(edit dinner, courses: 5)
+  expect listen(edit dinner, :seer, 256).contains("128:0O")
+}
