@@ -47,6 +47,11 @@ pub fn sung_by(dinner: Dinner, body: Guest) -> Sung? {
     dinner.memory.loans.has(Loan { head: wearer, lender: sung.note.first_singer })
   }
 
+  // By the time that anyone leaves, each head has been through its whole verse.
+  claim if result is some(sung) and any guest: Guest { dinner.whereabouts(guest) != :seated } {
+    sung.stroke.count >= order.size
+  }
+
   head = dinner.seating.head_on(body)
   whereabouts = dinner.whereabouts(body)
   is_listening = dinner.lesson?.head == head or dinner.lesson?.body == body

@@ -94,3 +94,38 @@ test "a phrase of four bars gets to its keepsake before its singer leaves" {
   serve(edit dinner, courses: 5)
   expect listen(edit dinner, :seer, 256).contains("128:0O")
 }
+
+type NoteCount = Int where 1 <= it <= 16
+type Gap = Int where 1 <= it <= 60
+type Doing = lesson(Guest, NoteCount, Gap) | swap(Guest, Guest)
+type Doings = List<Doing> where it.size <= 8
+
+test "every head sings all its notes at home, before anyone leaves" (doings: Doings) {
+  var dinner = Dinner()
+  for doing in doings {
+    match doing {
+      :lesson(body, count, gap) =>
+        teach(edit dinner, body, List.filled(count, notes.Key(3)), gap: gap)
+      :swap(a, b) => dinner.apply(:trade(a, b), 0)
+    }
+
+    wait_for_landing(edit dinner)
+  }
+
+  serve(edit dinner, courses: 5)
+  var heard = Set<(Guest, Int)>()
+  while Guest.all.all(guest => dinner.whereabouts(guest) == :seated) {
+    // The slowest verse has 32 notes, on a body that plays two in four bars and comes in late.
+    expect dinner.step - dinner.served_at < 65 * 16
+    for guest in Guest.all {
+      if sung_by(dinner, guest) is some(sung) { heard.add((guest, sung.place)) }
+    }
+
+    dinner.advance()
+  }
+
+  for guest in Guest.all {
+    known = dinner.memory.tune(guest) + dinner.memory.keepsakes(guest)
+    for place in 0..known.size { expect heard.has((guest, place)) }
+  }
+}
