@@ -48,9 +48,10 @@ These are proved about the code in site/src/rules, for any sequence of moves.
   bell is always answered then too, and sends every head one place along, or home after dessert, to
   land on a bar line. Heads in the air land where and when they were sent, whatever is done
   meanwhile. No head is ever lost or doubled.
-- **After dessert every head is home,** and nobody can be taught. One guest at most is on the road
-  at a time, their notes are scored softer with each step, and they sing nothing once they've gone.
-  Everyone has gone after sixteen bars.
+- **After dessert every head is home,** and nobody can be taught. Each sings its whole verse before
+  anyone leaves, except in an evening of the first edition. One guest at most is on the road at a
+  time, their notes are scored softer with each step, and they begin none once they've gone. The
+  last has gone ten bars after the first stood up.
 - **A saved evening replays exactly.** Its file reads back as the same evening, and at each point of
   a replay the whole table is as it was at that point of the original.
 
@@ -69,7 +70,7 @@ edition, keys and times when it's read.
   the table is paused, and when the evening ends.
 - **A replay** tells the speakers to begin and end the same sounds, to within a millisecond. That's
   compared for a whole evening, for generated playing, and for one that interrupts another.
-- **First-edition evenings sound as they always have.** Fingerprints pin the step, pitch, length,
+- **Evenings of each edition sound as they always have.** Fingerprints pin the step, pitch, length,
   loudness, voice and body of every note, and the keys' sounds, in last night's dinner and twenty
   unruly ones. They leave out timbre, so the voices can be retuned.
 - **A note is drawn in its first singer's color,** and keeps its pitch. Page tests also read back
@@ -92,6 +93,9 @@ edition, keys and times when it's read.
   time.
 - If a head with a tune lands on the picked neck between lessons, the keys go over to the glasses,
   so that you don't wipe it by accident.
+- After dessert the guests stay for six bars, or until the longest verse has been sung. That's eight
+  or nine bars for most four-bar phrases, and 65 at the very most. An evening that was saved by the
+  page's first edition keeps its six bars, so that it replays exactly.
 - A key that's still down when the last guest has gone, or when a replay ends, is let go for you.
 - A replay has every key, pick, trade and ring. It leaves out pauses, and the path along which you
   dragged a head. Your own evening waits meanwhile.

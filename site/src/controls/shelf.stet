@@ -23,10 +23,10 @@ pub fn save() {
 
   // Saving again, with nothing done in between, only makes the same evening longer.
   same = @newest_first.find_where(
-    ((_, kept)) => kept.evening.cues == evening.cues and kept.evening.tail <= evening.tail
+    ((_, kept)) => kept.evening.is_played_like(evening) and kept.evening.tail <= evening.tail
   )
   id = if same is some(i) { @newest_first[i].0 } else { page.uuid() }
-  @shelf.set(id, Saved { edition: 1, saved_at: Clock.now(), evening })
+  @shelf.set(id, Saved { edition: evening.edition, saved_at: Clock.now(), evening })
   @being_saved = id
 }
 
@@ -41,7 +41,7 @@ task confirm_save {
 
 // Time that has passed since a save is no loss, unless it took in the end of the evening.
 live is_evening_kept = not @shelf.is_unavailable and @shelf.all.any((_, kept) => {
-  kept.evening.cues == session.evening.cues
+  kept.evening.is_played_like(session.evening)
     and (not session.has_ended or kept.evening.tail == session.evening.tail)
 })
 

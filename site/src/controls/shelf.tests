@@ -143,3 +143,29 @@ test "a farewell that was heard after the last save counts as unsaved" {
   tab.reload()
   expect tab.browser_messages().is_empty() == saves_again
 }
+
+test "a saved evening waits for a long verse, unless it's of the first edition" {
+  set_time_limit(120s)
+  tab = open_tab("/")
+  tab.set_frame_rate(1)
+  play(tab, "a3", each_for: 10ms)
+  play(tab, "dfgh", each_for: 2609ms)
+  ring_until_farewell(tab)
+
+  // This is between six and eight bars after the heads have landed.
+  wait(25s)
+  expect tab.count(css(".walker")) == 0
+  press_each(tab, ["Save this evening", "Saved evenings", "Download"])
+  is_old = each(false, true)
+  if is_old {
+    tab.click("Delete")
+    file = tab.downloads()[0].text().replace(`"edition":2`, `"edition":1`)
+    tab.add_file("old.json", "application/json", file)
+    tab.type(css("input[type=file]"), "old.json")
+  }
+
+  tab.click("Replay")
+  wait(70s)
+  expect tab.is_visible("That’s the end of the replay.")
+  expect tab.count(css(".walker")) == if is_old { 1 } else { 0 }
+}

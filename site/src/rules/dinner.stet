@@ -3,6 +3,7 @@
 import json { Json }
 import ./cast { Guest, guest_count }
 import ./courses { Course }
+import ./edition { Edition, latest_edition }
 import ./farewell { Whereabouts }
 import ./lesson { Lesson }
 import ./memory { Loan, Memory, keeps_keepsakes }
@@ -10,13 +11,13 @@ import ./notes { Key, Note }
 import ./pulse { is_beat, steps_per_bar, ticks_per_step }
 import ./rhythm { Rhythm }
 import ./seating { Seating }
+import ./verse
 
 // The fewest steps that heads spend in the air.
 const shortest_trade = 3
 const shortest_sail = 10
 
-// The steps between the heads' coming home and the first guest's leaving.
-const homecoming_steps = 6 * steps_per_bar
+const shortest_homecoming = 6 * steps_per_bar
 
 // A Guest here is a place at the table. With nobody picked, the keys ring the wine glasses.
 pub type Act = pick(Guest) | pick_nobody | press(Key) | release(Key) | trade(Guest, Guest) | ring
@@ -33,6 +34,7 @@ pub data Flight { seating: Seating, course: Course, took_off: Int, lands: Int }
 pub data Body { rhythm: Rhythm = Rhythm {}, since: Int = 0 }
 
 pub type Dinner {
+  pub readonly edition: Edition,
   pub readonly step: Int = 0,
   pub readonly course: Course = :soup,
   pub readonly served_at: Int = 0,
@@ -43,6 +45,8 @@ pub type Dinner {
   pub readonly lesson: Lesson? = none,
   pub readonly held_keys: Set<Key> = Set(),
   bodies: [Body; guest_count] = [Body {}; guest_count],
+  // The steps between the heads' coming home and the first guest's leaving.
+  homecoming: Int = shortest_homecoming,
 }
   // A head that's on another's neck has that loan on record, and so has its keepsake.
   claim every body: Guest {
@@ -64,11 +68,20 @@ pub type Dinner {
   claim every body in @bodies {
     body.rhythm.is_playable() and body.since <= @step + steps_per_bar
   }
+  // Each head has time at home for its whole verse, before anyone leaves.
+  claim @homecoming == 6 * steps_per_bar or (@homecoming > 6 * steps_per_bar and @edition > 1)
+  claim if @course == :farewell and @edition > 1 {
+    every guest: Guest {
+      spec body = @bodies[Int(guest)]
+      @served_at <= body.since and verse_fits(@memory, guest, body, @served_at + @homecoming)
+    }
+  }
 
-pub fn Dinner.new() -> Dinner {
+pub fn Dinner.new(edition: Edition = latest_edition) -> Dinner {
   claim result.memory.played.is_empty() and result.memory.loans.is_empty()
+  claim result.edition == edition
 
-  Dinner {}
+  Dinner { edition }
 }
 
 pub fn Dinner.body(self, guest: Guest) -> read Body { @bodies[Int(guest)] }
@@ -96,12 +109,12 @@ pub fn Dinner.whereabouts(self, guest: Guest) -> Whereabouts {
   claim result == :seated or (@course == :farewell and @seating.head_on(guest) == guest)
 
   if @course != :farewell { return :seated }
-  farewell.whereabouts(guest, @step - @served_at - homecoming_steps)
+  farewell.whereabouts(guest, @step - @served_at - @homecoming)
 }
 
 pub fn Dinner.is_over(self) -> Bool {
-  // The last guest has gone sixteen bars after the heads came home.
-  claim result == (@course == :farewell and @step - @served_at >= 16 * steps_per_bar)
+  // The last guest has gone ten bars after the first stood up.
+  claim result == (@course == :farewell and @step - @served_at >= @homecoming + 10 * steps_per_bar)
 
   Guest.all.all(guest => @whereabouts(guest) == :gone)
 }
@@ -113,7 +126,7 @@ pub proof fn one_on_the_road(dinner: Dinner, a: Guest, b: Guest) {
 pub fn Dinner.apply(edit self, act: Act, offset: Offset) {
   // No act moves a head at once.
   claim identical(@seating, old @seating) and @course == old @course and @step == old @step
-  claim @served_at == old @served_at
+  claim @served_at == old @served_at and @homecoming == old @homecoming and @edition == old @edition
   claim keeps_keepsakes(old @memory, @memory)
   claim every loan: Loan { @memory.loans.has(loan) == (old @memory).loans.has(loan) }
 
@@ -206,6 +219,7 @@ pub fn Dinner.advance(edit self) {
   }
 
   claim @served_at == if @course == old @course { old @served_at } else { @step }
+  claim @edition == old @edition and (@homecoming == old @homecoming or @course != old @course)
 
   claim identical(@memory.played, old @memory.played)
   claim keeps_keepsakes(old @memory, @memory)
@@ -334,7 +348,7 @@ fn Dinner.ring(edit self) {
 
 fn Dinner.land(edit self, flight: Flight) {
   proved require @flight is none and (flight.course != :farewell or flight.seating.is_home())
-  proved require flight.course != :farewell or @picked is none
+  proved require @course != :farewell and (flight.course != :farewell or @picked is none)
 
   is_new_course = flight.course != @course
   for body in Guest.all {
@@ -351,7 +365,54 @@ fn Dinner.land(edit self, flight: Flight) {
     if @picked == body and @lesson is none and not @memory.tune(head).is_empty() { @picked = none }
   }
 
+  if flight.course == :farewell and @edition > 1 {
+    @homecoming = homecoming_steps(@memory, @bodies, @step)
+  }
+
   if is_new_course { @served_at = @step }
   @seating = flight.seating
   @course = flight.course
+}
+
+// Whether the rounds that a body finishes by this step have a stroke for each note of a head's
+// verse.
+spec fn verse_fits(memory: Memory, head: Guest, body: Body, step: Int) -> Bool {
+  (tune, keepsakes) = (memory.tune(head), memory.keepsakes(head))
+  note_count = verse.places(tune.size, keepsakes.size).size
+  if note_count == 0 { return true }
+
+  rhythm = body.rhythm.or_plain(tune.size, keepsakes.size)
+  (step - body.since) / rhythm.round_steps() * rhythm.hits.size >= note_count
+}
+
+// The guests stay for whole bars, until the longest verse has been sung.
+fn homecoming_steps(memory: Memory, bodies: [Body; guest_count], now: Int) -> Int {
+  claim result >= shortest_homecoming
+  claim every guest: Guest { verse_fits(memory, guest, bodies[Int(guest)], now + result) }
+
+  var steps = shortest_homecoming
+  for done, guest in Guest.all {
+    invariant every other: Guest {
+      every stay: Int {
+        if Int(other) < done and stay >= steps {
+          verse_fits(memory, other, bodies[Int(other)], now + stay)
+        }
+      }
+    }
+
+    steps = max(steps, verse_end(memory, guest, bodies[Int(guest)]) - now)
+  }
+
+  pulse.round_up_to_bar(steps)
+}
+
+// The step that ends the round in which a head finishes its verse.
+fn verse_end(memory: Memory, head: Guest, body: Body) -> Int {
+  claim every step: Int { step < result or verse_fits(memory, head, body, step) }
+
+  (tune, keepsakes) = (memory.tune(head), memory.keepsakes(head))
+  note_count = verse.places(tune.size, keepsakes.size).size
+  if note_count == 0 { return body.since }
+
+  body.since + body.rhythm.or_plain(tune.size, keepsakes.size).steps_for(note_count)
 }

@@ -2,12 +2,13 @@
 import json { Json }
 import ./courses { Course }
 import ./dinner { Act, Dinner, Offset }
+import ./edition { Edition, latest_edition }
 
 // `wait` is the number of steps since the cue before.
 pub data Cue { wait: Size, offset: Offset, act: Act }
 
-// `tail` is the number of steps since the last cue.
-pub data Evening { cues: List<Cue>, tail: Size }
+// `tail` is the number of steps since the last cue. The first edition's evenings didn't name it.
+pub data Evening { edition: Edition = 1, cues: List<Cue>, tail: Size }
 pub Evening is Json
 
 // The last course that was rung for.
@@ -17,19 +18,26 @@ pub fn Evening.last_course(self) -> Course {
 
 pub fn Evening.note_count(self) -> Int { @cues.count(cue => cue.act is :press(_)) }
 
+// Whether the two differ at most in how long they go on.
+pub fn Evening.is_played_like(self, other: Evening) -> Bool {
+  @edition == other.edition and @cues == other.cues
+}
+
 // A dinner together with the evening that led to it. Playing live and replaying both go through
 // this, so a dinner can't change in any way that isn't written down.
 pub type Recording { pub readonly dinner: Dinner, pub readonly evening: Evening }
   claim identical(@dinner, outcome(@evening))
 
-pub fn Recording.new() -> Recording {
+pub fn Recording.new(edition: Edition = latest_edition) -> Recording {
   claim result.evening.cues.is_empty() and result.evening.tail == 0
+  claim result.evening.edition == edition
 
-  Recording { dinner: Dinner(), evening: Evening { cues: [], tail: 0 } }
+  Recording { dinner: Dinner(edition: edition), evening: Evening { edition, cues: [], tail: 0 } }
 }
 
 pub fn Recording.advance(edit self) {
   claim @evening.cues == old @evening.cues and @evening.tail == old @evening.tail + 1
+  claim @evening.edition == old @evening.edition
 
   @dinner = after_step(@dinner)
   @evening.tail += 1
@@ -37,7 +45,7 @@ pub fn Recording.advance(edit self) {
 
 pub fn Recording.apply(edit self, act: Act, offset: Offset) {
   claim @evening.cues == old @evening.cues + [Cue { wait: old @evening.tail, offset, act }]
-  claim @evening.tail == 0
+  claim @evening.tail == 0 and @evening.edition == old @evening.edition
 
   @dinner = after_act(@dinner, act, offset)
   @evening.cues.push(Cue { wait: @evening.tail, offset, act })
@@ -46,12 +54,12 @@ pub fn Recording.apply(edit self, act: Act, offset: Offset) {
 
 // The one dinner that an evening leads to.
 pub spec fn outcome(evening: Evening) -> Dinner {
-  after_steps(after_cues(evening.cues), evening.tail)
+  after_steps(after_cues(evening.edition, evening.cues), evening.tail)
 }
 
-spec fn after_cues(cues: [Cue]) -> Dinner {
-  cue = cues.last() else return Dinner()
-  after_act(after_steps(after_cues(cues[..cues.size - 1]), cue.wait), cue.act, cue.offset)
+spec fn after_cues(edition: Edition, cues: [Cue]) -> Dinner {
+  cue = cues.last() else return Dinner(edition: edition)
+  after_act(after_steps(after_cues(edition, cues[..cues.size - 1]), cue.wait), cue.act, cue.offset)
 }
 
 spec fn after_steps(start: Dinner, steps: Int) -> Dinner {

@@ -1,6 +1,7 @@
 // These are fingerprints, and weren't worked out by hand. If a change to the rules alters one, then
-// people's saved evenings have changed too. See Edition, in saved.stet.
+// people's saved evenings have changed too. See edition.stet.
 import ./dinner { Act, Offset }
+import ./edition { Edition }
 import ./evening { Cue }
 import ./fingerprinting { Fingerprint }
 import ./replay { Replay }
@@ -20,8 +21,8 @@ fn fingerprint_of(script: Evening) -> Int {
   heard.value
 }
 
-test "an evening of the first edition sounds as it always has" {
-  expect fingerprint_of(evening()) == 467_970_629
+test "last night's dinner sounds as it always has, in either edition" {
+  expect fingerprint_of(Evening { ..evening(), edition: each(1, 2) }) == 467_970_629
 }
 
 // This has its own arithmetic, so that no change to a library can alter the evenings.
@@ -56,8 +57,12 @@ fn unruly_evening(edit seed: Int) -> Evening {
   Evening { cues, tail: 64 }
 }
 
-test "twenty unruly evenings of the first edition sound as they always have" {
+test "twenty unruly evenings of each edition sound as they always have" {
+  (edition, fingerprint) = each((Edition(1), 146_952_656), (Edition(2), 354_895_732))
   var seed = 1, heard = Fingerprint {}
-  for _ in 0..20 { heard.add([fingerprint_of(unruly_evening(edit seed))]) }
-  expect heard.value == 146_952_656
+  for _ in 0..20 {
+    heard.add([fingerprint_of(Evening { ..unruly_evening(edit seed), edition })])
+  }
+
+  expect heard.value == fingerprint
 }

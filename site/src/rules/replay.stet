@@ -3,6 +3,7 @@ import ./evening { Cue, Evening, Recording, outcome }
 
 pub type Replay { pub readonly script: Evening, pub readonly so_far: Recording }
   // What has been replayed is always the script's beginning, cue for cue and step for step.
+  claim @so_far.evening.edition == @script.edition
   claim @so_far.evening.cues.size <= @script.cues.size
   claim @so_far.evening.cues == @script.cues[..@so_far.evening.cues.size]
   claim @so_far.evening.tail
@@ -11,7 +12,8 @@ pub type Replay { pub readonly script: Evening, pub readonly so_far: Recording }
 pub fn Replay.new(take script: Evening) -> Replay {
   claim result.script == script
 
-  Replay { script, so_far: Recording() }
+  so_far = Recording(edition: script.edition)
+  Replay { script, so_far }
 }
 
 // The cue that comes before the next step, if there is one.

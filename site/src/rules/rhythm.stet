@@ -24,6 +24,12 @@ pub fn Rhythm.plain(hit_count: Size) -> Rhythm {
   Rhythm { hits: List.filled_by(hit_count, i => Hit { onset: i * steps_per_beat, length: 3 }) }
 }
 
+// Plain time has a hit for each note of the head's tune, or else for each of its keepsakes.
+pub fn Rhythm.or_plain(self, tune_size: Size, keepsake_count: Size) -> Rhythm {
+  if not @hits.is_empty() { return self }
+  Rhythm.plain(if tune_size == 0 { keepsake_count } else { tune_size })
+}
+
 // A round lasts for whole bars, which keeps all the guests in time with each other.
 pub fn Rhythm.round_steps(self) -> Int {
   claim result > 0 and pulse.is_bar_line(result)
@@ -32,6 +38,16 @@ pub fn Rhythm.round_steps(self) -> Int {
   }
 
   round_up_to_bar(max(@hits.last()?.onset else 0, 0) + 1)
+}
+
+// The length of the fewest rounds that have this many strokes.
+pub fn Rhythm.steps_for(self, strokes: Size) -> Int {
+  require not @hits.is_empty()
+  claim every elapsed: Int {
+    if elapsed >= result { elapsed / @round_steps() * @hits.size >= strokes }
+  }
+
+  strokes.ceil_div(@hits.size) * @round_steps()
 }
 
 // What the body plays this many steps after it began, if anything.

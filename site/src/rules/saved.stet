@@ -1,12 +1,12 @@
 // An evening as it's kept, in the browser or in a file.
 import json { Json }
+import ./edition { Edition }
 import ./evening { Evening }
 
-// An evening replays exactly only under the rules that it was played by. A change to those needs a
-// new edition, so that an older page refuses the evening and doesn't play it wrongly.
-pub type Edition = Int where it == 1
-
+// The edition is repeated here, since this is where a page of the first edition looks for it.
 pub data Saved { edition: Edition, saved_at: Moment, evening: Evening }
+  where edition == evening.edition
+
 pub Saved is Json
 
 pub fn Saved.to_file(self) -> Text {

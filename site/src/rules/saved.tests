@@ -26,3 +26,13 @@ test "a file of the first edition still names the same acts and guests" {
     .replace(`"wait":0,"offset":0`, `"wait":5,"offset":-100`)
   expect from_file(file)?.evening == Evening { cues: [Cue { wait: 5, offset: -100, act }], tail: 3 }
 }
+
+test "a file is read as the edition that it names, if this page knows it" {
+  (named, read_as) = each((1, some(1)), (2, some(2)), (3, none))
+  file = one_note
+    .replace(`"edition":1`, `"edition":` + "{named}")
+    .replace(`"tail":3`, `"tail":3,"edition":` + "{named}")
+  expect from_file(file).map(kept => Int(kept.evening.edition)) == read_as
+}
+
+expect from_file(one_note)?.evening.edition == 1

@@ -48,7 +48,8 @@ pub fn sung_by(dinner: Dinner, body: Guest) -> Sung? {
   }
 
   // By the time that anyone leaves, each head has been through its whole verse.
-  claim if result is some(sung) and any guest: Guest { dinner.whereabouts(guest) != :seated } {
+  spec has_anyone_left = any guest: Guest { dinner.whereabouts(guest) != :seated }
+  claim if dinner.edition > 1 and has_anyone_left and result is some(sung) {
     sung.stroke.count >= order.size
   }
 
@@ -63,8 +64,7 @@ pub fn sung_by(dinner: Dinner, body: Guest) -> Sung? {
   if places.is_empty() { return none }
 
   learned = dinner.body(body)
-  plain_hits = if tune.is_empty() { keepsakes.size } else { tune.size }
-  rhythm = if learned.rhythm.hits.is_empty() { Rhythm.plain(plain_hits) } else { learned.rhythm }
+  rhythm = learned.rhythm.or_plain(tune.size, keepsakes.size)
   stroke = try rhythm.stroke_at(dinner.step - learned.since)
   place = places[stroke.count % places.size]
   note = if place < tune.size { tune[place] } else { keepsakes[place - tune.size] }

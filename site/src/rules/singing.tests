@@ -92,7 +92,8 @@ test "a phrase of four bars gets to its keepsake before its singer leaves" {
   pass(edit dinner, 8)
   teach(edit dinner, :seer, [1, 2, 3, 4, 5, 6, 7, 8], gap: 8)
   serve(edit dinner, courses: 5)
-  expect listen(edit dinner, :seer, 256).contains("128:0O")
+  expect listen(edit dinner, :seer, 144).contains("128:0O")
+  expect dinner.whereabouts(:seer) == :walking(0)
 }
 
 type NoteCount = Int where 1 <= it <= 16

@@ -1,0 +1,7 @@
+// An evening replays exactly only under the rules that it was played by. A change to those needs a
+// new edition, so that an old evening keeps its rules, and an older page refuses a new evening.
+//
+// In the first edition, guests begin to leave after six bars, even if a verse is unfinished.
+pub const latest_edition = 2
+
+pub type Edition = Int where 1 <= it <= latest_edition
