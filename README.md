@@ -33,8 +33,8 @@ These are proved about the code in site/src/rules, for any sequence of moves.
   press of that key while its first singer was listening, and still names that singer. A listening
   head takes down every key, in order, until the phrase is full.
 - **Heads keep their tunes, and bodies their rhythms.** Only keys that are played to that head or
-  that body change them, and no trade, course or other guest's lesson does. The keys never pass by
-  themselves to a head that has a tune.
+  that body change them, and no trade, course or other guest's lesson does. The keys go to the guest
+  that you pick, and never pass by themselves to a head that has a tune.
 - **A head keeps one note from each guest whose neck it borrows,** as soon as that guest has a tune.
   It never loses or exchanges that keepsake, and gets none from a neck that it hasn't been on. The
   list that it sings from has each of its keepsakes once, and nothing else.
@@ -53,7 +53,8 @@ These are proved about the code in site/src/rules, for any sequence of moves.
   time, their notes are scored softer with each step, and they begin none once they've gone. The
   last has gone ten bars after the first stood up.
 - **A saved evening replays exactly.** Its file reads back as the same evening, and at each point of
-  a replay the whole table is as it was at that point of the original.
+  a replay the whole table is as it was at that point of the original. A replay begins at the
+  beginning, and skips no move or step.
 
 The proofs begin at a move and end at the score, and count time in steps. They don't cover the keys,
 the clock, the speakers, the drawing or the browser's storage. They take the length of a beat, the

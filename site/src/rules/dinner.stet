@@ -137,6 +137,15 @@ pub fn Dinner.apply(edit self, act: Act, offset: Offset) {
     }
   }
 
+  // The keys go to the place that's picked, and stay there until another pick or the last bell.
+  claim if @is_closing() or act == :pick_nobody {
+    @listener() is none
+  } else if act is :pick(body) {
+    @picked == body and @listener() == @seating.head_on(body)
+  } else {
+    @picked == old @picked and @listener() == (old self).listener()
+  }
+
   // A tune survives everything but a key that's played to its own head, and a rhythm everything but
   // one that's played to its own body.
   claim every head: Guest {

@@ -11,6 +11,7 @@ pub type Replay { pub readonly script: Evening, pub readonly so_far: Recording }
 
 pub fn Replay.new(take script: Evening) -> Replay {
   claim result.script == script
+  claim result.so_far.evening.cues.is_empty() and result.so_far.evening.tail == 0
 
   so_far = Recording(edition: script.edition)
   Replay { script, so_far }
@@ -32,6 +33,14 @@ pub fn Replay.is_finished(self) -> Bool {
 pub fn Replay.advance(edit self) {
   claim @script == old @script
   claim old @is_finished() or @so_far.evening != old @so_far.evening
+
+  // It never skips anything, which would then go unheard.
+  spec before = old @so_far.evening
+  claim old @is_finished()
+    or (@so_far.evening.cues.size == before.cues.size + 1
+      and @so_far.evening.tail == 0
+      and @script.cues[before.cues.size].wait == before.tail)
+    or (@so_far.evening.cues.size == before.cues.size and @so_far.evening.tail == before.tail + 1)
 
   if @due_cue() is some(cue) {
     @so_far.apply(cue.act, cue.offset)
