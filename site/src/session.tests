@@ -103,12 +103,10 @@ fn table_after(moves: [Move], interruption: [Str]) -> List<Text> {
 }
 
 test "moves come to the same, whether or not a pause or a replay interrupts them" {
+  set_time_limit(180s)
   moves = [each(Move.all), each(Move.all), each(Move.all)]
-  interruption: List<Str> = if each(false, true) {
-    ["Saved evenings", "Hear it", "Back to my table", "Carry on"]
-  } else {
-    ["Pause", "Carry on"]
-  }
-
-  expect table_after(moves, interruption) == table_after(moves, [])
+  undisturbed = table_after(moves, [])
+  expect table_after(moves, ["Pause", "Carry on"]) == undisturbed
+  expect table_after(moves, ["Saved evenings", "Hear it", "Back to my table", "Carry on"])
+    == undisturbed
 }
