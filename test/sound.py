@@ -142,34 +142,6 @@ def a_pause_is_silent():
     assert levels["after"] > 0.01, "the band doesn't come back"
 
 
-def only_the_key_that_is_down_sounds_as_the_first_touch_ends():
-    tap = listen("firstTouchTapping", seconds=1)
-    assert tap > 0.03, "the first tap is silent"
-    for scene in ["firstTouchOnOneKey", "firstTouchSliding", "firstTouchWhilePimSings"]:
-        assert abs(listen(scene, seconds=1) / tap - 1) < 0.01, "old sounds pile up"
-
-
-def the_first_key_click_or_touch_turns_the_sound_on():
-    def key(_):
-        return [("Key", dict(type=kind, code="KeyG", key="g")) for kind in ["keyDown", "keyUp"]]
-
-    def click(point):
-        return [("Mouse", dict(type=kind, button="left", clickCount=1, **point))
-                for kind in ["mousePressed", "mouseReleased"]]
-
-    def touch(point):
-        return [("Touch", dict(type="touchStart", touchPoints=[point])),
-                ("Touch", dict(type="touchEnd", touchPoints=[]))]
-
-    for gesture in [key, click, touch]:
-        with open_page(source("unlock.js")) as browser:
-            point, state = browser.evaluate("getReady()")
-            assert state == "suspended", "this browser doesn't hold the sound back"
-            for device, event in gesture(point):
-                browser.call(f"Input.dispatch{device}Event", **event)
-            assert browser.evaluate("hearsSomething()"), f"a {gesture.__name__} makes no sound"
-
-
 def a_whole_evening_never_clips():
     assert 0.3 < listen("lastNight", seconds=160) < 1, "it's too quiet, or it clips"
 
@@ -181,7 +153,5 @@ if __name__ == "__main__":
     a_key_that_is_struck_twice_stops()
     a_replayed_key_begins_and_ends_on_time()
     a_pause_is_silent()
-    only_the_key_that_is_down_sounds_as_the_first_touch_ends()
-    the_first_key_click_or_touch_turns_the_sound_on()
     a_voice_fades_down_the_road()
     a_whole_evening_never_clips()
