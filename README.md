@@ -76,11 +76,16 @@ edition, keys and times when it's read.
   unruly ones. They leave out timbre, so the voices can be retuned.
 - **A note is drawn in its first singer's color,** and keeps its pitch. Page tests also read back
   the banners and place cards, and try dragging, and saving on a device that's full.
+- **The browser asks before you leave** just when some playing would be lost.
+- **The keyboard can make every trade,** and a pause or a replay doesn't change how trades and rings
+  come out.
 - **The real sound.** test/sound.py renders the page's audio in Chromium and measures the samples.
   One note from each voice is in tune and prompt. A sung note falls on its step and lasts as long as
   it should, even if timers are late or the audio device loses time. A voice fades evenly down the
   road, a pause is silent, and last night's dinner never clips. Nothing checks that the voices are
-  pleasant, or that a browser lets the first one through, and nobody has yet listened to them.
+  pleasant, and nobody has yet listened to them.
+- **The first sound.** test/first_sound.py checks that a key, a click or a touch turns the sound on
+  in Chromium, and that nothing piles up until then.
 
 ## Choices where the brief is silent
 
@@ -98,8 +103,10 @@ edition, keys and times when it's read.
   or nine bars for most four-bar phrases, and 65 at the very most. An evening that was saved by the
   page's first edition keeps its six bars, so that it replays exactly.
 - A key that's still down when the last guest has gone, or when a replay ends, is let go for you.
-- A replay has every key, pick, trade and ring. It leaves out pauses, and the path along which you
-  dragged a head. Your own evening waits meanwhile.
+- A replay has every key, pick, trade and ring. It leaves out pauses, stalls of the browser, and the
+  path along which you dragged a head. Your own evening waits meanwhile.
+- A pause cuts off the notes that are sounding, and those due within a fifth of a second.
+- A browser allows no sound until the first touch has ended, so only that touch's last key is heard.
 
 ## The code
 
