@@ -3,5 +3,5 @@ rect { fill: transparent; stroke: none; outline: none; cursor: pointer; -webkit-
 .grip:active { cursor: grabbing; }
 .grip:focus-visible { stroke: var(--ink); stroke-dasharray: 2 8; }
 
-.hint { display: none; font-size: 20px; font-weight: bold; text-anchor: middle; fill: var(--ink); stroke: var(--cream); stroke-width: 8; paint-order: stroke; pointer-events: none; }
-.grip:focus-visible + .hint { display: block; }
+.hint { opacity: 0; font-size: 20px; font-weight: bold; text-anchor: middle; fill: var(--ink); stroke: var(--cream); stroke-width: 8; paint-order: stroke; pointer-events: none; }
+.grip:focus-visible + .hint { opacity: 1; }
