@@ -74,9 +74,9 @@ def source(name):
     return (pathlib.Path(__file__).parent / "sound" / name).read_text()
 
 
-def listen(scene, seconds):
+def listen(scene, *arguments, seconds):
     """Runs one of evening.js's scenes, with room to record this much."""
-    heard = measure(f"const recordedSeconds = {seconds};\n{source('evening.js')}", f"{scene}()")
+    heard = measure(f"const recordedSeconds = {seconds};\n{source('evening.js')}", f"{scene}(...{list(arguments)})")
     print(scene, heard)
     return heard
 

@@ -194,9 +194,19 @@ async function strikeTwice() {
   return { held: loudness(voices, 300, 100), released: loudness(voices, 2200, 100) };
 }
 
+const courses = [["fish", 92], ["roast", 104], ["cheese", 116], ["dessert", 132], ["road home", 80]];
+const coursesLength = courses.reduce((time, [, tempo]) => time + bar(tempo), 0);
+
+// This begins on a bar line, and gives each course one bar.
+async function ringUntilFarewell() {
+  for (const [next, tempo] of courses) {
+    await click(`Ring for the ${next}`);
+    await pass(bar(tempo));
+  }
+}
+
 // Hélas learns a note on each beat. He leaves last, so he sings alone for two bars on the road.
 async function walkAway() {
-  const courses = [["fish", 92], ["roast", 104], ["cheese", 116], ["dessert", 132], ["road home", 80]];
   const voices = await recordVoices(async play => {
     sendKey("keydown", "Digit4");
     for (let beat = 0; beat < 4; beat++) {
@@ -204,16 +214,29 @@ async function walkAway() {
       await pass(bar(92) * 3 / 16);
     }
 
-    for (const [next, tempo] of courses) {
-      await click(`Ring for the ${next}`);
-      await pass(bar(tempo));
-    }
-
+    await ringUntilFarewell();
     await pass(16 * bar(76));
   });
 
-  const setsOff = courses.reduce((time, [, tempo]) => time + bar(tempo), bar(92)) + 14 * bar(76);
+  const setsOff = bar(92) + coursesLength + 14 * bar(76);
   return Array.from({ length: 9 }, (_, beat) => loudness(voices, setsOff + beat * bar(76) / 4, 130));
+}
+
+// A guest learns one note that's held for a bar, from this many beats into it, and is the `turn`th to
+// leave. Gives the level at each step of the road and a bar beyond, as a share of that at the table.
+async function holdOnTheRoad(digit, turn, beats) {
+  const voices = await recordVoices(async play => {
+    sendKey("keydown", `Digit${digit}`);
+    await pass(beats * bar(92) / 4);
+    await play("KeyJ", bar(92));
+    await pass((4 - beats) * bar(92) / 4);
+    await ringUntilFarewell();
+    await pass((8 + 2 * turn) * bar(76));
+  });
+
+  const setsOff = 2 * bar(92) + coursesLength + (4 + 2 * turn) * bar(76);
+  const level = step => loudness(voices, setsOff + step * bar(76) / 16 + 40, 150);
+  return Array.from({ length: 48 }, (_, step) => level(step) / level(step % 16 - 16));
 }
 
 // The table is paused with a key down and the bell ringing, and then carries on.
