@@ -6,14 +6,16 @@ sys.dont_write_bytecode = True  # The import would otherwise leave a cache in te
 from sound import is_near, listen
 
 
-def vespers_whole_note_fades_and_goes_with_her():
-    for beats in [0, 3]:
-        shares = listen("holdOnTheRoad", 3, 1, beats, seconds=107)
+def a_whole_note_fades_at_each_step_and_goes_with_its_guest(digit, turn, beats):
+    shares = listen("holdOnTheRoad", digit, turn, beats, seconds=95 + 12 * turn)
 
-        # These steps are in the middle of a bar, where the others aren't singing their keepsakes.
-        assert is_near([shares[8], shares[24]], [0.75, 0.25], 0.03), "it doesn't fade"
-        assert shares[40] < 0.01, "it goes on after she has gone"
+    # The others sing their keepsakes as each bar begins, so those steps are left out.
+    road = [step for step in range(32) if step % 16 > 5]
+    assert is_near([shares[step] for step in road], [1 - step / 32 for step in road], 0.03), "it doesn't fade"
+    assert max(shares[40:]) < 0.01, "it goes on after its guest has gone"
 
 
 if __name__ == "__main__":
-    vespers_whole_note_fades_and_goes_with_her()
+    # Vesper is the first to leave, and Hélas the last.
+    for digit, turn, beats in [(3, 1, 0), (3, 1, 3), (4, 5, 2)]:
+        a_whole_note_fades_at_each_step_and_goes_with_its_guest(digit, turn, beats)

@@ -2,6 +2,7 @@
 // calls these functions, which are here for their claims.
 import ./cast { Guest }
 import ./dinner { Act, Dinner, Offset }
+import ./score
 
 pub type Event = step | act(Act, Offset)
 
@@ -45,6 +46,24 @@ pub fn without_teaching(start: Dinner, events: [Event], head: Guest, body: Guest
     happen(edit dinner, event)
   }
 
+  dinner
+}
+
+// The table after the events, once the heads have come home.
+pub fn down_the_road(start: Dinner, events: [Event]) -> Dinner {
+  require start.course == :farewell and start.edition >= 2
+
+  // A note that's still held is as loud as one that its guest would begin now, and so is silent once
+  // they've gone.
+  spec elapsed = result.step - start.step
+  claim every sound in score.at_step(start) {
+    if sound.instrument is :voice(_, body) and elapsed < sound.steps {
+      sound.loudness_after(elapsed) == result.whereabouts(body).loudness()
+    }
+  }
+
+  var dinner = start
+  for event in events { happen(edit dinner, event) }
   dinner
 }
 

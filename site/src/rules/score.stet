@@ -20,6 +20,9 @@ pub type Instrument =
 // The pitch is a MIDI number, and the loudness is a percentage.
 pub data Sound { instrument: Instrument, pitch: Int, steps: Int = 1, loudness: Int = 100 }
 
+// How loud a sound is this many steps after it began, if it lasts that long.
+pub fn Sound.loudness_after(self, _steps: Int) -> Int { @loudness }
+
 pub const bell = Sound { instrument: :bell, pitch: 91 }
 pub const cork = Sound { instrument: :cork, pitch: 72 }
 

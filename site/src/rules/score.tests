@@ -29,3 +29,27 @@ test "the evening ends on a C major chord from the glasses" {
   pass(edit dinner, 256)
   expect at_step(dinner).map(sound => sound.pitch) == [60, 67, 72, 76]
 }
+
+type Steps = Int where 1 <= it <= 20
+type Phrase = List<Key> where 1 <= it.size <= 3
+
+test "at each step, every note that's sounding is as loud as its guest is near" (
+  pupil: Guest,
+  delay: Steps,
+  phrase: Phrase,
+  length: Steps,
+) {
+  var dinner = Dinner(), sounding = List<(Int, Sound)>()
+  pass(edit dinner, delay)
+  teach(edit dinner, pupil, phrase, gap: length)
+  while not dinner.is_over() {
+    dinner.apply(:ring, 0)
+    dinner.advance()
+    for sound in at_step(dinner) { sounding.push((dinner.step, sound)) }
+    sounding.retain(((began, sound)) => dinner.step < began + sound.steps)
+    for (began, sound) in sounding {
+      :voice(_, body) = sound.instrument else continue
+      expect sound.loudness_after(dinner.step - began) == dinner.whereabouts(body).loudness()
+    }
+  }
+}
