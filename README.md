@@ -52,6 +52,9 @@ These are proved about the code in site/src/rules, for any sequence of moves.
   anyone leaves, except in an evening of the first edition. One guest at most is on the road at a
   time, their notes are scored softer with each step, and they begin none once they've gone. The
   last has gone ten bars after the first stood up.
+- **A held note fades with its guest.** Once the heads are home, a note that's begun at the table or
+  on the road is scored at each step as loud as a new one would be, and as silent once its guest has
+  gone. Evenings of the first two editions are left as they were.
 - **A saved evening replays exactly.** Its file reads back as the same evening, and at each point of
   a replay the whole table is as it was at that point of the original. A replay begins at the
   beginning, and skips no move or step.
@@ -82,8 +85,9 @@ edition, keys and times when it's read.
 - **The real sound.** test/sound.py renders the page's audio in Chromium and measures the samples.
   One note from each voice is in tune and prompt. A sung note falls on its step and lasts as long as
   it should, even if timers are late or the audio device loses time. A voice fades evenly down the
-  road, a pause is silent, and last night's dinner never clips. Nothing checks that the voices are
-  pleasant, and nobody has yet listened to them.
+  road, a pause is silent, and last night's dinner never clips. test/held_note.py hears a whole note
+  fade, and go with its guest. Nothing checks that the voices are pleasant, and nobody has yet
+  listened to them.
 - **The first sound.** test/first_sound.py checks that a key, a click or a touch turns the sound on
   in Chromium, and that nothing piles up until then.
 
@@ -102,6 +106,8 @@ edition, keys and times when it's read.
 - After dessert the guests stay for six bars, or until the longest verse has been sung. That's eight
   or nine bars for most four-bar phrases, and 65 at the very most. An evening that was saved by the
   page's first edition keeps its six bars, so that it replays exactly.
+- Held notes fade in last night's dinner too, since it shows today's rules. A key that you hold
+  yourself doesn't fade, and nor does a chord of the band's.
 - A key that's still down when the last guest has gone, or when a replay ends, is let go for you.
 - A replay has every key, pick, trade and ring. It leaves out pauses, stalls of the browser, and the
   path along which you dragged a head. Your own evening waits meanwhile.

@@ -11,7 +11,8 @@ def a_whole_note_fades_at_each_step_and_goes_with_its_guest(digit, turn, beats):
 
     # The others sing their keepsakes as each bar begins, so those steps are left out.
     road = [step for step in range(32) if step % 16 > 5]
-    assert is_near([shares[step] for step in road], [1 - step / 32 for step in road], 0.03), "it doesn't fade"
+    percents = [100 - 100 * step // 32 for step in road]
+    assert is_near([100 * shares[step] for step in road], percents, 3), "it doesn't fade"
     assert max(shares[40:]) < 0.01, "it goes on after its guest has gone"
 
 

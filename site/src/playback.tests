@@ -3,8 +3,11 @@ import test_tabs { BrowserTab, css, open_tab, wait }
 import ./audio/speakers { Speakers }
 import ./listening { SilentSpeakers, keys_let_go, play }
 import ./rules/cast { Guest }
+import ./rules/evening { Evening }
 import ./rules/fingerprinting { Fingerprint }
+import ./rules/last_night
 import ./rules/notes { Key }
+import ./rules/saved { Saved }
 import ./rules/score { Sound }
 
 with test_tabs, Speakers = SilentSpeakers {}
@@ -201,7 +204,12 @@ test "leaving a replay silences it, even with one of its keys down" {
 test "the page plays an evening of the first edition as it always has" {
   set_time_limit(120s)
   tab = open_table()
-  tab.click("Hear last night’s dinner")
+  evening = Evening { ..last_night.evening(), edition: 1 }
+  file = Saved { edition: 1, saved_at: Clock.now(), evening }.to_file()
+  tab.click("Saved evenings")
+  tab.add_file("old.json", "application/json", file)
+  tab.type(css("input[type=file]"), "old.json")
+  tab.click("Replay")
   wait(3m)
   var heard = Fingerprint {}
   for (signal, at) in signals_since(0) {

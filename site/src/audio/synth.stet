@@ -2,6 +2,7 @@
 import browser
 import random
 import ./patches { Patch }
+import ../rules/courses { Course }
 import ../rules/score { Sound }
 
 // The quickest tap on a key is still held for long enough to be heard.
@@ -9,6 +10,9 @@ const shortest_note = 0.09
 
 // A sound that's dying away can't be heard after this many of its time constants.
 const tail_length = 8.0
+
+// The time constant of a change in a held note's loudness, which would click if it were sudden.
+const glide = 0.01
 
 pub type Synth {
   pub readonly context: AudioContext,
@@ -40,17 +44,28 @@ pub fn Synth.start(edit self, sound: Sound, at: F64) -> Tone {
   nearness = F64(sound.loudness) / 100.0
 
   volume = GainNode(@context, gain: 0)
-  volume.gain.set_target_at_time(patch.level * nearness, at, patch.attack)
-  volume.connect(StereoPannerNode(@context, pan: patch.pan * nearness)).connect(@bus)
+  volume.gain.set_target_at_time(patch.level, at, patch.attack)
+  distance = GainNode(@context, gain: nearness)
+  side = StereoPannerNode(@context, pan: patch.pan * nearness)
+  volume.connect(distance).connect(side).connect(@bus)
 
-  // This is the mouth opening. Distance keeps it dull, as well as quiet.
+  // This is the mouth opening.
   mouth = BiquadFilterNode(@context, type: :lowpass, frequency: frequency * 1.5)
-  mouth.frequency.set_target_at_time(
-    frequency * 1.5 + 6000.0 * nearness * nearness,
-    at,
-    patch.opening * 3.0,
-  )
+  mouth.frequency.set_target_at_time(brightness(frequency, nearness), at, patch.opening * 3.0)
   mouth.connect(volume)
+
+  // A held note follows its guest down the road, which is walked at the farewell's tempo.
+  for step in 1..sound.fade.size {
+    time = at + F64(step) * Course.farewell.step_ms() / 1000.0
+    nearness_then = F64(sound.loudness_after(step)) / 100.0
+    distance.gain.set_target_at_time(nearness_then, time, glide)
+    side.pan.set_target_at_time(patch.pan * nearness_then, time, glide)
+    mouth.frequency.set_target_at_time(
+      brightness(frequency, nearness_then),
+      time,
+      patch.opening * 3.0,
+    )
+  }
 
   reed = OscillatorNode(@context, frequency: frequency, periodic_wave: @wave(patch.harmonics))
   reed.detune.set_value_at_time(patch.scoop, at).set_target_at_time(0, at, patch.opening)
@@ -62,6 +77,11 @@ pub fn Synth.start(edit self, sound: Sound, at: F64) -> Tone {
   if patch.breath > 0.0 { tone.sources.push(@breath(patch, mouth, at)) }
   if patch.decay is some(decay) { tone.fade(at + 4.0 * patch.attack, decay) }
   tone
+}
+
+// Distance keeps a sound dull, as well as quiet.
+fn brightness(frequency: F64, nearness: F64) -> F64 {
+  frequency * 1.5 + 6000.0 * nearness * nearness
 }
 
 pub fn Tone.release(self, at: F64) {

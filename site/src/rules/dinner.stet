@@ -46,7 +46,7 @@ pub type Dinner {
   pub readonly held_keys: Set<Key> = Set(),
   bodies: [Body; guest_count] = [Body {}; guest_count],
   // The steps between the heads' coming home and the first guest's leaving.
-  homecoming: Int = shortest_homecoming,
+  pub readonly homecoming: Int = shortest_homecoming,
 }
   // A head that's on another's neck has that loan on record, and so has its keepsake.
   claim every body: Guest {
@@ -108,8 +108,13 @@ pub fn Dinner.whereabouts(self, guest: Guest) -> Whereabouts {
   // Nobody leaves with another's head.
   claim result == :seated or (@course == :farewell and @seating.head_on(guest) == guest)
 
+  @whereabouts_after(guest, 0)
+}
+
+// Where a guest will be after more steps of this course.
+pub fn Dinner.whereabouts_after(self, guest: Guest, steps: Int) -> Whereabouts {
   if @course != :farewell { return :seated }
-  farewell.whereabouts(guest, @step - @served_at - @homecoming)
+  farewell.whereabouts(guest, @step + steps - @served_at - @homecoming)
 }
 
 pub fn Dinner.is_over(self) -> Bool {

@@ -2,6 +2,7 @@
 // new edition, so that an old evening keeps its rules, and an older page refuses a new evening.
 //
 // In the first edition, guests begin to leave after six bars, even if a verse is unfinished.
-pub const latest_edition = 2
+// In the first two, a held note keeps the loudness that it began with, even on the road.
+pub const latest_edition = 3
 
 pub type Edition = Int where 1 <= it <= latest_edition

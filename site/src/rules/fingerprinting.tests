@@ -8,8 +8,9 @@ pub fn Fingerprint.add(edit self, numbers: [Int]) {
 }
 
 pub fn Fingerprint.add_sound(edit self, sound: Sound) {
-  Sound { instrument, pitch, steps, loudness } = sound
+  Sound { instrument, pitch, steps, loudness, fade } = sound
   @add([number_of(instrument), pitch, steps, loudness])
+  @add(fade)
 }
 
 fn number_of(instrument: Instrument) -> Int {

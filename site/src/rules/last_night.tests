@@ -21,8 +21,10 @@ fn fingerprint_of(script: Evening) -> Int {
   heard.value
 }
 
-test "last night's dinner sounds as it always has, in either edition" {
-  expect fingerprint_of(Evening { ..evening(), edition: each(1, 2) }) == 467_970_629
+test "last night's dinner sounds as it always has, in each edition" {
+  (edition, fingerprint) =
+    each((Edition(1), 467_970_629), (Edition(2), 467_970_629), (Edition(3), 802_913_012))
+  expect fingerprint_of(Evening { ..evening(), edition }) == fingerprint
 }
 
 // This has its own arithmetic, so that no change to a library can alter the evenings.
@@ -58,7 +60,8 @@ fn unruly_evening(edit seed: Int) -> Evening {
 }
 
 test "twenty unruly evenings of each edition sound as they always have" {
-  (edition, fingerprint) = each((Edition(1), 146_952_656), (Edition(2), 354_895_732))
+  (edition, fingerprint) =
+    each((Edition(1), 146_952_656), (Edition(2), 354_895_732), (Edition(3), 383_912_239))
   var seed = 1, heard = Fingerprint {}
   for _ in 0..20 {
     heard.add([fingerprint_of(Evening { ..unruly_evening(edit seed), edition })])

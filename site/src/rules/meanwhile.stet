@@ -51,10 +51,10 @@ pub fn without_teaching(start: Dinner, events: [Event], head: Guest, body: Guest
 
 // The table after the events, once the heads have come home.
 pub fn down_the_road(start: Dinner, events: [Event]) -> Dinner {
-  require start.course == :farewell and start.edition >= 2
+  require start.course == :farewell and start.edition > 2
 
-  // A note that's still held is as loud as one that its guest would begin now, and so is silent once
-  // they've gone.
+  // A note that's still held is as loud as one that its guest would begin now, and so is silent
+  // once they've gone.
   spec elapsed = result.step - start.step
   claim every sound in score.at_step(start) {
     if sound.instrument is :voice(_, body) and elapsed < sound.steps {
@@ -63,7 +63,14 @@ pub fn down_the_road(start: Dinner, events: [Event]) -> Dinner {
   }
 
   var dinner = start
-  for event in events { happen(edit dinner, event) }
+  for event in events {
+    // Nothing hurries or delays anyone.
+    invariant dinner.course == :farewell and dinner.step >= start.step
+    invariant dinner.served_at == start.served_at and dinner.homecoming == start.homecoming
+
+    happen(edit dinner, event)
+  }
+
   dinner
 }
 

@@ -2,6 +2,7 @@
 import ./cast { Guest }
 import ./courses { Course }
 import ./dinner { Dinner }
+import ./farewell { walk_steps }
 import ./notes { Key, Note }
 import ./pulse { steps_per_bar }
 import ./singing { Sung }
@@ -18,10 +19,19 @@ pub type Instrument =
   | bell
 
 // The pitch is a MIDI number, and the loudness is a percentage.
-pub data Sound { instrument: Instrument, pitch: Int, steps: Int = 1, loudness: Int = 100 }
+pub data Sound {
+  instrument: Instrument,
+  pitch: Int,
+  steps: Int = 1,
+  loudness: Int = 100,
+  // A note that's sung on the road has its loudness at each step here, until its guest has gone.
+  fade: List<Int> = [],
+}
 
 // How loud a sound is this many steps after it began, if it lasts that long.
-pub fn Sound.loudness_after(self, _steps: Int) -> Int { @loudness }
+pub fn Sound.loudness_after(self, steps: Int) -> Int {
+  if @fade.is_empty() { @loudness } else { @fade.get(steps) else 0 }
+}
 
 pub const bell = Sound { instrument: :bell, pitch: 91 }
 pub const cork = Sound { instrument: :cork, pitch: 72 }
@@ -61,8 +71,17 @@ pub fn at_step(dinner: Dinner) -> List<Sound> {
     }
   }
 
+  // A held note is scored for where its guest will be at each step.
+  claim every sound in result {
+    if sound.instrument is :voice(_, body) and dinner.edition > 2 {
+      every steps in 0..sound.steps {
+        sound.loudness_after(steps) == dinner.whereabouts_after(body, steps).loudness()
+      }
+    }
+  }
+
   voices = Guest.all.filter_map(body => singing.sung_by(dinner, body))
-  sounds = voices.map(sung => voice_of(sung))
+  sounds = voices.map(sung => voice_of(sung, fade_of(dinner, sung)))
 
   // These steps keep the proof short.
   prove every body: Guest {
@@ -104,13 +123,25 @@ pub fn glass(key: Key) -> Sound {
   Sound { instrument: :glass, pitch: notes.pitch_of(key) + 12 }
 }
 
-fn voice_of(sung: Sung) -> Sound {
+fn voice_of(sung: Sung, take fade: List<Int>) -> Sound {
   Sound {
     instrument: :voice(sung.note.first_singer, sung.body),
     pitch: sung.note.pitch(),
     steps: sung.stroke.length,
     loudness: sung.loudness,
+    fade,
   }
+}
+
+// This goes on past the note's end, since a voice takes a moment to die away.
+fn fade_of(dinner: Dinner, sung: Sung) -> List<Int> {
+  (guest, length) = (sung.body, sung.stroke.length)
+  if dinner.edition <= 2 or dinner.whereabouts_after(guest, length) == :seated { return [] }
+
+  List.filled_by(
+    length + walk_steps + 1,
+    steps => dinner.whereabouts_after(guest, steps).loudness(),
+  )
 }
 
 fn accompaniment(dinner: Dinner) -> List<Sound> {
