@@ -20,7 +20,15 @@ const shortest_sail = 10
 const shortest_homecoming = 6 * steps_per_bar
 
 // A Guest here is a place at the table. With nobody picked, the keys ring the wine glasses.
-pub type Act = pick(Guest) | pick_nobody | press(Key) | release(Key) | trade(Guest, Guest) | ring
+pub type Act =
+  | pick(Guest)
+  | pick_nobody
+  | press(Key)
+  | release(Key)
+  | trade(Guest, Guest)
+  | ring
+  | take_back
+
 pub Act is Json
 
 // How many ticks after the latest step an act came. Steps are worked out a little before they're
@@ -219,6 +227,7 @@ pub fn Dinner.apply(edit self, act: Act, offset: Offset) {
     :release(key) => @release(key, now)
     :trade(a, b) => @trade(a, b)
     :ring => @ring()
+    :take_back => {}
   }
 }
 

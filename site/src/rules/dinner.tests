@@ -77,3 +77,46 @@ test "after dessert each head is home, with its own tune and a note from everyon
   dinner.advance()
   expect dinner.is_over()
 }
+
+// What each head and each body knows.
+data Knowledge { tunes: List<List<Int>>, rhythms: List<Rhythm> }
+
+fn knowledge_of(dinner: Dinner) -> Knowledge {
+  Knowledge {
+    tunes: Guest.all.map(head => keys_of(dinner, head)),
+    rhythms: Guest.all.map(body => dinner.rhythm_so_far(body)),
+  }
+}
+
+type ShortWait = Int where 0 <= it <= 24
+
+test "taking back undoes the latest lesson that replaced something, and nothing else" (
+  moves: List<(Act, Key?, ShortWait)>,
+) {
+  var dinner = Dinner(), slip: (Int, Int, Knowledge)? = none
+  teach(edit dinner, :strongman, [2, 1, 0, 1])
+  for (move, key, steps) in moves + [(Act.take_back, none, 0)] {
+    var expected = knowledge_of(dinner)
+    if move == :take_back
+        and slip.take() is some((head, body, before))
+        and not dinner.is_closing() {
+      if not before.tunes[head].is_empty() { expected.tunes[head] = before.tunes[head] }
+      if not before.rhythms[body].hits.is_empty() { expected.rhythms[body] = before.rhythms[body] }
+    }
+
+    loans = dinner.memory.loans
+    for act in [some(move), key.map(it => Act.press(it))].filter_map(it => it) {
+      if act is :press(_) and dinner.lesson is none and dinner.picked is some(place) {
+        (head, body, known) = (Int(dinner.seating.head_on(place)), Int(place), knowledge_of(dinner))
+        if known.tunes[head].size + known.rhythms[body].hits.size > 0 { slip = (head, body, known) }
+      }
+
+      dinner.apply(act, 0)
+      if act == :take_back {
+        expect knowledge_of(dinner) == expected and dinner.memory.loans == loans
+      }
+    }
+
+    pass(edit dinner, steps)
+  }
+}

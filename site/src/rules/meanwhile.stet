@@ -2,6 +2,7 @@
 // calls these functions, which are here for their claims.
 import ./cast { Guest }
 import ./dinner { Act, Dinner, Offset }
+import ./notes { Key }
 import ./score
 
 pub type Event = step | act(Act, Offset)
@@ -47,6 +48,46 @@ pub fn without_teaching(start: Dinner, events: [Event], head: Guest, body: Guest
   }
 
   dinner
+}
+
+// The table after a lesson that begins with this key has been taken back. In between come the events,
+// up to any that would use up the chance.
+pub fn slip_taken_back(start: Dinner, key: Key, offset: Offset, events: [Event]) -> Dinner {
+  require would_replace(start)
+
+  // The head has its tune again, and the body its rhythm, from the same point in the coming bar.
+  claim if start.listener() is some(head) and not start.memory.tune(head).is_empty() {
+    result.memory.tune(head) == start.memory.tune(head)
+  }
+
+  claim if start.picked is some(body) and not start.body(body).rhythm.hits.is_empty() {
+    result.body(body).rhythm == start.body(body).rhythm
+      and (result.body(body).since - start.body(body).since) % 16 == 0
+      and result.step < result.body(body).since <= result.step + 16
+  }
+
+  var dinner = start
+  dinner.apply(:press(key), offset)
+  for event in events {
+    if uses_up_the_chance(dinner, event) { break }
+
+    happen(edit dinner, event)
+  }
+
+  dinner.apply(:take_back, 0)
+  dinner
+}
+
+// Whether the next key would begin a lesson that replaces a tune or a rhythm.
+fn would_replace(dinner: Dinner) -> Bool {
+  (some(head), some(body), none) = (dinner.listener(), dinner.picked, dinner.lesson) else return false
+  not dinner.memory.tune(head).is_empty() or not dinner.body(body).rhythm.hits.is_empty()
+}
+
+fn uses_up_the_chance(dinner: Dinner, event: Event) -> Bool {
+  event is :act(:take_back, _)
+    or (event is :act(:press(_), _) and would_replace(dinner))
+    or (event is :act(:ring, _) and dinner.course == :dessert and dinner.flight is none)
 }
 
 // The table after the events, once the heads have come home.
