@@ -13,6 +13,7 @@ It's written in Stet, whose pages are experimental, and it has been tried only i
 
 - **Teach.** Pick a guest by clicking them, or with 1 to 5. Play a phrase on the keys, with A to L,
   the mouse or your fingers. When you stop, they sing it back, and the next untaught guest listens.
+- **Take it back,** or press Backspace, to undo the latest lesson that replaced a tune or a rhythm.
 - **Trade.** Drag a head to another neck, or give it the focus and press the left or right arrow.
   To take it further, lift it first with the up arrow, and drop it with the down arrow.
 - **Ring** the bell for the next course, which has its own tempo and harmony, and moves every head
@@ -33,8 +34,13 @@ These are proved about the code in site/src/rules, for any sequence of moves.
   press of that key while its first singer was listening, and still names that singer. A listening
   head takes down every key, in order, until the phrase is full.
 - **Heads keep their tunes, and bodies their rhythms.** Only keys that are played to that head or
-  that body change them, and no trade, course or other guest's lesson does. The keys go to the guest
-  that you pick, and never pass by themselves to a head that has a tune.
+  that body change them, or taking those keys back. No trade, course or other guest's lesson does.
+  The keys go to the guest that you pick, and never pass by themselves to a head that has a tune.
+- **Taking a lesson back restores exactly what it replaced.** It's the latest lesson that replaced a
+  tune or a rhythm, finished or not, wherever the head is by then. The body begins again within a
+  bar, at the point where it began before that lesson. A head or body that had nothing keeps what it
+  learned, and no other tune, rhythm, keepsake, trade or course changes. Any lesson ends, and the
+  keys go to the glasses. It works once, with no redo, and not after the last bell.
 - **A head keeps one note from each guest whose neck it borrows,** as soon as that guest has a tune.
   It never loses or exchanges that keepsake, and gets none from a neck that it hasn't been on. The
   list that it sings from has each of its keepsakes once, and nothing else.
@@ -97,22 +103,25 @@ edition, keys and times when it's read.
 - A phrase holds 16 notes or four bars, and is rounded to sixteenth notes. Further keys sound, but
   aren't remembered. It ends after two to six beats of silence, where it began in the bar, or when
   you pick someone. A new phrase replaces the old, and leaves the keepsakes.
+- So a rest of two beats can end a phrase. Waiting longer would delay every singing back.
+- A lesson that's begun while heads are in the air goes to the head that's leaving the neck.
 - A keepsake keeps its first singer's voice as well as their color, and is worn as an earring. A
   head sings its tune plainly, and then again with its keepsakes standing in for some notes.
-- A lender who has no tune yet owes the first note that they learn. An untaught body keeps plain
-  time.
+- A lender who has no tune yet owes the first note that they learn, so a guest who's never taught
+  gives no keepsake. An untaught body keeps plain time.
 - If a head with a tune lands on the picked neck between lessons, the keys go over to the glasses,
   so that you don't wipe it by accident.
-- After dessert the guests stay for six bars, or until the longest verse has been sung. That's eight
-  or nine bars for most four-bar phrases, and 65 at the very most. An evening that was saved by the
-  page's first edition keeps its six bars, so that it replays exactly.
+- After dessert the guests stay for six bars, or until the longest verse has been sung. This
+  homecoming has no cap. It's eight or nine bars for most four-bar phrases, and the slowest verse
+  takes 65. An evening of the page's first edition keeps its six bars, so that it replays exactly.
 - Held notes fade in last night's dinner too, since it shows today's rules. A key that you hold
   yourself doesn't fade, and nor does a chord of the band's.
 - A key that's still down when the last guest has gone, or when a replay ends, is let go for you.
 - A replay has every key, pick, trade and ring. It leaves out pauses, stalls of the browser, and the
   path along which you dragged a head. Your own evening waits meanwhile.
 - A pause cuts off the notes that are sounding, and those due within a fifth of a second.
-- A browser allows no sound until the first touch has ended, so only that touch's last key is heard.
+- There's no "tap to begin". A browser allows no sound until the first touch has ended, so only that
+  touch's last key is heard.
 
 ## The code
 

@@ -54,8 +54,8 @@ body { display: grid; place-items: center; min-height: 100dvh; margin: 0; backgr
 
 .console {
   display: grid;
-  grid-template: "menu prompt bell" auto "menu keys bell" 1fr / 15em 1fr 15em;
-  gap: 0.4em 1.4em;
+  grid-template: "menu prompt back bell" auto "menu keys back bell" 1fr / 15em 1fr 4em 11.6em;
+  gap: 0.4em 0.7em;
   padding: 0.6em 0.4em 0.2em;
 }
 
@@ -78,8 +78,8 @@ dialog button:not(.primary, .danger, .ghost) { color: var(--ink); background: va
 }
 
 @media (max-width: 700px) {
-  .console { grid-template: "prompt prompt" "keys keys" "menu bell" / 1fr 1fr; gap: 0.8em; padding-inline: 0; }
-  .prompt { min-height: 2.5em; }
+  .console { grid-template: "prompt prompt back" "keys keys keys" "menu bell bell" / minmax(min-content, calc(50% - 0.4em)) 1fr 6em; gap: 0.8em; padding-inline: 0; }
+  .prompt { align-content: center; min-height: 3em; font-size: 1em; }
   body { place-items: stretch; }
   .poster { width: 100%; min-width: 0; padding: 0.5em; font-size: 14px; }
   .picture { aspect-ratio: 1200 / 660; }

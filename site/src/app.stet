@@ -7,6 +7,7 @@ import ./controls/menu { Menu }
 import ./controls/places { Places }
 import ./controls/prompt { Prompt }
 import ./controls/service { Service }
+import ./controls/take_back { TakeBack }
 import ./controls/tickets { Tickets }
 import ./poster/backdrop { Backdrop }
 import ./poster/lettering { Title }
@@ -25,6 +26,7 @@ view Page() {
     <Places/>
     <div class="console">
       <Prompt/>
+      <TakeBack/>
       <Keys/>
       <Menu current={session.dinner.course}/>
       <Service/>
@@ -40,4 +42,5 @@ fn key_down(event: KeyEvent) {
 
   keys.key_down(event)
   places.key_down(event)
+  take_back.key_down(event)
 }

@@ -42,18 +42,44 @@ pub fn sung_by(body: Guest) -> List<Heard> {
 
 // Whose color each note on a head's banner wears.
 pub fn banner_colors(tab: BrowserTab, head: Guest) -> List<Text> {
-  notes = ".scene .banner[data-head={head.name}] .note"
-  count = tab.count(css(notes))
-  List.filled_by(count, i => {
-    fill = tab.attribute(css("{notes}:nth-last-child({count - i})"), "fill")
+  attributes(tab, ".scene .banner[data-head={head.name}] .note", "fill").map(fill => {
     "{Guest.all.first_where(guest => fill == "{guest.color}")?.title else "nobody"}"
   })
 }
 
-// Where a head is drawn. Its transform begins "translate(X Y)".
+// The keys of the notes on a head's banner, which are read from how high they're drawn.
+pub fn letters_of(tab: BrowserTab, head: Guest) -> Text {
+  var letters = ""
+  for transform in attributes(tab, ".scene .banner[data-head={head.name}] .note", "transform") {
+    key = ((20.0 - translation(transform).1) / 5.0).to_int() else panic("a height is finite")
+    letters.add("ASDFGHJKL"[key..key + 1])
+  }
+
+  letters
+}
+
+// The steps on which a body's place card has its holes.
+pub fn onsets_of(tab: BrowserTab, body: Guest) -> Text {
+  attributes(tab, "[data-body={body.name}] .hit", "x").join(" ")
+}
+
+// The matches have to be the last children of one parent.
+fn attributes(tab: BrowserTab, selector: Str, name: Str) -> List<Text> {
+  count = tab.count(css(selector))
+  List.filled_by(count, i => {
+    tab.attribute(css("{selector}:nth-last-child({count - i})"), name) else panic("no attribute")
+  })
+}
+
+// Where a head is drawn.
 pub fn head_at(tab: BrowserTab, head: Guest) -> (F64, F64) {
   transform =
     tab.attribute(css(".head[data-head={head.name}]"), "transform") else panic("no transform")
+  translation(transform)
+}
+
+// The transform begins "translate(X Y)".
+fn translation(transform: Str) -> (F64, F64) {
   numbers = transform.replace("translate(", "")
     .cut(')').0
     .words()

@@ -106,7 +106,7 @@ test "a whole evening replays, with keys in every course, to its last chord" {
   expect_same(signals_since(16), original)
 }
 
-type Gesture = toggle(Key) | pick(Guest) | glasses | nudge(Guest) | ring
+type Gesture = toggle(Key) | pick(Guest) | glasses | nudge(Guest) | ring | take_back
 type Delay = Int where 0 <= it <= 700
 type Gestures = List<(Gesture, Delay)> where it.size <= 12
 
@@ -130,6 +130,7 @@ test "any playing replays the same, however its keys and trades overlap" (gestur
       :glasses => tab.click("Play the glasses")
       :nudge(head) => tab.press_in("{head.title}’s head", "right")
       :ring => tab.click(css(".bell"))
+      :take_back => tab.press("backspace")
     }
 
     wait(Duration.from_ms(delay))

@@ -20,7 +20,7 @@ svg { width: 3.6em; height: 3.6em; overflow: visible; }
 .glasses[aria-pressed="true"] { background: var(--cream); border-color: var(--ink); }
 
 .bell { font: bold 0.9em / 1.2 var(--font-heading); color: var(--cream); background: var(--red); border-color: var(--ink); }
-.bell svg { width: 5.6em; height: 5.6em; transform-origin: 50% 10%; transition: rotate 0.2s; }
+.bell svg { width: 4.8em; height: 4.8em; transform-origin: 50% 10%; transition: rotate 0.2s; }
 .bell:enabled:hover svg { rotate: 10deg; }
 .bell.ringing svg { animation: ring 0.28s 4; }
 

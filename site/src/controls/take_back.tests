@@ -1,15 +1,22 @@
-import test_tabs { open_tab, wait }
+import test_tabs { BoundingBox, BrowserTab, css, open_tab, wait }
 import ../audio/speakers { Speakers }
-import ../listening { SilentSpeakers, banner_colors, play, sung_by }
+import ../listening {
+  SilentSpeakers, banner_colors, keys_let_go, letters_of, onsets_of, play, sung_by,
+}
 
 with test_tabs, Speakers = SilentSpeakers {}
 
 const quarter = 652ms
 
-test "Backspace brings back a tune that a stray key replaced, even after another's first lesson" {
+fn osgood_taught() -> BrowserTab {
   tab = open_tab("/")
   tab.set_frame_rate(1)
   play(tab, "dsas", each_for: quarter)
+  tab
+}
+
+test "Backspace brings back a tune that a stray key replaced, even after another's first lesson" {
+  tab = osgood_taught()
   play(tab, "1l")
   wait(3s)
   expect sung_by(:strongman).last()?.pitch == 62
@@ -28,5 +35,99 @@ test "Backspace brings back a tune that a stray key replaced, even after another
   expect Speakers.hold.calls.last()?.args.sound.instrument == :glass
   expect tab.is_disabled("Take it back")
   tab.press("backspace")
-  expect banner_colors(tab, :strongman).size == 4 and banner_colors(tab, :juggler).size == 2
+  expect letters_of(tab, :strongman) == "DSAS" and letters_of(tab, :juggler) == "HJ"
+}
+
+test "a head that has sailed off gets its tune back, and a replay has the slip and its mending" {
+  tab = osgood_taught()
+  tab.press("2")
+  play(tab, "hjkj", each_for: quarter)
+  tab.click("Ring for the fish")
+  wait(2300ms)
+  tab.press("2")
+  play(tab, "f")
+  play(tab, "fgg", each_for: 288ms)  // The heads have landed, and the fish is quicker.
+  tab.click("Take it back")
+  expect letters_of(tab, :juggler) == "HJKJ" and onsets_of(tab, :juggler) == "0 4 8 12"
+  expect tab.texts(css(".wearing"))[2] == "has Pim’s tune" and tab.is_visible("Ring for the roast")
+  expect letters_of(tab, :strongman) == "DSASF" and banner_colors(tab, :strongman)[4] == "Pim"
+
+  for button in ["Save this evening", "Saved evenings", "Replay"] { tab.click(button) }
+
+  // The last G is down.
+  wait(8600ms)
+  expect tab.is_disabled("Take it back")
+  tab.press("backspace")
+  expect letters_of(tab, :juggler) == "FFGG" and onsets_of(tab, :juggler) == "0 2 4 6"
+  wait(1s)
+  expect letters_of(tab, :juggler) == "HJKJ" and onsets_of(tab, :juggler) == "0 4 8 12"
+}
+
+test "a head that had no tune keeps the new one, and a key that's still down changes nothing" {
+  tab = osgood_taught()
+  expect tab.is_disabled("Take it back")
+  tab.press_in("Osgood’s head", "right")
+  wait(3s)
+  play(tab, "1g")
+  tab.key_down("h")
+  tab.click("Take it back")
+  wait(quarter)
+  tab.key_up("h")
+  expect keys_let_go().last() == 5 and onsets_of(tab, :strongman) == "0 4 8 12"
+
+  // The D is his keepsake.
+  expect letters_of(tab, :juggler) == "GHD"
+}
+
+test "nothing can be taken back once the last bell has rung" {
+  tab = osgood_taught()
+  for course in ["fish", "roast", "cheese", "dessert"] {
+    tab.click("Ring for the {course}")
+    wait(5s)
+  }
+
+  play(tab, "5kl")
+  expect tab.is_enabled("Take it back")
+  tab.click("Ring for the road home")
+  expect tab.is_disabled("Take it back")
+  tab.press("backspace")
+  wait(6s)
+  expect tab.texts(css(".wearing"))[0] == "has his own tune" and letters_of(tab, :strongman) == "KL"
+}
+
+test "with nothing to take back, Backspace doesn't even strike up the band" {
+  tab = open_tab("/")
+  tab.press("backspace")
+  wait(1s)
+  expect Speakers.play.calls.is_empty() and tab.is_disabled("Save this evening")
+}
+
+test "only the latest of two slips is taken back, and there's no redo" {
+  tab = osgood_taught()
+  play(tab, "1k1l")
+  for _ in 0..2 {
+    tab.press("backspace")
+    expect letters_of(tab, :strongman) == "K"
+  }
+}
+
+fn are_apart(a: BoundingBox, b: BoundingBox) -> Bool {
+  a.x + a.width <= b.x or b.x + b.width <= a.x or a.y + a.height <= b.y or b.y + b.height <= a.y
+}
+
+test "the button is in sight and covers nothing, and the keys still play once it's been used" {
+  set_time_limit(120s)
+  (width, height) = each((1366, 650), (360, 640), (320, 568), (844, 390))
+  tab = open_tab("/")
+  tab.resize(width, height)
+  play(tab, "d1l", each_for: 10ms)
+  button = tab.bounding_box("Take it back")
+  expect button.y + button.height <= F64(height) and button.x + button.width <= F64(width)
+  others = ".picture, .cloth, .prompt, .keys, ol[aria-label=Menu], .service, .tickets button"
+  expect tab.bounding_boxes(css(others)).all(other => are_apart(button, other))
+
+  // The button has the focus as it's disabled.
+  tab.click("Take it back")
+  tab.press("g")
+  expect Speakers.hold.calls.last()?.args.sound.instrument == :glass
 }

@@ -41,6 +41,9 @@ pub data Flight { seating: Seating, course: Course, took_off: Int, lands: Int }
 // `since` is the step at which the body's rhythm begins.
 pub data Body { rhythm: Rhythm = Rhythm {}, since: Int = 0 }
 
+// What a head and a body had as a lesson began. The tune or the rhythm may be empty.
+pub data Replaced { head: Guest, tune: List<Note>, body: Guest, rhythm: Rhythm, since: Int }
+
 pub type Dinner {
   pub readonly edition: Edition,
   pub readonly step: Int = 0,
@@ -51,6 +54,8 @@ pub type Dinner {
   pub readonly memory: Memory = Memory(),
   pub readonly picked: Guest? = :strongman,
   pub readonly lesson: Lesson? = none,
+  // This is from the latest lesson that replaced anything, until that's taken back.
+  pub readonly replaced: Replaced? = none,
   pub readonly held_keys: Set<Key> = Set(),
   bodies: [Body; guest_count] = [Body {}; guest_count],
   // The steps between the heads' coming home and the first guest's leaving.
@@ -69,6 +74,10 @@ pub type Dinner {
   // A lesson is given at the picked place, and its head has a note for each of its body's hits.
   claim if @lesson is some(lesson) {
     @picked == lesson.body and lesson.rhythm.hits.size == @memory.tune(lesson.head).size
+  }
+  // What can be brought back is fit to be sung.
+  claim if @replaced is some(earlier) {
+    earlier.rhythm.is_playable() and @memory.can_restore(earlier.head, earlier.tune)
   }
   // Once the last bell has rung, nobody can be taught.
   claim if @course == :farewell or @flight?.course == :farewell { @picked is none }
@@ -112,6 +121,8 @@ pub fn Dinner.can_move_heads(self) -> Bool {
   @course != :farewell and @flight is none
 }
 
+pub fn Dinner.can_take_back(self) -> Bool { @replaced is not none and not @is_closing() }
+
 pub fn Dinner.whereabouts(self, guest: Guest) -> Whereabouts {
   // Nobody leaves with another's head.
   claim result == :seated or (@course == :farewell and @seating.head_on(guest) == guest)
@@ -150,8 +161,30 @@ pub fn Dinner.apply(edit self, act: Act, offset: Offset) {
     }
   }
 
-  // The keys go to the place that's picked, and stay there until another pick or the last bell.
-  claim if @is_closing() or act == :pick_nobody {
+  // A lesson can be taken back just once, and not after the last bell. That ends any lesson, and
+  // leaves the keepsakes.
+  spec restored = if act == :take_back and not (old @is_closing()) { old @replaced } else { none }
+  claim if restored is not none {
+    @replaced is none and @lesson is none and identical(@memory.loans, old @memory.loans)
+  } else if act == :take_back {
+    identical(self, old self)
+  }
+
+  // Only the first key of a lesson gives a new chance, which is to have what it found there.
+  claim identical(@replaced, old @replaced)
+    or restored is not none
+    or (act is :press(_)
+      and old @lesson is none
+      and @replaced is some(earlier)
+      and (old self).listener() == earlier.head
+      and old @picked == earlier.body
+      and earlier.tune == (old @memory).tune(earlier.head)
+      and earlier.rhythm == (old self).body(earlier.body).rhythm
+      and earlier.tune.size + earlier.rhythm.hits.size > 0)
+
+  // The keys go to the place that's picked, and stay there until another pick, a taking back or the
+  // last bell.
+  claim if @is_closing() or act == :pick_nobody or restored is not none {
     @listener() is none
   } else if act is :pick(body) {
     @picked == body and @listener() == @seating.head_on(body)
@@ -160,15 +193,17 @@ pub fn Dinner.apply(edit self, act: Act, offset: Offset) {
   }
 
   // A tune survives everything but a key that's played to its own head, and a rhythm everything but
-  // one that's played to its own body.
+  // one that's played to its own body, and the taking back of a lesson that replaced it.
   claim every head: Guest {
     @memory.tune(head) == (old @memory).tune(head)
       or (act is :press(_) and (old self).listener() == head)
+      or (restored is some(earlier) and earlier.head == head and not earlier.tune.is_empty())
   }
 
   claim every body: Guest {
     @rhythm_so_far(body) == (old self).rhythm_so_far(body)
       or (act is :press(_) | :release(_) and old @picked == body)
+      or (restored is some(earlier) and earlier.body == body and not earlier.rhythm.hits.is_empty())
   }
 
   // The first key of a lesson begins a new tune. Later ones add to it, for as long as there's room.
@@ -183,9 +218,11 @@ pub fn Dinner.apply(edit self, act: Act, offset: Offset) {
     }
   }
 
-  // A body keeps its place in its rhythm, unless it's the one that's being taught.
+  // A body keeps its place in its rhythm, unless it's being taught, or gets an earlier one back.
   claim every body: Guest {
-    @body(body) == (old self).body(body) or old @lesson?.body == body
+    @body(body) == (old self).body(body)
+      or old @lesson?.body == body
+      or (restored is some(earlier) and earlier.body == body and not earlier.rhythm.hits.is_empty())
   }
 
   // A trade is taken up whenever heads can move, and lands within a beat and a half.
@@ -227,7 +264,7 @@ pub fn Dinner.apply(edit self, act: Act, offset: Offset) {
     :release(key) => @release(key, now)
     :trade(a, b) => @trade(a, b)
     :ring => @ring()
-    :take_back => {}
+    :take_back => @take_back()
   }
 }
 
@@ -339,9 +376,31 @@ fn Dinner.press(edit self, key: Key, now: Int) {
   @held_keys.add(key)
   body = @picked else return
   is_first = @lesson is none
+  if is_first { @set_aside(body) }
   var lesson = @lesson.take() else Lesson(@seating.head_on(body), body, now)
   if lesson.press(key, now) { @memory.learn(lesson.head, key, is_first) }
   @lesson = lesson
+}
+
+// Keeps whatever a lesson at this place is about to replace.
+fn Dinner.set_aside(edit self, body: Guest) {
+  head = @seating.head_on(body)
+  tune = @memory.tune(head)
+  Body { rhythm, since } = @body(body)
+  if tune.is_empty() and rhythm.hits.is_empty() { return }
+
+  @replaced = Replaced { head, tune, body, rhythm, since }
+}
+
+fn Dinner.take_back(edit self) {
+  if @is_closing() { return }
+
+  Replaced { head, tune, body, rhythm, since } = @replaced.take() else return
+  @pick(none)
+  @memory.restore(head, tune)
+  if not rhythm.hits.is_empty() {
+    @bodies[Int(body)] = Body { rhythm, since: pulse.same_point_in_bar(since, @step + 1) }
+  }
 }
 
 fn Dinner.release(edit self, key: Key, now: Int) {

@@ -35,7 +35,7 @@ fn draw(edit seed: Int, below: Int) -> Int {
 
 // Last night's dinner is tidy. This has what it lacks, such as keys between the steps, chords,
 // overlong phrases, the glasses, and heads that leave in the middle of a lesson.
-fn unruly_evening(edit seed: Int) -> Evening {
+fn unruly_evening(edit seed: Int, edition: Edition) -> Evening {
   var cues = List<Cue>()
   while cues.size < 200 {
     (a, b) = (Guest.all[draw(edit seed, 5)], Guest.all[draw(edit seed, 5)])
@@ -46,6 +46,7 @@ fn unruly_evening(edit seed: Int) -> Evening {
       5..=7 => [:pick(a)]
       8 => [:pick_nobody]
       9..=14 => [:press(key), :press(other), :release(key), :release(other)]
+      15 | 16 if edition > 2 => [:take_back]
       else => [:press(key), :release(key)]
     }
 
@@ -56,15 +57,15 @@ fn unruly_evening(edit seed: Int) -> Evening {
     }
   }
 
-  Evening { cues, tail: 64 }
+  Evening { edition, cues, tail: 64 }
 }
 
 test "twenty unruly evenings of each edition sound as they always have" {
   (edition, fingerprint) =
-    each((Edition(1), 146_952_656), (Edition(2), 354_895_732), (Edition(3), 383_912_239))
+    each((Edition(1), 146_952_656), (Edition(2), 354_895_732), (Edition(3), 24_710_056))
   var seed = 1, heard = Fingerprint {}
   for _ in 0..20 {
-    heard.add([fingerprint_of(Evening { ..unruly_evening(edit seed), edition })])
+    heard.add([fingerprint_of(unruly_evening(edit seed, edition))])
   }
 
   expect heard.value == fingerprint

@@ -89,8 +89,7 @@ pub fn Lesson.release(edit self, key: Key, now: Int) {
 // The first step, from this one on, at which the guest can come in. It's the point in the bar where
 // the phrase began, to the nearest eighth note, so what was played against the others stays put.
 pub fn Lesson.entrance(self, step: Int) -> Int {
-  first_step = 2 * nearest_step(@began.floor_div(2))
-  step + (first_step - step).floor_mod(steps_per_bar)
+  pulse.same_point_in_bar(2 * nearest_step(@began.floor_div(2)), step)
 }
 
 pub fn Lesson.is_over(self, step: Int) -> Bool {

@@ -29,7 +29,8 @@ pub fn until_landing(start: Dinner, events: [Event]) -> Dinner {
   dinner
 }
 
-// The table after the events, leaving out any keys that are played to this head or this body.
+// The table after the events, leaving out any keys that are played to this head or this body, and
+// the taking back of a lesson that was.
 pub fn without_teaching(start: Dinner, events: [Event], head: Guest, body: Guest) -> Dinner {
   // A tune and a rhythm survive any number of trades, courses and other guests' lessons.
   claim result.memory.tune(head) == start.memory.tune(head)
@@ -44,14 +45,17 @@ pub fn without_teaching(start: Dinner, events: [Event], head: Guest, body: Guest
     is_listening = dinner.listener() == head or dinner.picked == body
     if is_listening and event is :act(:press(_) | :release(_), _) { continue }
 
+    was_listening = dinner.replaced?.head == head or dinner.replaced?.body == body
+    if was_listening and event is :act(:take_back, _) { continue }
+
     happen(edit dinner, event)
   }
 
   dinner
 }
 
-// The table after a lesson that begins with this key has been taken back. In between come the events,
-// up to any that would use up the chance.
+// The table after a lesson that begins with this key has been taken back. In between come the
+// events, up to any that would use up the chance.
 pub fn slip_taken_back(start: Dinner, key: Key, offset: Offset, events: [Event]) -> Dinner {
   require would_replace(start)
 
@@ -68,7 +72,11 @@ pub fn slip_taken_back(start: Dinner, key: Key, offset: Offset, events: [Event])
 
   var dinner = start
   dinner.apply(:press(key), offset)
+  spec set_aside = dinner.replaced
   for event in events {
+    // What the key replaced stays set aside.
+    invariant identical(dinner.replaced, set_aside) and not dinner.is_closing()
+
     if uses_up_the_chance(dinner, event) { break }
 
     happen(edit dinner, event)
@@ -80,7 +88,8 @@ pub fn slip_taken_back(start: Dinner, key: Key, offset: Offset, events: [Event])
 
 // Whether the next key would begin a lesson that replaces a tune or a rhythm.
 fn would_replace(dinner: Dinner) -> Bool {
-  (some(head), some(body), none) = (dinner.listener(), dinner.picked, dinner.lesson) else return false
+  (some(head), some(body), none) =
+    (dinner.listener(), dinner.picked, dinner.lesson) else return false
   not dinner.memory.tune(head).is_empty() or not dinner.body(body).rhythm.hits.is_empty()
 }
 

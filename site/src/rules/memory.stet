@@ -86,6 +86,22 @@ pub fn Memory.learn(edit self, head: Guest, key: Key, starts_over: Bool) {
   }
 }
 
+// Gives a head an earlier tune back. One that had none keeps what it has.
+pub fn Memory.restore(edit self, head: Guest, tune: List<Note>) {
+  proved require @can_restore(head, tune)
+  claim @tune(head) == if tune.is_empty() { old @tune(head) } else { tune }
+  claim every other: Guest { other == head or @tune(other) == (old self).tune(other) }
+  claim identical(self, Memory { ..old self, tunes: @tunes })
+
+  if not tune.is_empty() { @tunes[head] = tune }
+}
+
+// An earlier tune was played to the same head, which has had a tune ever since.
+pub spec fn Memory.can_restore(self, head: Guest, tune: [Note]) -> Bool {
+  (tune.is_empty() or not @tune(head).is_empty())
+    and every note in tune { @played.has(note) and note.first_singer == head }
+}
+
 // Notes that a head has landed on a neck. Its own neck, or a second visit, gives it nothing.
 pub fn Memory.borrow(edit self, loan: Loan) {
   claim every other: Loan {

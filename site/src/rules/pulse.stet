@@ -18,5 +18,10 @@ pub fn round_up_to_beat(step: Int) -> Int { step.ceil_div(steps_per_beat) * step
 
 pub fn round_up_to_bar(step: Int) -> Int { step.ceil_div(steps_per_bar) * steps_per_bar }
 
+// The first step, from `earliest` on, that's as far into its bar as this one.
+pub fn same_point_in_bar(step: Int, earliest: Int) -> Int {
+  earliest + (step - earliest).floor_mod(steps_per_bar)
+}
+
 expect [nearest_step(-51), nearest_step(149), nearest_step(150)] == [-1, 1, 2]
 expect [round_up_to_beat(8), round_up_to_beat(9), round_up_to_bar(17)] == [8, 12, 32]
