@@ -54,3 +54,38 @@ test "an evening comes back paused, and can be carried on to its end and saved w
 }
 
 fn is_fresh(tab: BrowserTab) -> Bool { tab.is_visible("Hear last night’s dinner") }
+
+type Deed = teach(Guest) | take_back | nudge(Guest) | ring | pause | clear | hear_last_night
+type Deeds = List<Deed> where it.size <= 4
+
+test "whatever was done, the table comes back as it was five seconds before" (deeds: Deeds) {
+  set_time_limit(180s)
+  lost = open_table()
+  play(lost, "ds")
+  for deed in deeds {
+    match deed {
+      :teach(guest) => play(lost, "{Int(guest) + 1}kg", each_for: 200ms)
+      :take_back => lost.press("backspace")
+      :nudge(head) => lost.press_in("{head.title}’s head", "right")
+      :ring => lost.click(css(".bell"))
+      :pause => click_any(lost, ["Pause"])
+      :clear => click_any(lost, ["New evening", "Clear it"])
+      :hear_last_night => click_any(lost, ["Saved evenings", "Hear it", "Back to my table"])
+    }
+
+    if deed is :nudge(_) | :ring { wait(4200ms) }  // The heads land.
+  }
+
+  before = (table_of(lost), is_fresh(lost), lost.is_enabled("Take it back"))
+  wait(5s)
+
+  // The first tab is left open, so it has had no warning.
+  tab = open_table()
+  expect (table_of(tab), is_fresh(tab), tab.is_enabled("Take it back")) == before
+}
+
+fn click_any(tab: BrowserTab, buttons: [Str]) {
+  for button in buttons {
+    if tab.is_visible(button) { tab.click(button) }
+  }
+}
