@@ -6,6 +6,7 @@ import ./edition { Edition, latest_edition }
 
 // `wait` is the number of steps since the cue before.
 pub data Cue { wait: Size, offset: Offset, act: Act }
+pub Cue is Json
 
 // `tail` is the number of steps since the last cue. The first edition's evenings didn't name it.
 pub data Evening { edition: Edition = 1, cues: List<Cue>, tail: Size }

@@ -49,6 +49,15 @@ pub fn Replay.advance(edit self) {
   }
 }
 
+// Goes through a whole evening at once.
+pub fn skip_to_end(evening: Evening) -> Recording {
+  claim result.evening == evening and identical(result.dinner, outcome(evening))
+
+  var replay = Replay(evening)
+  while not replay.is_finished() { replay.advance() }
+  replay.so_far
+}
+
 // This holds at every moment of the evening, and not only at its end.
 pub proof fn replays_exactly(original: Recording, replay: Replay) {
   claim if replay.so_far.evening == original.evening {
