@@ -21,6 +21,9 @@ It's written in Stet, whose pages are experimental, and it has been tried only i
 - **Play the glasses** to join in without teaching anyone.
 - **Save this evening** at any time. Under **Saved evenings** you can replay one, download it, or
   add a friend's. The browser asks before you leave with playing that isn't saved.
+- **Come back** after a crash or a closed tab, and your table is there, paused, with no more than
+  five seconds lost. It's a fresh one if you had cleared yours, or saved it after its end. The device
+  keeps only one: with several tabs, it's the evening with the latest move.
 
 **Hear last night's dinner** shows all of it in two and a half minutes.
 
@@ -63,7 +66,8 @@ These are proved about the code in site/src/rules, for any sequence of moves.
   gone. Evenings of the first two editions are left as they were.
 - **A saved evening replays exactly.** Its file reads back as the same evening, and at each point of
   a replay the whole table is as it was at that point of the original. A replay begins at the
-  beginning, and skips no move or step.
+  beginning, and skips no move or step. That covers lessons that were taken back, and evenings that
+  were brought back and carried on. Keeping an evening and reading it back are only tested.
 
 The proofs begin at a move and end at the score, and count time in steps. They don't cover the keys,
 the clock, the speakers, the drawing or the browser's storage. They take the length of a beat, the
@@ -86,6 +90,12 @@ edition, keys and times when it's read.
 - **A note is drawn in its first singer's color,** and keeps its pitch. Page tests also read back
   the banners and place cards, and try dragging, and saving on a device that's full.
 - **The browser asks before you leave** just when some playing would be lost.
+- **The button and Backspace** take a lesson back, and do nothing in a replay. The button is in
+  sight and covers nothing, on a laptop and three sizes of phone.
+- **The table comes back** as it was, with its keys let go and any waiting trade or ring. That's
+  tried with generated playing, two tabs at once, a full device and damaged files.
+  test/long_evening.py kills Chromium after 20,000 moves. It checks that the page then writes out
+  only the new ones, and does less than twice the work that it did at first.
 - **The keyboard can make every trade,** and a pause or a replay doesn't change how trades and rings
   come out.
 - **The real sound.** test/sound.py renders the page's audio in Chromium and measures the samples.
@@ -119,6 +129,10 @@ edition, keys and times when it's read.
 - A key that's still down when the last guest has gone, or when a replay ends, is let go for you.
 - A replay has every key, pick, trade and ring. It leaves out pauses, stalls of the browser, and the
   path along which you dragged a head. Your own evening waits meanwhile.
+- Clearing a table isn't a move, so it leaves an evening that another tab has played more recently.
+- The kept evening replaces anything that's played in the moment before it has been read. If it
+  can't be read, the next evening takes its place.
+- A full device goes on holding what it last kept, and the page tries again without saying so.
 - A pause cuts off the notes that are sounding, and those due within a fifth of a second.
 - There's no "tap to begin". A browser allows no sound until the first touch has ended, so only that
   touch's last key is heard.
@@ -129,6 +143,7 @@ edition, keys and times when it's read.
 |-|-|
 | rules/ | The dinner as plain values, with no clock. Start with dinner.stet and memory.stet. |
 | session.stet | Runs a dinner, or a replay, against the clock. |
+| keeper.stet | Keeps the evening on the device, and brings it back. |
 | audio/ | The voices and the band, behind a port that tests can listen to. |
 | poster/ | The drawings, and their motion. |
 | controls/ | The keys, the place cards, the bell, dragging and saving. |
@@ -136,4 +151,5 @@ edition, keys and times when it's read.
 The page uses Stet's look, dialog, toasts, icons and uploads. It leaves out extra/sortable, which
 reorders a list's rows, since heads trade places inside a drawing. It leaves out widgets/shortcuts,
 which doesn't hear a key come up, and extra/data_table, since the saved evenings are a short list
-with no columns.
+with no columns. The evening in progress is one file and not a storage.slot, which would write out
+every move again each time.

@@ -49,16 +49,21 @@ class Browser:
         self.process.wait(30)
 
 
-@contextlib.contextmanager
-def open_page(script):
+@functools.cache
+def site_address():
     handler = functools.partial(QuietHandler, directory=os.environ["SITE"])
     server = http.server.ThreadingHTTPServer(("127.0.0.1", 0), handler)
     threading.Thread(target=server.serve_forever, daemon=True).start()
-    with tempfile.TemporaryDirectory(ignore_cleanup_errors=True) as profile:
-        browser = Browser(profile)
+    return f"http://127.0.0.1:{server.server_port}/"
+
+
+@contextlib.contextmanager
+def open_page(script, profile=None):
+    with tempfile.TemporaryDirectory(ignore_cleanup_errors=True) as new_profile:
+        browser = Browser(profile or new_profile)
         try:
             browser.call("Page.addScriptToEvaluateOnNewDocument", source=script)
-            browser.call("Page.navigate", url=f"http://127.0.0.1:{server.server_port}/")
+            browser.call("Page.navigate", url=site_address())
             browser.wait_for("method", "Page.loadEventFired")
             yield browser
         finally:

@@ -9,6 +9,7 @@ import ./controls/prompt { Prompt }
 import ./controls/service { Service }
 import ./controls/take_back { TakeBack }
 import ./controls/tickets { Tickets }
+import ./keeper
 import ./poster/backdrop { Backdrop }
 import ./poster/lettering { Title }
 import ./poster/scene { Scene }

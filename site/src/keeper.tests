@@ -1,6 +1,8 @@
 import test_tabs { BrowserTab, css, open_tab, wait }
 import ./audio/speakers { Speakers }
-import ./listening { SilentSpeakers, banner_colors, letters_of, onsets_of, play }
+import ./listening {
+  SilentSpeakers, banner_colors, letters_of, onsets_of, play, ring_until_farewell,
+}
 import ./rules/cast { Guest }
 
 with test_tabs, Speakers = SilentSpeakers {}
@@ -54,6 +56,118 @@ test "an evening comes back paused, and can be carried on to its end and saved w
 }
 
 fn is_fresh(tab: BrowserTab) -> Bool { tab.is_visible("Hear last night’s dinner") }
+
+test "a replay doesn't replace the kept evening, nothing is shelved, and clearing forgets it" {
+  lost = open_table()
+  play(lost, "dg")
+  for button in ["Saved evenings", "Hear it"] { lost.click(button) }
+  wait(10s)
+
+  tab = reopen(lost)
+  expect letters_of(tab, :strongman) == "DG" and letters_of(tab, :juggler) == ""
+  tab.click("Saved evenings")
+  expect tab.is_visible("You haven’t saved an evening of your own yet.")
+  for button in ["Close", "New evening", "Clear it"] { tab.click(button) }
+  expect is_fresh(reopen(tab))
+}
+
+test "an evening that's over comes back, and the browser asks, unless it was saved to its end" {
+  lost = open_table()
+  lost.key_down("d")
+  ring_until_farewell(lost)
+  lost.click("Save this evening")
+  wait(70s)
+  if each(false, true) {
+    lost.set_storage_full(true)
+    lost.click("Save this evening")
+    wait(5s)
+    lost.set_storage_full(false)
+  }
+
+  tab = reopen(lost)
+  tab.reload()
+  expect tab.browser_messages().last() == "Leave site?" and tab.count(css(".souvenir")) == 5
+  tab.click("Save this evening")
+  expect is_fresh(reopen(tab))
+}
+
+test "a ring that was waiting is still answered, and time that passes with no move is kept" {
+  lost = open_table()
+  lost.press_in("Osgood’s head", "right")
+  for button in ["Ring for the fish", "Pause"] { lost.click(button) }
+  wait(5s)
+
+  tab = reopen(lost)
+  tab.click("Carry on")
+  wait(10s)
+  expect reopen(tab).is_visible("Ring for the roast")
+}
+
+test "a tab keeps its evening as soon as it's hidden" {
+  hidden = open_table()
+  play(hidden, "dg", each_for: 50ms)
+  hidden.hide()
+  expect kept_tune() == "DG"
+}
+
+// Osgood's tune, in a tab that's opened now.
+fn kept_tune() -> Text {
+  tab = open_table()
+  letters = letters_of(tab, :strongman)
+  tab.close()
+  letters
+}
+
+test "of several tabs that play at once, the one with the latest move is kept" {
+  set_time_limit(120s)
+  tabs = [open_table(), open_table()]
+  for letter in ["A", "S", "D"] {
+    later = each(0, 1)
+    play(tabs[1 - later], "1l", each_for: 10ms)
+    play(tabs[later], "1{letter.lower_ascii()}", each_for: 10ms)
+    wait(5s)
+    expect kept_tune() == letter
+  }
+}
+
+test "a tab that plays on, or is cleared, doesn't replace a later move in one that has gone" {
+  earlier = open_table()
+  play(earlier, "d")
+  wait(5s)
+  later = open_table()
+  play(later, "1g")
+  wait(5s)
+  later.close()
+  if each(false, true) { click_any(earlier, ["New evening", "Clear it"]) }
+  wait(5s)
+  expect kept_tune() == "G"
+}
+
+test "a full device plays on, and keeps the evening once there's room" {
+  tab = open_table()
+  tab.set_storage_full(true)
+  play(tab, "dg")
+  wait(5s)
+  expect letters_of(tab, :strongman) == "DG" and tab.stored_file(file_key) is none
+  tab.click("Pause")
+  tab.set_storage_full(false)
+  wait(5s)
+  expect kept_tune() == "DG"
+
+  tab.set_storage_full(true)
+  click_any(tab, ["New evening", "Clear it"])
+  expect is_fresh(reopen(tab))
+}
+
+test "what can't be read gives a fresh table, which is then kept in its place" {
+  damaged = open_table()
+  damaged.store_file(file_key, each(concat([`{"evening":{"cues":[`]), concat([[u8(255)]])))
+  tab = reopen(damaged)
+  expect is_fresh(tab)
+  play(tab, "dg")
+  wait(5s)
+  expect kept_tune() == "DG"
+}
 
 type Deed = teach(Guest) | take_back | nudge(Guest) | ring | pause | clear | hear_last_night
 type Deeds = List<Deed> where it.size <= 4

@@ -5,6 +5,7 @@ import ./poster/motion { Drop, Motion }
 import ./rules/cast { Guest }
 import ./rules/dinner { Act, Offset }
 import ./rules/evening { Evening, Recording }
+import ./rules/kept { Kept }
 import ./rules/pulse { ticks_per_step }
 import ./rules/replay { Replay }
 import ./rules/score
@@ -13,14 +14,18 @@ import ./rules/score
 // time. It has to be shorter than the fastest course's step.
 const lead = 90.0
 
-var recording = Recording()
+pub var recording = Recording()
+pub var tables_cleared = 0
+
+// When the player last made a move, even if the table has been cleared since.
+pub var moved_at: Moment? = none
 
 // While this plays, the player's own evening waits as they left it.
 pub var replay: Replay? = none
 var replays_started = 0
 
 var step_heard_at = 0.0
-var waiting_moves = List<Act>()
+pub var waiting_moves = List<Act>()
 pub var is_running = false
 pub var motion = Motion()
 
@@ -56,6 +61,7 @@ pub fn perform(act: Act) {
   resume()
   ticks = ((time - @step_heard_at) / @step_ms * F64(ticks_per_step)).round()
   @recording.apply(act, Offset(ticks.to_int_clamped(-ticks_per_step, ticks_per_step)))
+  @moved_at = Clock.now()
   present_act(act, time)
   if @recording.evening.cues.size == 1 { present_step() }  // The first act strikes up the band.
 }
@@ -84,6 +90,7 @@ fn move_heads(act: Act) {
   if @dinner.flight is none { return perform(act) }
 
   @waiting_moves.push(act)
+  @moved_at = Clock.now()
   resume()
 }
 
@@ -104,7 +111,18 @@ pub fn pause() {
 pub fn start_over() {
   clear_stage()
   @recording = Recording()
+  @tables_cleared += 1
   @waiting_moves.clear()
+}
+
+// The device takes a moment to be read. A key that's struck meanwhile mustn't cost a whole evening,
+// so this replaces anything that has been played.
+pub fn bring_back(earlier: Kept) {
+  if @replay is none { clear_stage() }
+  @recording = earlier.reopen()
+  @moved_at = earlier.moved_at
+  @waiting_moves = earlier.waiting_moves
+  @now = F64(@dinner.step)
 }
 
 pub fn start_replay(take script: Evening) {

@@ -85,7 +85,7 @@ type Move = nudge_osgood | nudge_helas | ring
 
 // What the place cards and the bell say, once the moves have played out.
 fn table_after(moves: [Move], interruption: [Str]) -> List<Text> {
-  tab = open_tab("/")
+  tab = open_tab("/", browser: "interrupted{interruption.size}")  // Each has a fresh table.
   tab.set_frame_rate(1)
   for move in moves {
     match move {

@@ -40,13 +40,15 @@ task confirm_save {
 }
 
 // Time that has passed since a save is no loss, unless it took in the end of the evening.
-live is_evening_kept = not @shelf.is_unavailable and @shelf.all.any((_, kept) => {
+live is_evening_saved = not @shelf.is_unavailable and @shelf.all.any((_, kept) => {
   kept.evening.is_played_like(session.evening)
     and (not session.has_ended or kept.evening.tail == session.evening.tail)
 })
 
+pub live is_saved_to_its_end = session.has_ended and @is_evening_saved and @shelf.is_saved
+
 task ask_before_losing {
-  run while session.has_notes and not @is_evening_kept
+  run while session.has_notes and not @is_evening_saved
 
   await router.ask_before_leaving("Leave without saving this evening?")
 }
