@@ -12,12 +12,21 @@ It's written in Stet, whose pages are experimental, and it has been tried only i
 ## How to play
 
 - **Teach.** Pick a guest by clicking them, or with 1 to 5. Play a phrase on the keys, with A to L,
-  the mouse or your fingers. When you stop, they sing it back, and the next untaught guest listens.
+  the mouse or your fingers. When you stop, a ribbon over the keys runs out. Then they sing it back,
+  and the next untaught guest listens.
 - **Take it back,** or press Backspace, to undo the latest lesson that replaced a tune or a rhythm.
 - **Trade.** Drag a head to another neck, or give it the focus and press the left or right arrow.
   To take it further, lift it first with the up arrow, and drop it with the down arrow.
 - **Ring** the bell for the next course, which has its own tempo and harmony, and moves every head
   one place along. After dessert it sends them home, and then down the road.
+- **Hush** a place with its button, or Q W E R T, and it's silent whichever head lands there. Y
+  hushes the band, but not the spoon, the corks or the bell. Press again to wake them.
+- **Toast** the head that's on a neck, or leaving it, with its button or Z X C V B. It sings alone
+  wherever it goes, even on a hushed place, until you toast it again or toast another.
+- **Hushes and toasts** show at once, and land on the next beat, where they stop any held note.
+  Silent guests keep their place, and your own keys always sound. The end of a lesson wakes its
+  place and ends a toast to any other head. The last bell disables them, and they end as the heads
+  land at home.
 - **Play the glasses** to join in without teaching anyone.
 - **Save this evening** at any time. Under **Saved evenings** you can replay one, download it, or
   add a friend's. The browser asks before you leave with playing that isn't saved.
@@ -115,6 +124,13 @@ edition, keys and times when it's read.
   you pick someone. A new phrase replaces the old, and leaves the keepsakes.
 - So a rest of two beats can end a phrase. Waiting longer would delay every singing back.
 - A lesson that's begun while heads are in the air goes to the head that's leaving the neck.
+- Two presses on one Toast button before the beat cancel out, even if the first took the toast from
+  another head, which then keeps it. With a beat between them, they leave nobody toasted.
+- The end of a lesson doesn't wait for a beat to wake its place. That's the place where it was
+  given, so a head that has since landed on another hushed place is silent there.
+- A note that's held through a landing stops if either its old place or its new one is hushed.
+  Hushing the band also damps the strings and the jug that are still ringing.
+- Like any move, a hush or a toast strikes up the band, or carries on from a pause.
 - A keepsake keeps its first singer's voice as well as their color, and is worn as an earring. A
   head sings its tune plainly, and then again with its keepsakes standing in for some notes.
 - A lender who has no tune yet owes the first note that they learn, so a guest who's never taught
