@@ -5,6 +5,7 @@ import ./cast { Guest, guest_count }
 import ./courses { Course }
 import ./edition { Edition, latest_edition }
 import ./farewell { Whereabouts }
+import ./hushing { Hushing }
 import ./lesson { Lesson }
 import ./memory { Loan, Memory, keeps_keepsakes }
 import ./notes { Key, Note }
@@ -28,6 +29,9 @@ pub type Act =
   | trade(Guest, Guest)
   | ring
   | take_back
+  | hush(Guest)
+  | hush_band
+  | toast(Guest)
 
 pub Act is Json
 
@@ -57,6 +61,7 @@ pub type Dinner {
   // This is from the latest lesson that replaced anything, until that's taken back.
   pub readonly replaced: Replaced? = none,
   pub readonly held_keys: Set<Key> = Set(),
+  pub readonly hushing: Hushing = Hushing(),
   bodies: [Body; guest_count] = [Body {}; guest_count],
   // The steps between the heads' coming home and the first guest's leaving.
   pub readonly homecoming: Int = shortest_homecoming,
@@ -122,6 +127,18 @@ pub fn Dinner.can_move_heads(self) -> Bool {
 }
 
 pub fn Dinner.can_take_back(self) -> Bool { @replaced is not none and not @is_closing() }
+
+// A head that's in the air is toasted at the place that it's leaving.
+pub fn Dinner.can_toast(self, place: Guest) -> Bool {
+  head = @seating.head_on(place)
+  not @is_closing() and not (@memory.tune(head).is_empty() and @memory.keepsakes(head).is_empty())
+}
+
+// Whether a note that this head began on this body is kept silent. It may be on another by now.
+pub fn Dinner.silences(self, head: Guest, body: Guest) -> Bool {
+  quiet = @hushing.in_force
+  quiet.silences(head, body) or quiet.silences(head, @seating.body_under(head))
+}
 
 pub fn Dinner.whereabouts(self, guest: Guest) -> Whereabouts {
   // Nobody leaves with another's head.
@@ -265,6 +282,9 @@ pub fn Dinner.apply(edit self, act: Act, offset: Offset) {
     :trade(a, b) => @trade(a, b)
     :ring => @ring()
     :take_back => @take_back()
+    :hush(place) => if not @is_closing() { @hushing.hush(place) }
+    :hush_band => if not @is_closing() { @hushing.hush_band() }
+    :toast(place) => if @can_toast(place) { @hushing.toast(@seating.head_on(place)) }
   }
 }
 
@@ -323,6 +343,7 @@ pub fn Dinner.advance(edit self) {
   is_landing = @flight?.lands == @step + 1
   arrival = if is_landing { @flight.take() } else { none }
   @step += 1
+  if is_beat(@step) { @hushing.land() }
   if arrival is some(flight) { @land(flight) }
   if @lesson is some(lesson) and @held_keys.is_empty() and lesson.is_over(@step) {
     pupil = @next_pupil(lesson.body)
@@ -351,6 +372,7 @@ fn Dinner.end_lesson(edit self, earliest: Int) {
 
   if @lesson.take() is some(lesson) {
     @bodies[Int(lesson.body)] = Body { rhythm: lesson.rhythm, since: lesson.entrance(earliest) }
+    @hushing.make_way(lesson.head, lesson.body)
   }
 }
 
@@ -451,6 +473,7 @@ fn Dinner.land(edit self, flight: Flight) {
     @homecoming = homecoming_steps(@memory, @bodies, @step)
   }
 
+  if flight.course == :farewell { @hushing = Hushing() }
   if is_new_course { @served_at = @step }
   @seating = flight.seating
   @course = flight.course

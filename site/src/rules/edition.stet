@@ -1,5 +1,6 @@
 // An evening replays exactly only under the rules that it was played by. A change to those needs a
 // new edition, so that an old evening keeps its rules, and an older page refuses a new evening.
+// A new kind of act doesn't, since no old evening has one, and an older page can't read it.
 //
 // In the first edition, guests begin to leave after six bars, even if a verse is unfinished.
 // In the first two, a held note keeps the loudness that it began with, even on the road.

@@ -8,7 +8,7 @@ pub fn Fingerprint.add(edit self, numbers: [Int]) {
 }
 
 pub fn Fingerprint.add_sound(edit self, sound: Sound) {
-  Sound { instrument, pitch, steps, loudness, fade } = sound
+  Sound { instrument, pitch, steps, loudness, fade, .. } = sound
   @add([number_of(instrument), pitch, steps, loudness])
   @add(fade)
 }

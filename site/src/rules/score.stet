@@ -26,6 +26,8 @@ pub data Sound {
   loudness: Int = 100,
   // A note that's sung on the road has its loudness at each step here, until its guest has gone.
   fade: List<Int> = [],
+  // The head that sings it. A key that the player holds has none.
+  head: Guest? = none,
 }
 
 // How loud a sound is this many steps after it began, if it lasts that long.
@@ -58,7 +60,21 @@ table figure(course: Course) -> Str {
 }
 
 pub fn at_step(dinner: Dinner) -> List<Sound> {
-  // Every note that's sung is heard, and no other voice is.
+  in_full(dinner).filter(sound => not is_silenced(dinner, sound))
+}
+
+// This is asked of a sound as it begins, and at each step for as long as it's held.
+pub fn is_silenced(dinner: Dinner, sound: Sound) -> Bool {
+  match sound.instrument {
+    :voice(_, body) => sound.head is some(head) and dinner.silences(head, body)
+    :jug | :harp | :accordion => dinner.hushing.in_force.is_band_hushed
+    :glass | :spoon | :cork | :bell => false
+  }
+}
+
+// What would be heard at this step if nobody were hushed or toasted.
+pub fn in_full(dinner: Dinner) -> List<Sound> {
+  // It has every note that's sung, and no other voice.
   claim every body: Guest {
     if singing.sung_by(dinner, body) is some(sung) {
       any sound in result { carries(sound, sung) }
@@ -98,6 +114,7 @@ pub spec fn carries(sound: Sound, sung: Sung) -> Bool {
     and sound.pitch == sung.note.pitch()
     and sound.steps == sung.stroke.length
     and sound.loudness == sung.loudness
+    and sound.head == sung.head
 }
 
 // A key sounds in the voice of the head that's listening.
@@ -130,6 +147,7 @@ fn voice_of(sung: Sung, take fade: List<Int>) -> Sound {
     steps: sung.stroke.length,
     loudness: sung.loudness,
     fade,
+    head: sung.head,
   }
 }
 

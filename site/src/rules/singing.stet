@@ -1,4 +1,5 @@
-// What the guests sing at each step: the body says when, and the head says what.
+// What the guests sing at each step: the body says when, and the head says what. One who has been
+// silenced still sings to themselves, which is how they keep their place.
 import ./cast { Guest }
 import ./dinner { Dinner }
 import ./memory { Loan }
