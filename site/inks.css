@@ -20,6 +20,7 @@
 .inked .blush { fill: #d4604c; opacity: 0.35; stroke: none; }
 .inked .glow  { fill: #fff3c4; opacity: 0.45; stroke: none; }
 .inked .gleam { fill: none; stroke: var(--cream); }
+.inked .hem   { fill: none; stroke: var(--red); stroke-width: 4; }
 
 .inked .line   { fill: none; }
 .inked .flat   { stroke: none; }

@@ -22,7 +22,7 @@ body { display: grid; place-items: center; min-height: 100dvh; margin: 0; backgr
   box-sizing: border-box;
   width: 78em;
   padding: 0.9em;
-  font-size: min(100vw / 80, 100dvh / 51);
+  font-size: min(100vw / 80, 100dvh / 53.4);
   line-height: 1.25;
   color: var(--ink);
   background: var(--paper);
@@ -54,12 +54,12 @@ body { display: grid; place-items: center; min-height: 100dvh; margin: 0; backgr
 
 .console {
   display: grid;
-  grid-template: "menu prompt back bell" auto "menu keys back bell" 1fr / 15em 1fr 4em 11.6em;
+  grid-template: "menu prompt band band" auto "menu keys back bell" 1fr / 15em 1fr 4em 11.6em;
   gap: 0.4em 0.7em;
   padding: 0.6em 0.4em 0.2em;
 }
 
-.prompt { grid-area: prompt; max-width: none; margin: 0; font-size: 1.2em; font-style: italic; text-align: center; }
+.prompt { grid-area: prompt; align-content: center; max-width: none; margin: 0; font-size: 1.2em; font-style: italic; text-align: center; }
 
 /* Dialogs and toasts keep their size when the poster shrinks. */
 dialog, .toast { font-size: 1rem; color: var(--ink); background: var(--cream); }
@@ -73,13 +73,13 @@ dialog button:not(.primary, .danger, .ghost) { color: var(--ink); background: va
 
 /* On a phone that's turned sideways, the picture shrinks so that the keys stay in view. */
 @media (min-width: 701px) and (max-height: 560px) {
-  .poster { font-size: min(100vw / 80, 100dvh / 54); }
+  .poster { font-size: min(100vw / 80, 100dvh / 57); }
   .console, .cloth, .tickets { font-size: 1.15em; }
 }
 
 @media (max-width: 700px) {
-  .console { grid-template: "prompt prompt back" "keys keys keys" "menu bell bell" / minmax(min-content, calc(50% - 0.4em)) 1fr 6em; gap: 0.8em; padding-inline: 0; }
-  .prompt { align-content: center; min-height: 3em; font-size: 1em; }
+  .console { grid-template: "prompt prompt back" "keys keys keys" "menu band band" "menu bell bell" 1fr / minmax(min-content, calc(50% - 0.4em)) 1fr 6em; gap: 0.8em; padding-inline: 0; }
+  .prompt { min-height: 3em; font-size: 1em; }
   body { place-items: stretch; }
   .poster { width: 100%; min-width: 0; padding: 0.5em; font-size: 14px; }
   .picture { aspect-ratio: 1200 / 660; }

@@ -2,6 +2,7 @@ import widgets/dialog
 import widgets/toasts
 import ./audio/speakers { Speakers }
 import ./audio/web_audio { WebAudio }
+import ./controls/hush_buttons { BandButton }
 import ./controls/keys { Keys }
 import ./controls/menu { Menu }
 import ./controls/places { Places }
@@ -26,6 +27,7 @@ view Page() {
     </div>
     <Places/>
     <div class="console">
+      <BandButton/>
       <Prompt/>
       <TakeBack/>
       <Keys/>
@@ -43,5 +45,6 @@ fn key_down(event: KeyEvent) {
 
   keys.key_down(event)
   places.key_down(event)
+  hush_buttons.key_down(event)
   take_back.key_down(event)
 }

@@ -1,7 +1,8 @@
 // Helpers for page tests, which play the keys and listen to the speakers.
-import test_tabs { BrowserTab, css, wait }
+import test_tabs { BrowserTab, css, open_tab, wait }
 import ./audio/speakers { Speakers }
 import ./rules/cast { Guest }
+import ./rules/courses { Course }
 import ./rules/notes { Key }
 import ./rules/score { Sound }
 
@@ -38,6 +39,26 @@ pub fn sung_by(body: Guest) -> List<Heard> {
   }
 
   heard
+}
+
+// Osgood has D S A S in quarter notes, and Pim H J K J in eighths. It's step 32, and they've just
+// come in together.
+pub fn soup_for_two() -> BrowserTab {
+  tab = open_tab("/")
+  tab.set_frame_rate(1)
+  play(tab, "dsas", each_for: 652ms)
+  tab.press("2")
+  play(tab, "hjkj")
+  wait_steps(8)
+  tab
+}
+
+pub fn wait_steps(steps: Int) { wait(163ms * steps) }
+
+// The step of the soup at which a sound is heard.
+pub fn step_at(time: F64) -> Int {
+  steps = (time - Speakers.hold.calls[0].args.at) / Course.soup.step_ms()
+  steps.round().to_int() else panic("a time is finite")
 }
 
 // Whose color each note on a head's banner wears.

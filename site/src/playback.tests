@@ -106,7 +106,7 @@ test "a whole evening replays, with keys in every course, to its last chord" {
   expect_same(signals_since(16), original)
 }
 
-type Gesture = toggle(Key) | pick(Guest) | glasses | nudge(Guest) | ring | take_back
+type Gesture = toggle(Key) | pick(Guest) | glasses | nudge(Guest) | ring | take_back | hush(Guest) | hush_band | toast(Guest)
 type Delay = Int where 0 <= it <= 700
 type Gestures = List<(Gesture, Delay)> where it.size <= 12
 
@@ -131,6 +131,9 @@ test "any playing replays the same, however its keys and trades overlap" (gestur
       :nudge(head) => tab.press_in("{head.title}’s head", "right")
       :ring => tab.click(css(".bell"))
       :take_back => tab.press("backspace")
+      :hush(place) => tab.press("qwert"[Int(place)..Int(place) + 1])
+      :hush_band => tab.press("y")
+      :toast(place) => tab.press("zxcvb"[Int(place)..Int(place) + 1])
     }
 
     wait(Duration.from_ms(delay))

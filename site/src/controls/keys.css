@@ -36,5 +36,5 @@ button.down { background: currentColor; box-shadow: inset 0 0.4em #47322f44; }
 button.down > * { color: var(--cream); translate: 0 0.2em; }
 
 @media (max-width: 700px) {
-  .keys { min-height: 9.5em; }
+  .keys { min-height: 8.5em; }
 }

@@ -1,7 +1,8 @@
 /* The columns line up with the seats in poster/layout.stet. */
 .cloth {
   display: grid;
-  grid-template-columns: repeat(5, minmax(0, 1fr));
+  grid-template: 1fr auto / repeat(5, minmax(0, 1fr));
+  grid-auto-flow: column;
   margin-top: 0.15em;
   padding: 0 calc(100% * 50 / 1200) 1.1em;
   background:
@@ -43,6 +44,7 @@ svg { width: 100%; height: 0.75em; }
 .hit.lit { fill: var(--ink); }
 
 @media (max-width: 700px) {
+  .cloth { padding-inline: 0; }
   .place { min-height: 5.4em; margin: 0; padding-inline: 0.1em; font-size: 0.9em; }
   .number, i { display: none; }
 }

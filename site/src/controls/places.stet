@@ -1,4 +1,5 @@
 // The place cards that hang from the table. Each picks its guest, and shows their body's rhythm.
+import ./hush_buttons { PlaceButtons }
 import ../rules/cast { Guest }
 import ../rules/dinner { Dinner }
 import ../rules/pulse { steps_per_beat }
@@ -16,7 +17,10 @@ pub fn pick(guest: Guest) {
 
 pub view Places() {
   <div class="cloth" role="group" aria-label="Guests">
-    for guest in Guest.all { <PlaceCard guest={guest}/> }
+    for guest in Guest.all {
+      <PlaceCard guest={guest}/>
+      <PlaceButtons place={guest}/>
+    }
   </div>
 }
 

@@ -20,9 +20,15 @@ svg { width: 3.6em; height: 3.6em; overflow: visible; }
 .glasses[aria-pressed="true"] { background: var(--cream); border-color: var(--ink); }
 
 .bell { font: bold 0.9em / 1.2 var(--font-heading); color: var(--cream); background: var(--red); border-color: var(--ink); }
-.bell svg { width: 4.8em; height: 4.8em; transform-origin: 50% 10%; transition: rotate 0.2s; }
+.bell svg { width: 4em; height: 4em; transform-origin: 50% 10%; transition: rotate 0.2s; }
 .bell:enabled:hover svg { rotate: 10deg; }
 .bell.ringing svg { animation: ring 0.28s 4; }
+
+@media (max-width: 700px) {
+  .service { grid-template-columns: 1fr 1fr; }
+  svg, .bell svg { width: 1.9em; height: 1.9em; }
+  button { gap: 0.2em; padding: 0.2em; }
+}
 
 @keyframes ring {
   25% { rotate: 18deg; }

@@ -61,3 +61,15 @@ pub view WineGlass() {
   <path class="lips flat" d="M-12-37q1 14 12 15q11-1 12-15z"/>
   <path class="line" d="M0-20V0M-11 1h22"/>
 }
+
+// It's folded to a point, and hangs from the middle of its top edge.
+pub view Napkin() {
+  <path class="china" d="M-44-10q44 12 88 0q-8 38-44 66q-36-28-44-66z"/>
+  <path class="hem" d="M-34 1q34 8 68 0q-9 25-34 45q-25-20-34-45z"/>
+}
+
+pub view Accordion() {
+  <path class="china" d="M-30 2l10-8 10 8 10-8 10 8 10-8 10 8v42l-10 8-10-8-10 8-10-8-10 8-10-8z"/>
+  <path class="line" d="M-20-6v58M0-6v58M20-6v58"/>
+  <path class="lips" d="M-45-6h15v58h-15zM30-6h15v58H30z"/>
+}
