@@ -11,6 +11,7 @@ pub data SilentSpeakers {}
 pub SilentSpeakers is Speakers {
   fn warm_up(self) {}
   fn play(self, _sound: Sound, _at: F64, _length: F64) {}
+  fn cut_short(self, _sound: Sound, _at: F64) {}
   fn hold(self, _key: Key, _sound: Sound, _at: F64) {}
   fn let_go(self, _key: Key, _at: F64) {}
   fn hush(self) {}
@@ -60,6 +61,11 @@ pub fn step_at(time: F64) -> Int {
   steps = (time - Speakers.hold.calls[0].args.at) / Course.soup.step_ms()
   steps.round().to_int() else panic("a time is finite")
 }
+
+// The keys of the Hush and Toast buttons that match.
+pub fn buttons_that_are(tab: BrowserTab, state: Str) -> Text { tab.texts(css("button{state} kbd")).join("") }
+
+pub fn pressed(tab: BrowserTab) -> Text { buttons_that_are(tab, "[aria-pressed=true]") }
 
 // Whose color each note on a head's banner wears.
 pub fn banner_colors(tab: BrowserTab, head: Guest) -> List<Text> {

@@ -1,7 +1,7 @@
 // Plays an evening on the page, replays it, and compares all that the speakers were told.
 import test_tabs { BrowserTab, css, open_tab, wait }
 import ./audio/speakers { Speakers }
-import ./listening { SilentSpeakers, keys_let_go, play }
+import ./listening { SilentSpeakers, keys_let_go, play, pressed, soup_for_two, sung_by }
 import ./rules/cast { Guest }
 import ./rules/evening { Evening }
 import ./rules/fingerprinting { Fingerprint }
@@ -12,7 +12,7 @@ import ./rules/score { Sound }
 
 with test_tabs, Speakers = SilentSpeakers {}
 
-type Signal = hold(Key, Sound) | let_go(Key) | play(sound: Sound, length: F64)
+type Signal = hold(Key, Sound) | let_go(Key) | play(sound: Sound, length: F64) | cut_short(Sound)
 
 // Every signal from one press of a key onward, with its time since that press.
 fn signals_since(press: Int) -> List<(Signal, F64)> {
@@ -22,7 +22,8 @@ fn signals_since(press: Int) -> List<(Signal, F64)> {
   ends = Speakers.let_go.calls.map(call => (Signal.let_go(call.args.key), call.args.at))
   notes =
     Speakers.play.calls.map(call => (Signal.play(call.args.sound, call.args.length), call.args.at))
-  (holds + ends + notes)
+  cuts = Speakers.cut_short.calls.map(call => (Signal.cut_short(call.args.sound), call.args.at))
+  (holds + ends + notes + cuts)
     .filter(((_, at)) => at >= began)
     .map(((signal, at)) => (signal, at - began))
 }
@@ -106,7 +107,78 @@ test "a whole evening replays, with keys in every course, to its last chord" {
   expect_same(signals_since(16), original)
 }
 
-type Gesture = toggle(Key) | pick(Guest) | glasses | nudge(Guest) | ring | take_back | hush(Guest) | hush_band | toast(Guest)
+test "hushes and a toast come back after a crash, and replay with the same silences" {
+  lost = soup_for_two()
+  play(lost, "qx")
+  wait(5s)
+
+  // The first tab has had no warning when the second opens.
+  tab = open_table()
+  lost.close()
+  expect pressed(tab) == "QX" and tab.is_visible("The table is paused.")
+  before = sung_by(:strongman).size
+  tab.click("Carry on")
+  play(tab, "xy", each_for: 2s)
+  expect pressed(tab) == "QY" and sung_by(:strongman).size == before
+  save_and_pause(tab)
+
+  // The replay has no gap where the tab was lost, so only what came before that is timed.
+  original = signals_since(0).filter(((_, at)) => at < 8000.0)
+  start_replay(tab)
+  wait(7s)
+  play(tab, "qzy", each_for: 1ms)
+  expect pressed(tab) == "QX" and tab.is_disabled("Hush Osgood’s place")
+  wait(15s)
+  expect_same(signals_since(8).filter(((_, at)) => at < 8000.0), original)
+  expect pressed(tab) == "QY" and sung_by(:strongman).size == 2 * before
+}
+
+// The page kept this before anyone could be hushed. Osgood has a D, and Pim an H.
+const older_table = `{"moved_at":"2027-03-01T09:00:00.000252Z","waiting_moves":[],"steps":18,`
+  + `"evening":{"edition":3,"cues":[{"wait":0,"offset":0,"act":{"press":2}},`
+  + `{"wait":0,"offset":0,"act":{"release":2}},{"wait":0,"offset":0,"act":{"pick":"juggler"}},`
+  + `{"wait":0,"offset":0,"act":{"press":5}},{"wait":0,"offset":0,"act":{"release":5}}],"tail":18}}`
+
+test "a table that was kept before there were hushes can be hushed, saved and replayed" {
+  earlier = open_table()
+  earlier.store_file("table", older_table.bytes)
+  earlier.close()
+  tab = open_table()
+  play(tab, "q", each_for: 3s)
+  save_and_pause(tab)
+  expect (sung_by(:strongman).size, sung_by(:juggler).size) == (0, 1)
+
+  // Both sing once before the hush.
+  start_replay(tab)
+  wait(7s)
+  expect (sung_by(:strongman).size, sung_by(:juggler).size) == (1, 3) and pressed(tab) == "Q"
+}
+
+test "notes that were cut short replay the same" {
+  tab = open_table()
+  play(tab, "g", each_for: 2600ms)
+  wait(3s)
+  play(tab, "qyqy", each_for: 700ms)
+  save_and_pause(tab)
+  original = signals_since(0)
+  expect original.count(((signal, _)) => signal is :cut_short(_)) > 1
+
+  start_replay(tab)
+  wait(10s)
+  expect_same(signals_since(1), original)
+}
+
+type Gesture =
+  | toggle(Key)
+  | pick(Guest)
+  | glasses
+  | nudge(Guest)
+  | ring
+  | take_back
+  | hush(Guest)
+  | hush_band
+  | toast(Guest)
+
 type Delay = Int where 0 <= it <= 700
 type Gestures = List<(Gesture, Delay)> where it.size <= 12
 
@@ -221,6 +293,7 @@ test "the page plays an evening of the first edition as it always has" {
     match signal {
       :hold(_, sound) => heard.add_sound(sound)
       :let_go(key) => heard.add([key])
+      :cut_short(_) => panic("nobody is hushed")
       :play(sound, length) => {
         heard.add_sound(sound)
         heard.add([whole_ms(length)])

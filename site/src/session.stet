@@ -9,6 +9,7 @@ import ./rules/kept { Kept }
 import ./rules/pulse { ticks_per_step }
 import ./rules/replay { Replay }
 import ./rules/score
+import ./rules/sounding { Sounding }
 
 // Each step is worked out this many milliseconds before it's heard, so that a busy page still keeps
 // time. It has to be shorter than the fastest course's step.
@@ -28,6 +29,7 @@ var step_heard_at = 0.0
 pub var waiting_moves = List<Act>()
 pub var is_running = false
 pub var motion = Motion()
+var sounding_notes = Sounding()
 
 // The moment that's being drawn, in steps.
 pub var now = 0.0
@@ -141,6 +143,7 @@ pub fn leave_replay() {
 fn clear_stage() {
   pause()
   @motion = Motion()
+  @sounding_notes = Sounding()
   @now = 0.0
 }
 
@@ -222,6 +225,7 @@ fn sleep_until(time: F64) {
 
 fn present_step() {
   @motion.follow_step(@dinner)
+  for sound in @sounding_notes.follow_step(@dinner) { Speakers.cut_short(sound, @step_heard_at) }
   for sound in score.at_step(@dinner) {
     Speakers.play(sound, @step_heard_at, (F64(sound.steps) - 0.3) * @step_ms)
   }

@@ -239,6 +239,42 @@ async function holdOnTheRoad(digit, turn, beats) {
   return Array.from({ length: 48 }, (_, step) => level(step) / level(step % 16 - 16));
 }
 
+// Vesper's whole note begins the third bar. She's hushed in its first beat, and woken in its second.
+async function hushWholeNote() {
+  const beat = bar(92) / 4;
+  const voices = await recordVoices(async play => {
+    sendKey("keydown", "Digit3");
+    await play("KeyG", bar(92));
+    await pass(4.5 * beat);
+    await hold("KeyE", beat);
+    await hold("KeyE", 3.5 * beat);
+  });
+
+  const level = (beats, from) => loudness(voices, beats * beat + from, 100);
+  return { before: level(9, -110), soon: level(9, 150), later: level(11, 300), next: level(12, 300) };
+}
+
+// The band is hushed in the middle of dessert's long chord, with a string ringing.
+async function hushBand() {
+  const beat = bar(80) / 4;
+  let hushed;
+  const [left] = await record(async () => {
+    await begin(1000);
+    for (const [next, tempo] of courses.slice(0, 4)) {
+      await click(`Ring for the ${next}`);
+      await pass(bar(tempo));
+    }
+
+    await pass(5.5 * beat);
+    hushed = now - audioLag + beat / 2;
+    await hold("KeyY", 3 * beat);
+  });
+
+  // These fall between the spoon's beats.
+  const level = from => loudness(left, hushed + from, 200);
+  return { before: level(-250), soon: level(200), later: level(beat + 400) };
+}
+
 // The table is paused with a key down and the bell ringing, and then carries on.
 async function pause() {
   const [left] = await record(async () => {

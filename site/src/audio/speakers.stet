@@ -6,6 +6,8 @@ import ../rules/score { Sound }
 pub port Speakers {
   warm_up()
   play(sound: Sound, at: F64, length: F64)
+  // Stops a sound that was played earlier, and leaves its echo.
+  cut_short(sound: Sound, at: F64)
   hold(key: Key, sound: Sound, at: F64)
   let_go(key: Key, at: F64)
   hush()

@@ -14,6 +14,9 @@ const tail_length = 8.0
 // The time constant of a change in a held note's loudness, which would click if it were sudden.
 const glide = 0.01
 
+// The time constant of a sound that's stopped before its end.
+const damping_time = 0.03
+
 pub type Synth {
   pub readonly context: AudioContext,
   room: AudioNode,
@@ -88,13 +91,17 @@ pub fn Tone.release(self, at: F64) {
   if @patch.decay is none { @fade(max(at, @began + shortest_note), @patch.release) }
 }
 
+pub fn Tone.cut_short(self, at: F64) {
+  @volume.gain.set_target_at_time(0, max(at, @began + shortest_note), damping_time)
+}
+
 pub fn Tone.cancel(self) {
   for source in @sources { source.stop(@began) }
 }
 
 // Silences everything that has been started, by giving later sounds a new way to the room.
 pub fn Synth.hush(edit self) {
-  @bus.gain.set_target_at_time(0, @context.current_time, 0.03)
+  @bus.gain.set_target_at_time(0, @context.current_time, damping_time)
   @bus = GainNode(@context)
   @bus.connect(@room)
 }

@@ -8,7 +8,13 @@ import ../rules/score { Sound }
 // The audio clock moves in jumps, so it's followed only once it's this many seconds out.
 const allowed_drift = 0.03
 
+// No sound can be heard this many milliseconds after its end.
+const longest_tail = 3000.0
+
+data Played { sound: Sound, tone: Tone, ends: F64 }
+
 var engine: Synth? = none
+var played = List<Played>()
 var held = Map<Key, Tone>()
 var clock_gap = 0.0
 
@@ -19,9 +25,13 @@ pub WebAudio is Speakers {
 
   fn play(self, sound: Sound, at: F64, length: F64) {
     if is_held_back() { return wake() }
-    if start(sound, at) is some(tone) { tone.release(audio_time(at + length)) }
+    if start(sound, at) is some(tone) {
+      tone.release(audio_time(at + length))
+      remember(Played { sound, tone, ends: at + length })
+    }
   }
 
+  fn cut_short(self, sound: Sound, at: F64) { damp(sound, at) }
   fn hold(self, key: Key, sound: Sound, at: F64) { press(key, sound, at) }
   fn let_go(self, key: Key, at: F64) { release(key, at) }
   fn hush(self) { silence() }
@@ -35,6 +45,19 @@ fn start(sound: Sound, at: F64) -> Tone? {
   wake()
   time = audio_time(at)
   if edit @engine is some(engine) { engine.start(sound, time) } else { none }
+}
+
+fn remember(take latest: Played) {
+  now = now_ms()
+  @played.retain(earlier => now < earlier.ends + longest_tail)
+  @played.push(latest)
+}
+
+fn damp(sound: Sound, at: F64) {
+  time = audio_time(at)
+  for earlier in @played {
+    if earlier.sound == sound { earlier.tone.cut_short(time) }
+  }
 }
 
 fn press(key: Key, sound: Sound, at: F64) {

@@ -1,6 +1,8 @@
-import test_tabs { BrowserTab, css, open_tab, wait }
+import test_tabs { css, open_tab, wait }
 import ../audio/speakers { Speakers }
-import ../listening { SilentSpeakers, play, soup_for_two, step_at, sung_by, wait_steps }
+import ../listening {
+  SilentSpeakers, buttons_that_are, play, pressed, soup_for_two, step_at, sung_by, wait_steps,
+}
 import ../rules/score { Instrument, Sound }
 
 with test_tabs, Speakers = SilentSpeakers {}
@@ -21,24 +23,19 @@ fn voices(sounds: [Sound]) -> Set<Instrument> {
   Set.of(sounds.map(sound => sound.instrument).filter(instrument => instrument is :voice(_, _)))
 }
 
-// The keys of the buttons that match.
-fn letters(tab: BrowserTab, state: Str) -> Text { tab.texts(css("button{state} kbd")).join("") }
-
-fn pressed(tab: BrowserTab) -> Text { letters(tab, "[aria-pressed=true]") }
-
 test "Q silences Osgood from the next beat, and he comes back in his place" {
   tab = soup_for_two()
   wait_steps(2)
   tab.key_down("q")
   tab.key_repeat("q")
   tab.key_up("q")
-  expect pressed(tab) == "Q" and letters(tab, ".waiting") == "Q"
+  expect pressed(tab) == "Q" and buttons_that_are(tab, ".waiting") == "Q"
   expect tab.attribute("Hush Osgood’s place", "aria-description") == "Waiting for the next beat"
   wait_steps(2)
-  expect pressed(tab) == "Q" and letters(tab, ".waiting, [aria-description]") == ""
+  expect pressed(tab) == "Q" and buttons_that_are(tab, ".waiting, [aria-description]") == ""
   wait_steps(34)
   tab.click("Hush Osgood’s place")
-  expect pressed(tab) == "" and letters(tab, ".waiting") == "Q"
+  expect pressed(tab) == "" and buttons_that_are(tab, ".waiting") == "Q"
   wait_steps(10)
   tab.double_click("Hush Osgood’s place")
   wait_steps(5)
@@ -55,11 +52,23 @@ test "a press lands on the beat that's a little over a tenth of a second away" {
   expect heard(:strongman, 32) == [(32, 48)]
 }
 
+test "Vesper's whole note stops on the beat, and she's next heard in the next bar" {
+  tab = soup_for_two()
+  tab.press("3")
+  play(tab, "g", each_for: 163ms * 16)
+  wait_steps(18)
+  play(tab, "ee", each_for: 163ms * 4)
+  wait_steps(8)
+  expect heard(:seer, 0) == [(64, 64), (80, 64)]
+  expect Speakers.cut_short.calls.map(call => (call.args.sound.pitch, step_at(call.args.at)))
+    == [(64, 68)]
+}
+
 test "each button has its key, and a head that knows no notes can't be toasted" {
   tab = open_tab("/")
   tab.set_frame_rate(1)
   tab.press("z")
-  expect letters(tab, ":disabled") == "ZXCVB" and tab.is_disabled("Save this evening")
+  expect buttons_that_are(tab, ":disabled") == "ZXCVB" and tab.is_disabled("Save this evening")
   play(tab, "a2s3d4f5g1", each_for: 1ms)
   for letter in "QZWXECRVTBY".chars {
     tab.press("{letter}".lower_ascii())
@@ -123,7 +132,7 @@ fn homecoming_after(hushes: Str) -> List<Sound> {
   tab.click("Ring for the road home")
   expect Speakers.play.calls.last()?.args.sound.instrument == :bell
   play(tab, "qyz", each_for: 1ms)
-  expect letters(tab, ":enabled") == "" and pressed(tab) == hushes.upper_ascii()
+  expect buttons_that_are(tab, ":enabled") == "" and pressed(tab) == hushes.upper_ascii()
   sounds = sounds_during(70s)
   expect pressed(tab) == "" and tab.count(css(".souvenir")) == 5
   for button in ["New evening", "Clear it"] { tab.click(button) }
