@@ -23,13 +23,13 @@ pub view MovingBody(guest: Guest, stride: F64 = 0.0) {
   </g>
 }
 
-fn airborne_pose(head: Guest) -> Pose? {
+pub fn airborne_pose(head: Guest) -> Pose? {
   if handles.carried_at(head) is some(at) { return Pose { at, scale: 1.1 } }
   poses.in_flight(session.motion, head, session.now)
 }
 
 // Where a head is, without the nodding that its banner and its notes shouldn't share.
-fn position(head: Guest) -> Point {
+pub fn position(head: Guest) -> Point {
   airborne_pose(head)?.at else poses.perch(session.dinner.seating.body_under(head))
 }
 
@@ -80,7 +80,7 @@ pub view FloatingNote(echo: Echo) {
     y: 15.0 - (55.0 + 5.0 * F64(echo.note.key)) * @age,
   }
 
-  if 0.0 <= @age < 1.0 {
+  if 0.0 <= @age < 1.0 and echo.as_heard() is not none {
     <path
       class="floating-note"
       d="M2 0v-24q3 8 10 10q5 5 0 11q1-8-7-10V2q-1 7-9 7q-7 0-6-6q3-7 12-3z"

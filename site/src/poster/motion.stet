@@ -11,7 +11,7 @@ import ../rules/singing
 pub const float_steps = 9.0
 
 // `place` and `hit` say which note of the head's and which hit of the body's it was. A key that's
-// still down has no end.
+// still down has no end. A body plays out its hit even once the note has been silenced.
 pub data Echo {
   key id: Int,
   head: Guest,
@@ -21,6 +21,8 @@ pub data Echo {
   hit: Int,
   began: F64,
   ends: F64?,
+  is_key: Bool = false,
+  silenced_at: F64? = none,
 }
 
 // Where the player let go of a head.
@@ -53,6 +55,11 @@ pub fn Motion.follow_step(edit self, dinner: Dinner) {
     ends = now + F64(stroke.length) - 0.3
     @add(Echo { id: @next_id, head, body, note, place, hit: stroke.hit, began: now, ends })
   }
+
+  for edit echo in @echoes {
+    is_held = not echo.is_key and echo.silenced_at is none and echo.if_sounding(now) is not none
+    if is_held and dinner.silences(echo.head, echo.body) { echo.silenced_at = now }
+  }
 }
 
 pub fn Motion.follow_act(edit self, dinner: Dinner, act: Act, now: F64) {
@@ -60,7 +67,7 @@ pub fn Motion.follow_act(edit self, dinner: Dinner, act: Act, now: F64) {
     (head, body) = (lesson.head, lesson.body)
     note = Note { key, first_singer: head }
     hit = lesson.rhythm.hits.size - 1
-    @add(Echo { id: @next_id, head, body, note, place: hit, hit, began: now, ends: none })
+    @add(Echo { id: @next_id, head, body, note, place: hit, hit, began: now, ends: none, is_key: true })
   }
 
   if act is :trade(_, _) | :ring and dinner.flight is some(flight) {
@@ -88,12 +95,18 @@ fn Motion.add(edit self, echo: Echo) {
   @next_id += 1
 }
 
+// A head shows only what's heard.
 pub fn Motion.latest_from_head(self, head: Guest, now: F64) -> Echo? {
-  @echoes.last_where(echo => echo.head == head and echo.began <= now)
+  (try @echoes.last_where(echo => echo.head == head and echo.began <= now)).as_heard()
 }
 
 pub fn Motion.latest_from_body(self, body: Guest, now: F64) -> Echo? {
   @echoes.last_where(echo => echo.body == body and echo.began <= now)
+}
+
+pub fn Echo.as_heard(self) -> Echo? {
+  ends = @silenced_at else return self
+  if ends > @began { Echo { ..self, ends } } else { none }
 }
 
 pub fn Echo.if_sounding(self, now: F64) -> Echo? {

@@ -2,6 +2,7 @@
 import ./departure { Souvenirs, Walker }
 import ./figures { FloatingNote, MovingBanner, MovingBody, MovingHead }
 import ./layout
+import ./manners { PlaceNapkin, RaisedGlasses, Sunburst }
 import ./poses
 import ./tableware { Table }
 import ../controls/handles { Handles }
@@ -23,6 +24,7 @@ pub view Scene() {
         <Walker guest={guest} steps={steps}/>
       }
     }
+    for guest in @seated { <Sunburst head={guest}/> }
     for guest in @seated { <MovingBody guest={guest}/> }
     <Table course={session.dinner.course}/>
     for guest in @seated { <MovingBanner guest={guest}/> }
@@ -31,6 +33,10 @@ pub view Scene() {
     }
     for guest in @seated.sorted_by(head => handles.carried_at(head) is not none) {
       <MovingHead guest={guest}/>
+    }
+    for guest in @seated {
+      <PlaceNapkin place={guest}/>
+      <RaisedGlasses head={guest}/>
     }
     for echo in session.motion.echoes {
       if @seated.has(echo.head) { <FloatingNote echo={echo}/> }
