@@ -2,6 +2,7 @@ import widgets/dialog
 import widgets/toasts
 import ./audio/speakers { Speakers }
 import ./audio/web_audio { WebAudio }
+import ./controls/countdown { Countdown }
 import ./controls/hush_buttons { BandButton }
 import ./controls/keys { Keys }
 import ./controls/menu { Menu }
@@ -31,6 +32,7 @@ view Page() {
       <Prompt/>
       <TakeBack/>
       <Keys/>
+      <Countdown/>
       <Menu current={session.dinner.course}/>
       <Service/>
     </div>

@@ -17,7 +17,7 @@ pub type Lesson {
   pub readonly rhythm: Rhythm = Rhythm {},
   pub readonly has_overflowed: Bool = false,
   began: Int,
-  last_touch: Int,
+  pub readonly last_touch: Int,
   sounding: Key? = none,
 }
   claim @rhythm.is_playable()
@@ -94,4 +94,12 @@ pub fn Lesson.entrance(self, step: Int) -> Int {
 
 pub fn Lesson.is_over(self, step: Int) -> Bool {
   step * ticks_per_step - @last_touch >= closing_silence and @entrance(step) == step
+}
+
+// The step on which it will be over, unless a key is touched first.
+pub fn Lesson.ends_at(self) -> Int {
+  claim @is_over(result)
+  claim every step: Int { step >= result or not @is_over(step) }
+
+  @entrance((@last_touch + closing_silence).ceil_div(ticks_per_step))
 }

@@ -38,6 +38,7 @@ test "a phrase ends where it began in the bar, once two beats have been silent" 
   expect lesson.press(1, 630)
   lesson.release(1, 1400)
   expect not lesson.is_over(21) and lesson.is_over(22) and not lesson.is_over(23)
+  expect lesson.ends_at() == 22
   lesson.release(1, 1401)
-  expect not lesson.is_over(22) and lesson.is_over(38)
+  expect not lesson.is_over(22) and lesson.is_over(38) and lesson.ends_at() == 38
 }
