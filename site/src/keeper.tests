@@ -1,7 +1,8 @@
 import test_tabs { BrowserTab, css, open_tab, wait }
 import ./audio/speakers { Speakers }
 import ./listening {
-  SilentSpeakers, banner_colors, letters_of, onsets_of, play, ring_until_farewell,
+  SilentSpeakers, banner_colors, head_at, heads_in_the_air, letters_of, onsets_of, play,
+  ring_until_farewell,
 }
 import ./rules/cast { Guest }
 
@@ -101,6 +102,50 @@ test "a ring that was waiting is still answered, and time that passes with no mo
   tab.click("Carry on")
   wait(10s)
   expect reopen(tab).is_visible("Ring for the roast")
+}
+
+// The table comes back, from a crash or from a replay.
+fn leave_and_return(tab: BrowserTab) -> BrowserTab {
+  tab.click("Pause")
+  wait(5s)
+  if each(false, true) { return reopen(tab) }
+
+  click_any(tab, ["Saved evenings", "Hear it", "Back to my table"])
+  tab
+}
+
+test "heads that were in the air are drawn there, and sail on to their necks" {
+  lost = open_tab("/")
+  lost.click("Ring for the fish")
+  wait(1304ms)
+  before = Guest.all.map(head => head_at(lost, head))
+
+  tab = leave_and_return(lost)
+  expect heads_in_the_air(tab) == 5
+  for i, head in Guest.all {
+    (x, y) = head_at(tab, head)
+    expect (x - before[i].0).abs() < 10.0 and (y - before[i].1).abs() < 10.0
+  }
+
+  tab.set_frame_rate(20)
+  tab.click("Carry on")
+  wait(650ms)
+  expect 320.0 < head_at(tab, :strongman).0 < 370.0
+  wait(1s)
+  expect heads_in_the_air(tab) == 0 and head_at(tab, :strongman) == (380.0, 322.0)
+}
+
+test "heads that had only just taken off come back in the air, as does one whose trade was waiting" {
+  lost = open_table()
+  lost.press_in("Osgood’s head", "right")
+  lost.press_in("Hélas’s head", "right")
+  expect heads_in_the_air(lost) == 3
+
+  tab = leave_and_return(lost)
+  expect heads_in_the_air(tab) == 3 and head_at(tab, :strongman).1 < 280.0
+  tab.click("Carry on")
+  wait(3s)
+  expect heads_in_the_air(tab) == 0 and head_at(tab, :clown).0 == 1040.0
 }
 
 test "a tab keeps its evening as soon as it's hidden" {

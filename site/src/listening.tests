@@ -105,6 +105,9 @@ pub fn head_at(tab: BrowserTab, head: Guest) -> (F64, F64) {
   translation(transform)
 }
 
+// A head that's in the air has two wings, which come before its face.
+pub fn heads_in_the_air(tab: BrowserTab) -> Int { tab.count(css(".head > path")) / 2 }
+
 // The transform begins "translate(X Y)".
 fn translation(transform: Str) -> (F64, F64) {
   numbers = transform.replace("translate(", "")

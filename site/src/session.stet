@@ -124,7 +124,7 @@ pub fn bring_back(earlier: Kept) {
   @recording = earlier.reopen()
   @moved_at = earlier.moved_at
   @waiting_moves = earlier.waiting_moves
-  @now = F64(@dinner.step)
+  if @replay is none { show_own_table() }
 }
 
 pub fn start_replay(take script: Evening) {
@@ -137,6 +137,11 @@ pub fn start_replay(take script: Evening) {
 pub fn leave_replay() {
   clear_stage()
   @replay = none
+  show_own_table()
+}
+
+fn show_own_table() {
+  @motion = Motion.resumed(@dinner, @waiting_moves)
   @now = F64(@dinner.step)
 }
 

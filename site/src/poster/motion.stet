@@ -2,13 +2,15 @@
 // are steps as they're heard, with fractions.
 import ./layout { Point }
 import ../rules/cast { Guest }
-import ../rules/dinner { Act, Dinner }
+import ../rules/dinner { Act, Dinner, Flight }
 import ../rules/notes { Note }
 import ../rules/seating { Seating }
 import ../rules/singing
 
 // How many steps a note stays in the air after it's sung.
 pub const float_steps = 9.0
+
+const hover_height = 130.0
 
 // `place` and `hit` say which note of the head's and which hit of the body's it was. A key that's
 // still down has no end. A body plays out its hit even once the note has been silenced.
@@ -47,6 +49,34 @@ pub type Motion {
 
 pub fn Motion.new() -> Motion { Motion {} }
 
+// The motion at a table that has come back. Where the player let go of a head wasn't kept, so one
+// whose trade is waiting hovers over the neck that it's bound for.
+pub fn Motion.resumed(dinner: Dinner, waiting_moves: [Act]) -> Motion {
+  flight = dinner.flight else return Motion()
+
+  // Heads that have only just taken off are put clear of their necks.
+  began = F64(min(flight.took_off, dinner.step - 1))
+  var motion = Motion { voyage: voyage_of(dinner, flight, began, none) }
+  if waiting_moves.first() is some(:trade(from, to)) {
+    neck = layout.neck(to)
+    at = Point { ..neck, y: neck.y - hover_height }
+    motion.hovering = Drop { head: dinner.seating.head_on(from), at }
+  }
+
+  motion
+}
+
+fn voyage_of(dinner: Dinner, flight: Flight, began: F64, drop: Drop?) -> Voyage {
+  Voyage {
+    from: dinner.seating,
+    to: flight.seating,
+    is_for_everyone: dinner.is_serving(),
+    began,
+    lands: F64(flight.lands),
+    drop,
+  }
+}
+
 pub fn Motion.follow_step(edit self, dinner: Dinner) {
   now = F64(dinner.step)
   @echoes.retain(echo => (echo.ends else now) + float_steps + 1.0 > now)
@@ -71,14 +101,7 @@ pub fn Motion.follow_act(edit self, dinner: Dinner, act: Act, now: F64) {
   }
 
   if act is :trade(_, _) | :ring and dinner.flight is some(flight) {
-    @voyage = Voyage {
-      from: dinner.seating,
-      to: flight.seating,
-      is_for_everyone: act == :ring,
-      drop: @hovering.take(),
-      began: now,
-      lands: F64(flight.lands),
-    }
+    @voyage = voyage_of(dinner, flight, now, @hovering.take())
   }
 
   if act is :release(key) {
