@@ -71,10 +71,28 @@ dialog button:not(.primary, .danger, .ghost) { color: var(--ink); background: va
   .floating-note { display: none; }
 }
 
-/* On a phone that's turned sideways, the picture shrinks so that the keys stay in view. */
+/* A phone that's turned sideways has the table and the keys on the left, and the rest beside them.
+   Nothing here is set smaller than 0.9em, which is over 11px. */
 @media (min-width: 701px) and (max-height: 560px) {
-  .poster { font-size: min(100vw / 80, 100dvh / 57); }
-  .console, .cloth, .tickets { font-size: 1.15em; }
+  .poster {
+    display: grid;
+    grid-template:
+      "picture tickets tickets" auto
+      "picture menu menu" 1fr
+      "cloth prompt prompt" 3.9em
+      "cloth band band" auto
+      "keys back bell" 5.6em / minmax(0, 11fr) minmax(3.6em, 1fr) 4fr;
+    gap: 0.25em 0.5em;
+    width: min(100%, 68em);
+    min-height: 100dvh;
+    padding: 0.4em;
+    font-size: max(12.5px, min(100vw / 68, 100dvh / 32));
+  }
+
+  .picture { grid-area: picture; aspect-ratio: auto; container-type: size; }
+  .picture text { font-size: 24px; }
+  .console { display: contents; }
+  .prompt { font-size: 1em; }
 }
 
 @media (max-width: 700px) {

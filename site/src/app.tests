@@ -1,4 +1,5 @@
-import test_tabs { css, open_tab }
+import test_tabs { BrowserTab, css, open_blank_tab, open_tab, wait }
+import ./listening { head_at, heads_in_the_air }
 
 with test_tabs
 
@@ -13,6 +14,58 @@ test "the guests and the keys are in view together, on a laptop or a phone" {
   tab.resize(width, height)
   keyboard = tab.bounding_box(css(".keys"))
   expect keyboard.y + keyboard.height <= F64(height) and not tab.overflows_horizontally(css("html"))
+}
+
+fn open_sideways(width: Int, height: Int) -> BrowserTab {
+  tab = open_blank_tab()
+  tab.add_touch_screen()
+  tab.resize(width, height)
+  tab.visit("/")
+  tab.set_frame_rate(4)
+  tab
+}
+
+test "a phone that's held sideways has everything in sight and apart, and large enough to touch" {
+  set_time_limit(120s)
+  (width, height) = each((844, 390), (740, 360), (932, 430))
+  tab = open_sideways(width, height)
+  tab.tap("Key D, do")
+  parts = tab.bounding_boxes(css("button, .picture, .prompt, ol[aria-label=Menu]"))
+  for part in parts {
+    expect part.x >= 0.0 and part.x + part.width <= F64(width)
+    expect part.y >= 0.0 and part.y + part.height <= F64(height)
+    expect part.width >= 32.0 and part.height >= 32.0
+    expect parts.count(other => other.overlaps(part)) == 1
+  }
+
+  expect tab.bounding_boxes(css(".keys button")).count(key => key.width >= 44.0) == 9
+}
+
+test "a phone that's held sideways can hush, toast, play and ring, and comes back in mid-air" {
+  set_time_limit(120s)
+  lost = open_sideways(844, 390)
+  for button in [
+    "Key D, do",
+    "Hush Pim’s place",
+    "Toast Osgood’s head",
+    "Hush the band",
+    "Ring for the fish",
+  ] {
+    lost.tap(button)
+  }
+
+  wait(1s)
+  lost.tap("Pause")
+  wait(5s)
+  lost.close()
+
+  tab = open_sideways(844, 390)
+  expect heads_in_the_air(tab) == 5 and tab.count(css(".napkin, .raised-glasses")) == 2
+  tab.tap("Carry on")
+  wait(2s)
+  expect heads_in_the_air(tab) == 0 and head_at(tab, :strongman).0 == 380.0
+  expect tab.attribute("Toast Osgood’s head", "aria-pressed") == "true"
+  expect tab.bounding_box(css("main")).y == 0.0
 }
 
 test "the page survives being used at random, with its real speakers" {

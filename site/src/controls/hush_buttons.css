@@ -34,12 +34,20 @@ button.waiting { border-style: dashed; background-clip: padding-box; opacity: 1;
 
 kbd { min-width: 1.3em; padding: 0.1em 0; font: bold 0.85em / 1 var(--font-heading); text-align: center; color: inherit; background: none; border: 1px solid; border-radius: 0.2em; box-shadow: none; }
 
-@media (pointer: coarse) {
-  button { min-height: 32px; }
+@media (min-width: 701px) and (max-height: 560px) {
+  .pair { gap: 2px; margin-inline: 0.2em; font-size: 0.9em; }
+  .pair button { flex-wrap: wrap; align-content: center; gap: 1px 0.3em; }
+  .pair button > * { order: -1; }
+  kbd { font-size: 1em; }
+  button { min-height: 34px; }
 }
 
 @media (max-width: 700px) {
   .pair { grid-template-columns: repeat(auto-fit, minmax(32px, 1fr)); gap: 1px; margin: 0 1.5px; font-size: 11px; }
+}
+
+/* A phone has no letters to press. */
+@media (max-width: 700px), (max-height: 560px) and (pointer: coarse) {
   .pair button { flex-direction: column; gap: 1px; }
   button { min-height: 34px; }
   kbd { display: none; }

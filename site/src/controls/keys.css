@@ -38,3 +38,7 @@ button.down > * { color: var(--cream); translate: 0 0.2em; }
 @media (max-width: 700px) {
   .keys { min-height: 8.5em; }
 }
+
+@media (min-width: 701px) and (max-height: 560px) {
+  .keys { min-height: 0; }
+}

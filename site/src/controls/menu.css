@@ -20,3 +20,9 @@ i { font-size: 0.95em; }
 @media (max-width: 700px) {
   ol { font-size: 0.86em; }
 }
+
+@media (min-width: 701px) and (max-height: 560px) {
+  ol { align-content: space-evenly; padding-block: 0; }
+  li { padding-block: 0; }
+  b, i { font-size: 0.9em; }
+}

@@ -24,7 +24,7 @@ svg { width: 3.6em; height: 3.6em; overflow: visible; }
 .bell:enabled:hover svg { rotate: 10deg; }
 .bell.ringing svg { animation: ring 0.28s 4; }
 
-@media (max-width: 700px) {
+@media (max-width: 700px), (max-height: 560px) {
   .service { grid-template-columns: 1fr 1fr; }
   svg, .bell svg { width: 1.9em; height: 1.9em; }
   button { gap: 0.2em; padding: 0.2em; }

@@ -22,3 +22,9 @@ button:enabled:hover { background: #fffaec; }
   .tickets > div { position: static; }
   button { min-height: 2.8em; padding-inline: 0.5em; }
 }
+
+@media (min-width: 701px) and (max-height: 560px) {
+  .tickets { grid-area: tickets; display: grid; grid-template-columns: 1fr 1fr; gap: 0.4em; }
+  .tickets > div { position: static; }
+  button { min-height: 32px; padding: 0 0.4em; font-size: 0.9em; line-height: 1.1; text-align: start; white-space: normal; }
+}

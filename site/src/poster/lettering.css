@@ -7,3 +7,8 @@ path { fill-rule: evenodd; stroke-width: 5; stroke-linejoin: round; paint-order:
 @media (max-width: 700px) {
   h1 { width: 94%; }
 }
+
+@media (min-width: 701px) and (max-height: 560px) {
+  /* The title has whatever sky is left above the banners. */
+  h1 { top: 0.4em; width: clamp(0px, (100cqh - 34cqw) * 6, 58%); }
+}
