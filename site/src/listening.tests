@@ -63,7 +63,9 @@ pub fn step_at(time: F64) -> Int {
 }
 
 // The keys of the Hush and Toast buttons that match.
-pub fn buttons_that_are(tab: BrowserTab, state: Str) -> Text { tab.texts(css("button{state} kbd")).join("") }
+pub fn buttons_that_are(tab: BrowserTab, state: Str) -> Text {
+  tab.texts(css("button{state} kbd")).join("")
+}
 
 pub fn pressed(tab: BrowserTab) -> Text { buttons_that_are(tab, "[aria-pressed=true]") }
 

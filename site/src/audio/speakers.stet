@@ -6,6 +6,7 @@ import ../rules/score { Sound }
 pub port Speakers {
   warm_up()
   play(sound: Sound, at: F64, length: F64)
+
   // Stops a sound that was played earlier, and leaves its echo.
   cut_short(sound: Sound, at: F64)
   hold(key: Key, sound: Sound, at: F64)

@@ -97,7 +97,17 @@ pub fn Motion.follow_act(edit self, dinner: Dinner, act: Act, now: F64) {
     (head, body) = (lesson.head, lesson.body)
     note = Note { key, first_singer: head }
     hit = lesson.rhythm.hits.size - 1
-    @add(Echo { id: @next_id, head, body, note, place: hit, hit, began: now, ends: none, is_key: true })
+    @add(Echo {
+      id: @next_id,
+      head,
+      body,
+      note,
+      place: hit,
+      hit,
+      began: now,
+      ends: none,
+      is_key: true,
+    })
   }
 
   if act is :trade(_, _) | :ring and dinner.flight is some(flight) {

@@ -5,7 +5,7 @@ import ./cast { Guest, guest_count }
 import ./courses { Course }
 import ./edition { Edition, latest_edition }
 import ./farewell { Whereabouts }
-import ./hushing { Hushing }
+import ./hushing { Hushing, Quiet }
 import ./lesson { Lesson }
 import ./memory { Loan, Memory, keeps_keepsakes }
 import ./notes { Key, Note }
@@ -34,6 +34,8 @@ pub type Act =
   | toast(Guest)
 
 pub Act is Json
+
+pub fn Act.is_hushing(self) -> Bool { self is :hush(_) | :hush_band | :toast(_) }
 
 // How many ticks after the latest step an act came. Steps are worked out a little before they're
 // heard, so it may be negative.
@@ -86,6 +88,8 @@ pub type Dinner {
   }
   // Once the last bell has rung, nobody can be taught.
   claim if @course == :farewell or @flight?.course == :farewell { @picked is none }
+  // Nobody is hushed or toasted at home.
+  claim if @course == :farewell { @hushing.asked.is_open() and @hushing.in_force.is_open() }
   // Every body can play its rhythm, and none waits for more than a bar to come in.
   claim every body in @bodies {
     body.rhythm.is_playable() and body.since <= @step + steps_per_bar
@@ -130,8 +134,13 @@ pub fn Dinner.can_take_back(self) -> Bool { @replaced is not none and not @is_cl
 
 // A head that's in the air is toasted at the place that it's leaving.
 pub fn Dinner.can_toast(self, place: Guest) -> Bool {
-  head = @seating.head_on(place)
-  not @is_closing() and not (@memory.tune(head).is_empty() and @memory.keepsakes(head).is_empty())
+  not @is_closing() and @knows_notes(@seating.head_on(place))
+}
+
+fn Dinner.knows_notes(self, head: Guest) -> Bool {
+  claim result == (@memory.tune(head).size + @memory.keepsakes(head).size > 0)
+
+  not @memory.tune(head).is_empty() or not @memory.keepsakes(head).is_empty()
 }
 
 // Whether a note that this head began on this body is kept silent. It may be on another by now.
@@ -273,6 +282,38 @@ pub fn Dinner.apply(edit self, act: Act, offset: Offset) {
   spec is_a_send = act == :ring or (act is :trade(a, b) and a != b)
   claim if old @flight is not none or not is_a_send { identical(@flight, old @flight) }
 
+  // A hush or a toast changes nothing else, and nothing that's heard until the beat.
+  claim if act.is_hushing() {
+    identical(self, Dinner { ..old self, hushing: @hushing })
+      and identical(@hushing.in_force, old @hushing.in_force)
+  }
+
+  // Each press turns its own hush or toast on or off, until the last bell. A head that knows no
+  // notes can't be toasted.
+  spec before = old @hushing.asked
+  claim if act.is_hushing() and old @is_closing() { identical(self, old self) }
+  claim if act.is_hushing() and not @is_closing() {
+    spec asked = @hushing.asked
+    asked.is_band_hushed == (before.is_band_hushed != (act == :hush_band))
+      and every place: Guest {
+        asked.is_hushed(place) == (before.is_hushed(place) != (act == :hush(place)))
+      }
+      and if act is :toast(place) and @knows_notes(@seating.head_on(place)) {
+        spec head = @seating.head_on(place)
+        asked.toasted == if before.toasted == head { old @hushing.displaced } else { head }
+      } else {
+        asked.toasted == before.toasted
+      }
+  }
+
+  // No other act changes them, not even a taking back, unless it ends a lesson.
+  claim if old @lesson is some(lesson) and @lesson is none {
+    makes_way(before, @hushing.asked, lesson)
+      and makes_way(old @hushing.in_force, @hushing.in_force, lesson)
+  } else {
+    act.is_hushing() or identical(@hushing, old @hushing)
+  }
+
   now = @step * ticks_per_step + offset
   match act {
     :pick(body) => if not @is_closing() { @pick(body) }
@@ -340,6 +381,20 @@ pub fn Dinner.advance(edit self) {
     }
   }
 
+  // What was asked for comes into force on the beat. Nothing else changes a hush or a toast before
+  // the heads are home, but the end of a lesson.
+  spec due = if (old @step + 1) % 4 == 0 { old @hushing.asked } else { old @hushing.in_force }
+  claim @course == :farewell
+    or if old @lesson is some(lesson) and @lesson is none {
+      makes_way(old @hushing.asked, @hushing.asked, lesson)
+        and makes_way(due, @hushing.in_force, lesson)
+    } else {
+      identical(@hushing.asked, old @hushing.asked) and identical(@hushing.in_force, due)
+    }
+
+  // Only the toast that was asked for is left after a beat, so toasting that head again ends it.
+  claim if is_beat(@step) { @hushing.displaced is none }
+
   is_landing = @flight?.lands == @step + 1
   arrival = if is_landing { @flight.take() } else { none }
   @step += 1
@@ -350,6 +405,20 @@ pub fn Dinner.advance(edit self) {
     @end_lesson(@step)
     @picked = pupil
   }
+}
+
+// The end of a lesson wakes its place, and ends a toast to any other head.
+spec fn makes_way(before: Quiet, after: Quiet, lesson: Lesson) -> Bool {
+  after.is_band_hushed == before.is_band_hushed
+    and after.toasted == (if before.toasted == lesson.head { before.toasted } else { none })
+    and every place: Guest {
+      after.is_hushed(place) == (before.is_hushed(place) and place != lesson.body)
+    }
+}
+
+// Whether two tables differ at most in who's hushed and toasted.
+pub spec fn are_alike(a: Dinner, b: Dinner) -> Bool {
+  identical(a, Dinner { ..b, hushing: a.hushing })
 }
 
 // The head that would learn the next key to be pressed.

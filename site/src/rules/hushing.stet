@@ -10,6 +10,10 @@ pub data Quiet {
 
 pub fn Quiet.is_hushed(self, place: Guest) -> Bool { @hushed[Int(place)] }
 
+pub spec fn Quiet.is_open(self) -> Bool {
+  @toasted is none and not @is_band_hushed and every place: Guest { not @is_hushed(place) }
+}
+
 pub fn Quiet.silences(self, head: Guest, place: Guest) -> Bool {
   if @toasted is some(toasted) { head != toasted } else { @is_hushed(place) }
 }

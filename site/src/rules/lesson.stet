@@ -99,7 +99,7 @@ pub fn Lesson.is_over(self, step: Int) -> Bool {
 // The step on which it will be over, unless a key is touched first.
 pub fn Lesson.ends_at(self) -> Int {
   claim @is_over(result)
-  claim every step: Int { step >= result or not @is_over(step) }
+  claim every step in 0..result { not @is_over(step) }
 
   @entrance((@last_touch + closing_silence).ceil_div(ticks_per_step))
 }

@@ -1,9 +1,10 @@
 // Rules that hold over a stretch of the evening, whatever the player does meanwhile. The page never
 // calls these functions, which are here for their claims.
 import ./cast { Guest }
-import ./dinner { Act, Dinner, Offset }
+import ./dinner { Act, Dinner, Offset, are_alike }
 import ./notes { Key }
 import ./score
+import ./singing
 
 pub type Event = step | act(Act, Offset)
 
@@ -121,6 +122,82 @@ pub fn down_the_road(start: Dinner, events: [Event]) -> Dinner {
     happen(edit dinner, event)
   }
 
+  dinner
+}
+
+// Two tables that start alike. One has all the events, and the other all but the hushes and toasts.
+pub fn with_and_without_hushing(start: Dinner, events: [Event]) -> (Dinner, Dinner) {
+  // Every tune, rhythm, keepsake and landing is the same at both, and so is every note that's
+  // sung, aloud or not.
+  claim are_alike(result.0, result.1)
+  claim every body: Guest {
+    singing.sung_by(result.0, body) == singing.sung_by(result.1, body)
+  }
+
+  var hushed = start, plain = start
+  for event in events {
+    invariant are_alike(hushed, plain)
+
+    match event {
+      :step => advance_both(edit hushed, edit plain)
+      :act(act, offset) if act.is_hushing() => hushed.apply(act, offset)
+      :act(act, offset) => apply_to_both(edit hushed, edit plain, act, offset)
+    }
+  }
+
+  (hushed, plain)
+}
+
+fn advance_both(edit a: Dinner, edit b: Dinner) {
+  proved require are_alike(a, b)
+  claim are_alike(a, b)
+
+  a.advance()
+  b.advance()
+  prove identical(a.step, b.step)
+  prove identical(a.course, b.course)
+  prove identical(a.served_at, b.served_at)
+  prove identical(a.seating, b.seating)
+  prove identical(a.flight, b.flight)
+  prove identical(a.held_keys, b.held_keys)
+  prove identical(a.replaced, b.replaced)
+  prove identical(a.picked, b.picked)
+  prove identical(a.lesson, b.lesson)
+  prove identical(a.memory, b.memory)
+  prove identical(a.homecoming, b.homecoming)
+  prove every g: Guest { identical(a.body(g), b.body(g)) }
+}
+
+fn apply_to_both(edit a: Dinner, edit b: Dinner, act: Act, offset: Offset) {
+  proved require are_alike(a, b)
+  claim are_alike(a, b)
+
+  a.apply(act, offset)
+  b.apply(act, offset)
+  prove identical(a.step, b.step)
+  prove identical(a.course, b.course)
+  prove identical(a.served_at, b.served_at)
+  prove identical(a.seating, b.seating)
+  prove identical(a.flight, b.flight)
+  prove identical(a.held_keys, b.held_keys)
+  prove identical(a.replaced, b.replaced)
+  prove identical(a.picked, b.picked)
+  prove identical(a.lesson, b.lesson)
+  prove identical(a.memory, b.memory)
+  prove identical(a.homecoming, b.homecoming)
+  prove every g: Guest { identical(a.body(g), b.body(g)) }
+}
+
+// The table after two presses on one Hush or Toast button, with no beat between them.
+pub fn pressed_twice(start: Dinner, act: Act, first: Offset, second: Offset) -> Dinner {
+  require act.is_hushing()
+
+  // They cancel out.
+  claim result.hushing.asked == start.hushing.asked
+
+  var dinner = start
+  dinner.apply(act, first)
+  dinner.apply(act, second)
   dinner
 }
 

@@ -60,11 +60,48 @@ table figure(course: Course) -> Str {
 }
 
 pub fn at_step(dinner: Dinner) -> List<Sound> {
+  // A note that's sung is heard if its head is toasted, or if nobody is and its place isn't hushed.
+  // No other voice is.
+  spec quiet = dinner.hushing.in_force
+  claim every body: Guest {
+    if singing.sung_by(dinner, body) is some(sung) {
+      (any sound in result { carries(sound, sung) })
+        == (quiet.toasted == sung.head or (quiet.toasted is none and not quiet.is_hushed(body)))
+    }
+  }
+
+  // Notes are only ever left out. The band's are just when it's hushed, and the spoon's, the
+  // corks' and the glasses' never are.
+  claim every sound in result { in_full(dinner).has(sound) }
+  claim every sound in in_full(dinner) {
+    sound.instrument is :voice(_, _)
+      or result.has(sound)
+        != (quiet.is_band_hushed and sound.instrument is :jug | :harp | :accordion)
+  }
+
+  // Every note is heard at home, whoever was hushed before.
+  claim if dinner.course == :farewell { result == in_full(dinner) }
+
   in_full(dinner).filter(sound => not is_silenced(dinner, sound))
 }
 
 // This is asked of a sound as it begins, and at each step for as long as it's held.
 pub fn is_silenced(dinner: Dinner, sound: Sound) -> Bool {
+  // A toast silences every other head. Without one, a note can't go on at a hushed place, whether
+  // it began there or its head has landed there since.
+  spec quiet = dinner.hushing.in_force
+  claim if sound.instrument is :voice(_, body) and sound.head is some(head) {
+    result
+      == if quiet.toasted is none {
+        quiet.is_hushed(body) or quiet.is_hushed(dinner.seating.body_under(head))
+      } else {
+        quiet.toasted != head
+      }
+  }
+
+  // No note is cut short at home.
+  claim not result or dinner.course != :farewell
+
   match sound.instrument {
     :voice(_, body) => sound.head is some(head) and dinner.silences(head, body)
     :jug | :harp | :accordion => dinner.hushing.in_force.is_band_hushed
@@ -129,7 +166,7 @@ pub fn for_key(dinner: Dinner, key: Key) -> Sound {
     result.instrument == :glass
   }
 
-  claim result.loudness == 100
+  claim result.loudness == 100 and not is_silenced(dinner, result)
 
   (some(head), some(body)) = (dinner.listener(), dinner.picked) else return glass(key)
 

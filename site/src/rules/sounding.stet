@@ -12,6 +12,22 @@ pub fn Sounding.new() -> Sounding { Sounding { notes: [] } }
 
 // Takes in this step's notes, and returns the earlier ones that have to stop on it.
 pub fn Sounding.follow_step(edit self, dinner: Dinner) -> List<Sound> {
+  // A note goes on until its end or until it's silenced, and is then forgotten, so it can't resume.
+  claim every held in old @notes {
+    if held.until > dinner.step {
+      result.has(held.sound) == score.is_silenced(dinner, held.sound)
+        and (result.has(held.sound) or @notes.has(held))
+    }
+  }
+
+  claim every held in @notes { not score.is_silenced(dinner, held.sound) }
+  claim every sound in result { score.is_silenced(dinner, sound) }
+  claim every sound in score.at_step(dinner) {
+    any held in @notes {
+      held.sound == sound and held.until >= dinner.step + sound.steps
+    }
+  }
+
   @notes.retain(held => held.until > dinner.step)
   stopped = @notes.map(held => held.sound).filter(sound => score.is_silenced(dinner, sound))
   @notes.retain(held => not score.is_silenced(dinner, held.sound))
@@ -20,7 +36,7 @@ pub fn Sounding.follow_step(edit self, dinner: Dinner) -> List<Sound> {
   stopped
 }
 
-// The band's strings and its jug ring on, whatever their length, for up to a bar.
+// The band's strings and its jug ring on for up to a bar.
 fn span(sound: Sound) -> Int {
-  if sound.instrument is :harp | :jug { steps_per_bar } else { sound.steps }
+  if sound.instrument is :harp | :jug { sound.steps + steps_per_bar } else { sound.steps }
 }
