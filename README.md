@@ -59,24 +59,35 @@ These are proved about the code in site/src/rules, for any sequence of moves.
 - **The body says when, and the head says what.** Once a guest has come in, they sing on every hit
   of their body's rhythm and at no other time, unless they're being taught, have gone, or have a
   head with no notes. Each hit takes the next note of that head's verse, which opens with its whole
-  tune and has all its keepsakes. The score has each of those notes in its first singer's voice, and
-  no other voices.
+  tune and has all its keepsakes. The score has each of those notes in its first singer's voice,
+  unless it's silenced, and no other voices.
+- **Hushing and toasting only silence notes.** Every tune, rhythm, keepsake and landing is as it
+  would have been without them, and so is every note that a guest sings, aloud or not. A note is
+  heard just if its head is toasted, or if nobody is and its place isn't hushed. The band is left
+  out just when it's hushed, and the spoon, the corks and your keys never are.
+- **A hush or a toast lands on the next beat.** Each press changes only its own, and two in a row on
+  one button cancel out. A head with no notes can't be toasted, and after the last bell no press
+  counts. Nothing else changes them before the heads are home, but the end of a lesson, which at
+  once wakes its place and ends a toast to any other head. A held note is marked to stop on the
+  first step at which it's silenced, and not otherwise.
 - **Swaps land on the beat.** The seating and the course change at no other time. While no heads are
   in the air and the last bell hasn't rung, a trade is set to land within a beat and a half. The
   bell is always answered then too, and sends every head one place along, or home after dessert, to
   land on a bar line. Heads in the air land where and when they were sent, whatever is done
   meanwhile. No head is ever lost or doubled.
-- **After dessert every head is home,** and nobody can be taught. Each sings its whole verse before
-  anyone leaves, except in an evening of the first edition. One guest at most is on the road at a
-  time, their notes are scored softer with each step, and they begin none once they've gone. The
-  last has gone ten bars after the first stood up.
+- **After dessert every head is home,** and nobody can be taught. Nobody is hushed or toasted
+  there, and no note is left out or cut short. Each head sings its whole verse before anyone leaves,
+  except in an evening of the first edition. One guest at most is on the road at a time, their notes
+  are scored softer with each step, and they begin none once they've gone. The last has gone ten
+  bars after the first stood up.
 - **A held note fades with its guest.** Once the heads are home, a note that's begun at the table or
   on the road is scored at each step as loud as a new one would be, and as silent once its guest has
   gone. Evenings of the first two editions are left as they were.
 - **A saved evening replays exactly.** Its file reads back as the same evening, and at each point of
   a replay the whole table is as it was at that point of the original. A replay begins at the
-  beginning, and skips no move or step. That covers lessons that were taken back, and evenings that
-  were brought back and carried on. Keeping an evening and reading it back are only tested.
+  beginning, and skips no move or step. That covers hushes, toasts, lessons that were taken back,
+  and evenings that were brought back and carried on. Keeping an evening and reading it back are
+  only tested.
 
 The proofs begin at a move and end at the score, and count time in steps. They don't cover the keys,
 the clock, the speakers, the drawing or the browser's storage. They take the length of a beat, the
@@ -88,7 +99,7 @@ edition, keys and times when it's read.
 
 - **Timing a phrase.** How a lesson rounds a key's time to a step is proved. That it's given the
   right time, when it ends, and on which step a guest comes in after a lesson or a landing are
-  tested.
+  tested. So is the ribbon, which runs out as the phrase ends.
 - **The keys** sound and stop at once. A held key is let go when the window loses the focus, when
   the table is paused, and when the evening ends.
 - **A replay** tells the speakers to begin and end the same sounds, to within a millisecond. That's
@@ -101,8 +112,16 @@ edition, keys and times when it's read.
 - **The browser asks before you leave** just when some playing would be lost.
 - **The button and Backspace** take a lesson back, and do nothing in a replay. The button is in
   sight and covers nothing, on a laptop and three sizes of phone.
-- **The table comes back** as it was, with its keys let go and any waiting trade or ring. That's
-  tried with generated playing, two tabs at once, a full device and damaged files.
+- **Hushing and toasting** are compared with a plain model for generated playing, which also checks
+  that the band's notes don't change. Page tests try each button and key, a replay, a table that was
+  kept before there were hushes, and the napkins, glasses, mouths and cards. test/hush.py hears a
+  held note and the band's chord stop on the beat, and leave only the echo.
+- **On a phone** the Hush and Toast buttons are at least 32 px each way, and cover nothing. At three
+  sizes held sideways, everything is in sight and the keys are at least 44 px wide.
+  test/sideways.py checks that no text is under 11 px at 844 by 390.
+- **The table comes back** as it was, with its keys let go, its hushes and toast, its heads in the
+  air, and any waiting trade or ring. Most of that is tried with generated playing, two tabs at
+  once, a full device and damaged files.
   test/long_evening.py kills Chromium after 20,000 moves. It checks that the page then writes out
   only the new ones, and does less than twice the work that it did at first.
 - **The keyboard can make every trade,** and a pause or a replay doesn't change how trades and rings
@@ -130,6 +149,8 @@ edition, keys and times when it's read.
   given, so a head that has since landed on another hushed place is silent there.
 - A note that's held through a landing stops if either its old place or its new one is hushed.
   Hushing the band also damps the strings and the jug that are still ringing.
+- A napkin covers the mouth at a hushed place, and drops to a bib while that head is toasted, being
+  taught or in the air. What's waiting for its beat is dashed, and its button wears an hourglass.
 - Like any move, a hush or a toast strikes up the band, or carries on from a pause.
 - A keepsake keeps its first singer's voice as well as their color, and is worn as an earring. A
   head sings its tune plainly, and then again with its keepsakes standing in for some notes.
@@ -143,8 +164,10 @@ edition, keys and times when it's read.
 - Held notes fade in last night's dinner too, since it shows today's rules. A key that you hold
   yourself doesn't fade, and nor does a chord of the band's.
 - A key that's still down when the last guest has gone, or when a replay ends, is let go for you.
-- A replay has every key, pick, trade and ring. It leaves out pauses, stalls of the browser, and the
-  path along which you dragged a head. Your own evening waits meanwhile.
+- A replay has every key, pick, trade, ring, hush and toast. It leaves out pauses, stalls of the
+  browser, and the path along which you dragged a head. Your own evening waits meanwhile.
+- When a table comes back, a head that you had dropped is on the usual path between its two necks.
+  If its trade was still waiting, it hovers over the neck that it's bound for.
 - Clearing a table isn't a move, so it leaves an evening that another tab has played more recently.
 - The kept evening replaces anything that's played in the moment before it has been read. If it
   can't be read, the next evening takes its place.
@@ -162,7 +185,7 @@ edition, keys and times when it's read.
 | keeper.stet | Keeps the evening on the device, and brings it back. |
 | audio/ | The voices and the band, behind a port that tests can listen to. |
 | poster/ | The drawings, and their motion. |
-| controls/ | The keys, the place cards, the bell, dragging and saving. |
+| controls/ | The keys, the place cards, the bell, hushing, dragging and saving. |
 
 The page uses Stet's look, dialog, toasts, icons and uploads. It leaves out extra/sortable, which
 reorders a list's rows, since heads trade places inside a drawing. It leaves out widgets/shortcuts,
