@@ -17,6 +17,7 @@ It's written in Stet, whose pages are experimental, and it has been tried only i
 - **Take it back,** or press Backspace, to undo the latest lesson that replaced a tune or a rhythm.
 - **Trade.** Drag a head to another neck, or give it the focus and press the left or right arrow.
   To take it further, lift it first with the up arrow, and drop it with the down arrow.
+  The ring and the hint for those keys show only once you use Tab or an arrow key.
 - **Ring** the bell for the next course, which has its own tempo and harmony, and moves every head
   one place along. After dessert it sends them home, and then down the road.
 - **Hush** a place with its button, or Q W E R T, and it's silent whichever head lands there. Y
@@ -27,6 +28,11 @@ It's written in Stet, whose pages are experimental, and it has been tried only i
   Silent guests keep their place, and your own keys always sound. The end of a lesson wakes its
   place and ends a toast to any other head. The last bell disables them, and they end as the heads
   land at home.
+- **Set the pace** with its buttons, or go one slower or faster with minus and equals, until the
+  last guest has gone. Slow is three quarters of each course's tempo, and Brisk is five quarters. A
+  choice shows at once, and the latest takes effect on the next bar line. One that's within a tenth
+  of a second of it may wait a bar. It changes only how fast the bars go by, and doesn't strike up
+  the band or end a pause. The device remembers it for each new evening, and at first it's Steady.
 - **Play the glasses** to join in without teaching anyone.
 - **Save this evening** at any time. Under **Saved evenings** you can replay one, download it, or
   add a friend's. The browser asks before you leave with playing that isn't saved.
@@ -151,7 +157,13 @@ edition, keys and times when it's read.
   Hushing the band also damps the strings and the jug that are still ringing.
 - A napkin covers the mouth at a hushed place, and drops to a bib while that head is toasted, being
   taught or in the air. What's waiting for its beat is dashed, and its button wears an hourglass.
-- Like any move, a hush or a toast strikes up the band, or carries on from a pause.
+- Like any move but a choice of pace, a hush or a toast strikes up the band, or carries on from a
+  pause.
+- A replay goes at the paces that it was played at, so older evenings and last night's dinner are
+  Steady. The Pace control shows them, and is disabled then and once the last guest has gone.
+- A table that comes back has its own pace, even if another tab has chosen a different one since.
+- A note that's held into a faster bar is shortened to end on its step, so that it can't outlast a
+  hush or its guest. One that's held into a slower bar keeps its length. Both fade at the new pace.
 - A keepsake keeps its first singer's voice as well as their color, and is worn as an earring. A
   head sings its tune plainly, and then again with its keepsakes standing in for some notes.
 - A lender who has no tune yet owes the first note that they learn, so a guest who's never taught
@@ -164,8 +176,8 @@ edition, keys and times when it's read.
 - Held notes fade in last night's dinner too, since it shows today's rules. A key that you hold
   yourself doesn't fade, and nor does a chord of the band's.
 - A key that's still down when the last guest has gone, or when a replay ends, is let go for you.
-- A replay has every key, pick, trade, ring, hush and toast. It leaves out pauses, stalls of the
-  browser, and the path along which you dragged a head. Your own evening waits meanwhile.
+- A replay has every key, pick, trade, ring, hush, toast and pace. It leaves out pauses, stalls of
+  the browser, and the path along which you dragged a head. Your own evening waits meanwhile.
 - When a table comes back, a head that you had dropped is on the usual path between its two necks.
   If its trade was still waiting, it hovers over the neck that it's bound for.
 - Clearing a table isn't a move, so it leaves an evening that another tab has played more recently.
