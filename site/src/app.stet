@@ -3,6 +3,7 @@ import widgets/toasts
 import ./audio/speakers { Speakers }
 import ./audio/web_audio { WebAudio }
 import ./controls/countdown { Countdown }
+import ./controls/handles
 import ./controls/hush_buttons { BandButton }
 import ./controls/keys { Keys }
 import ./controls/menu { Menu }
@@ -20,7 +21,7 @@ import ./session
 with Speakers = WebAudio {}
 
 view Page() {
-  <main class="poster light" on.keydown={key_down(event)} on.keyup={keys.key_up(event)}>
+  <main class="poster light" on.keydown={key_down(event)} on.keyup={key_up(event)}>
     <div class="picture">
       <Backdrop course={session.dinner.course} spotlit={session.dinner.picked}/>
       <Title/>
@@ -49,4 +50,10 @@ fn key_down(event: KeyEvent) {
   places.key_down(event)
   hush_buttons.key_down(event)
   take_back.key_down(event)
+  handles.notice_key(event)
+}
+
+fn key_up(event: KeyEvent) {
+  keys.key_up(event)
+  handles.notice_key(event)  // A Tab from the browser's own bar is heard only as it comes up.
 }

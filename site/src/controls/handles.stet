@@ -19,6 +19,10 @@ data Grip { head: Guest, hand: Hand, at: Point? = none }
 
 var grip: Grip? = none
 
+// Whether Tab or an arrow key has been used since a head was last pressed on. The browser's own
+// :focus-visible won't do, since it also counts the keys that play.
+var is_steering = false
+
 live is_lifted = @grip?.hand == :keyboard
 
 // The neck that the head would go to, if it were let go now.
@@ -26,6 +30,10 @@ pub live target = if @grip?.at is some(at) { some(nearest_body(at)) } else { non
 
 pub fn carried_at(head: Guest) -> Point? {
   if @grip is some(grip) and grip.head == head { grip.at } else { none }
+}
+
+pub fn notice_key(event: KeyEvent) {
+  if event.key == "Tab" or event.key.starts_with("Arrow") { @is_steering = true }
 }
 
 fn nearest_body(at: Point) -> Guest {
@@ -37,6 +45,7 @@ fn is_held_by(event: PointerEvent) -> Bool {
 }
 
 fn grab(body: Guest, event: PointerEvent) {
+  @is_steering = false
   if event.button != 0 or @grip?.hand is some(:pointer(_, _)) { return }
 
   from = Point { x: event.client_x, y: event.client_y }
@@ -116,6 +125,7 @@ pub view Handles(body: Guest) {
   />
   <rect
     class="grip"
+    class.steered={@is_steering}
     id="head-on-{body.name}"
     x={@at.x - 70.0}
     y={@at.y - 84.0}

@@ -139,3 +139,33 @@ test "a lifted head goes back on Escape or when the focus leaves, and Enter drop
   wait(1s)
   expect tab.count(css(".target")) == 0 and heads(tab)[0] == lands_at
 }
+
+// How many heads have the dashed ring, and how many the hint.
+fn rings_and_hints(tab: BrowserTab) -> (Int, Int) {
+  hints = Guest.all.count(body => tab.is_visible(css("#head-on-{body.name} + .hint")))
+  (tab.count(css(".grip.steered:focus")), hints)
+}
+
+test "the ring and the hint wait for Tab or an arrow key, and go when the mouse is used again" {
+  set_time_limit(120s)
+  tab = open_tab("/")
+  tab.set_frame_rate(4)
+  carry(tab, 380.0, 160.0)
+  tab.pointer_up()
+  wait(1s)
+  play(tab, "g")
+  expect tab.is_focused("Osgood’s head") and rings_and_hints(tab) == (0, 0)
+
+  tab.press("tab")
+  play(tab, "g")
+  expect tab.is_focused("Vesper’s head") and rings_and_hints(tab) == (1, 1)
+  tab.press("right")
+  wait(1s)
+  expect heads(tab) == [380, 160, 820, 600, 1040] and rings_and_hints(tab) == (1, 1)
+
+  tab.click("Ottoline’s head")
+  play(tab, "g")
+  expect rings_and_hints(tab) == (0, 0)
+  tab.key_down("right")
+  expect rings_and_hints(tab) == (1, 1)
+}
