@@ -244,5 +244,6 @@ fn present_act(act: Act, at: F64) {
     :trade(_, _) => Speakers.play(score.cork, at, 0.0)
     :ring => Speakers.play(score.bell, at, 0.0)
     :pick(_) | :pick_nobody | :take_back | :hush(_) | :hush_band | :toast(_) => {}
+    :pace(_) | :begin_at(_) => {}
   }
 }

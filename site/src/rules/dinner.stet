@@ -9,6 +9,7 @@ import ./hushing { Hushing, Quiet }
 import ./lesson { Lesson }
 import ./memory { Loan, Memory, keeps_keepsakes }
 import ./notes { Key, Note }
+import ./pace { Pace, Pacing }
 import ./pulse { is_beat, steps_per_bar, ticks_per_step }
 import ./rhythm { Rhythm }
 import ./seating { Seating }
@@ -32,10 +33,14 @@ pub type Act =
   | hush(Guest)
   | hush_band
   | toast(Guest)
+  | pace(Pace)
+  | begin_at(Pace)
 
 pub Act is Json
 
 pub fn Act.is_hushing(self) -> Bool { self is :hush(_) | :hush_band | :toast(_) }
+
+pub fn Act.is_pacing(self) -> Bool { self is :pace(_) | :begin_at(_) }
 
 // How many ticks after the latest step an act came. Steps are worked out a little before they're
 // heard, so it may be negative.
@@ -64,6 +69,7 @@ pub type Dinner {
   pub readonly replaced: Replaced? = none,
   pub readonly held_keys: Set<Key> = Set(),
   pub readonly hushing: Hushing = Hushing(),
+  pub readonly pacing: Pacing = Pacing.at(:steady),
   bodies: [Body; guest_count] = [Body {}; guest_count],
   // The steps between the heads' coming home and the first guest's leaving.
   pub readonly homecoming: Int = shortest_homecoming,
@@ -326,6 +332,8 @@ pub fn Dinner.apply(edit self, act: Act, offset: Offset) {
     :hush(place) => if not @is_closing() { @hushing.hush(place) }
     :hush_band => if not @is_closing() { @hushing.hush_band() }
     :toast(place) => if @can_toast(place) { @hushing.toast(@seating.head_on(place)) }
+    :pace(pace) => @pacing.asked = pace
+    :begin_at(pace) => if @step == 0 { @pacing = Pacing.at(pace) }
   }
 }
 
@@ -399,6 +407,7 @@ pub fn Dinner.advance(edit self) {
   arrival = if is_landing { @flight.take() } else { none }
   @step += 1
   if is_beat(@step) { @hushing.land() }
+  @pacing.reach(@step)
   if arrival is some(flight) { @land(flight) }
   if @lesson is some(lesson) and @held_keys.is_empty() and lesson.is_over(@step) {
     pupil = @next_pupil(lesson.body)
