@@ -54,7 +54,7 @@ body { display: grid; place-items: center; min-height: 100dvh; margin: 0; backgr
 
 .console {
   display: grid;
-  grid-template: "menu prompt band band" auto "menu keys back bell" 1fr / 15em 1fr 4em 11.6em;
+  grid-template: "menu prompt band band" auto "menu keys back bell" 1fr "pace keys back bell" auto / 15em 1fr 4em 11.6em;
   gap: 0.4em 0.7em;
   padding: 0.6em 0.4em 0.2em;
 }
@@ -77,11 +77,11 @@ dialog button:not(.primary, .danger, .ghost) { color: var(--ink); background: va
   .poster {
     display: grid;
     grid-template:
-      "picture tickets tickets" auto
-      "picture menu menu" 1fr
-      "cloth prompt prompt" 3.9em
-      "cloth band band" auto
-      "keys back bell" 5.6em / minmax(0, 11fr) minmax(3.6em, 1fr) 4fr;
+      "picture tickets tickets tickets" auto
+      "picture menu menu menu" 1fr
+      "cloth prompt prompt prompt" 3.9em
+      "cloth band band pace" auto
+      "keys back bell bell" 5.6em / minmax(0, 11fr) minmax(3.6em, 1fr) 1.25fr 2.55fr;
     gap: 0.25em 0.5em;
     width: min(100%, 68em);
     min-height: 100dvh;
@@ -96,7 +96,7 @@ dialog button:not(.primary, .danger, .ghost) { color: var(--ink); background: va
 }
 
 @media (max-width: 700px) {
-  .console { grid-template: "prompt prompt back" "keys keys keys" "menu band band" "menu bell bell" 1fr / minmax(min-content, calc(50% - 0.4em)) 1fr 6em; gap: 0.8em; padding-inline: 0; }
+  .console { grid-template: "prompt prompt back" "keys keys keys" "menu band band" "menu bell bell" 1fr "pace pace pace" / minmax(min-content, calc(50% - 0.4em)) 1fr 6em; gap: 0.8em; padding-inline: 0; }
   .prompt { min-height: 3em; font-size: 1em; }
   body { place-items: stretch; }
   .poster { width: 100%; min-width: 0; padding: 0.5em; font-size: 14px; }

@@ -7,6 +7,7 @@ import ./controls/handles
 import ./controls/hush_buttons { BandButton }
 import ./controls/keys { Keys }
 import ./controls/menu { Menu }
+import ./controls/pace_buttons { PaceButtons }
 import ./controls/places { Places }
 import ./controls/prompt { Prompt }
 import ./controls/service { Service }
@@ -36,6 +37,7 @@ view Page() {
       <Countdown/>
       <Menu current={session.dinner.course}/>
       <Service/>
+      <PaceButtons/>
     </div>
     <Tickets/>
     <dialog.ConfirmDialog/>
@@ -50,6 +52,7 @@ fn key_down(event: KeyEvent) {
   places.key_down(event)
   hush_buttons.key_down(event)
   take_back.key_down(event)
+  pace_buttons.key_down(event)
   handles.notice_key(event)
 }
 

@@ -1,8 +1,8 @@
 import test_tabs { BrowserTab, css, open_tab, wait }
 import ./audio/speakers { Speakers }
 import ./listening {
-  SilentSpeakers, banner_colors, head_at, heads_in_the_air, letters_of, onsets_of, play,
-  ring_until_farewell,
+  SilentSpeakers, banner_colors, beats, head_at, heads_in_the_air, letters_of, onsets_of, play,
+  ring_until_farewell, shown_pace,
 }
 import ./rules/cast { Guest }
 
@@ -102,6 +102,19 @@ test "a ring that was waiting is still answered, and time that passes with no mo
   tab.click("Carry on")
   wait(10s)
   expect reopen(tab).is_visible("Ring for the roast")
+}
+
+test "a table comes back at its pace, with a choice that was made in a pause still waiting" {
+  lost = open_table()
+  play(lost, "-d")
+  for button in ["Pause", "Brisk"] { lost.click(button) }
+  wait(5s)
+
+  tab = reopen(lost)
+  expect shown_pace(tab) == "Brisk" and tab.texts(css(".pace .waiting")) == ["Brisk"]
+  tab.click("Carry on")
+  wait(4s)
+  expect beats()[1..] == [870, 870, 870, 522]
 }
 
 // The table comes back, from a crash or from a replay.

@@ -4,7 +4,7 @@ import ./audio/speakers { Speakers }
 import ./rules/cast { Guest }
 import ./rules/courses { Course }
 import ./rules/notes { Key }
-import ./rules/score { Sound }
+import ./rules/score { Instrument, Sound }
 
 pub data SilentSpeakers {}
 
@@ -58,7 +58,7 @@ pub fn wait_steps(steps: Int) { wait(163ms * steps) }
 
 // The step of the soup at which a sound is heard.
 pub fn step_at(time: F64) -> Int {
-  steps = (time - Speakers.hold.calls[0].args.at) / Course.soup.step_ms()
+  steps = (time - Speakers.hold.calls[0].args.at) / Course.soup.step_ms(:steady)
   steps.round().to_int() else panic("a time is finite")
 }
 
@@ -128,3 +128,21 @@ pub fn ring_until_farewell(tab: BrowserTab) {
 
   tab.click("Ring for the road home")
 }
+
+pub fn shown_pace(tab: BrowserTab) -> Text { tab.texts(css(".pace [aria-pressed=true]")).join(" ") }
+
+pub fn times_of(instrument: Instrument) -> List<F64> {
+  Speakers.play.calls
+    .filter(call => call.args.sound.instrument == instrument)
+    .map(call => call.args.at)
+}
+
+// The time from each to the next.
+pub fn gaps(times: [F64]) -> List<Int> {
+  List.filled_by(max(times.size - 1, 0), i => whole_ms(times[i + 1] - times[i]))
+}
+
+// How long each of the spoon's beats has lasted.
+pub fn beats() -> List<Int> { gaps(times_of(:spoon)) }
+
+pub fn whole_ms(time: F64) -> Int { time.round().to_int() else panic("a time is finite") }

@@ -1,12 +1,15 @@
 // Plays an evening on the page, replays it, and compares all that the speakers were told.
 import test_tabs { BrowserTab, css, open_tab, wait }
 import ./audio/speakers { Speakers }
-import ./listening { SilentSpeakers, keys_let_go, play, pressed, soup_for_two, sung_by }
+import ./listening {
+  SilentSpeakers, beats, keys_let_go, play, pressed, shown_pace, soup_for_two, sung_by, whole_ms,
+}
 import ./rules/cast { Guest }
 import ./rules/evening { Evening }
 import ./rules/fingerprinting { Fingerprint }
 import ./rules/last_night
 import ./rules/notes { Key }
+import ./rules/pace { Pace }
 import ./rules/saved { Saved }
 import ./rules/score { Sound }
 
@@ -28,11 +31,12 @@ fn signals_since(press: Int) -> List<(Signal, F64)> {
     .map(((signal, at)) => (signal, at - began))
 }
 
-fn expect_same(replayed: [(Signal, F64)], original: [(Signal, F64)]) {
+fn expect_same(replayed: [(Signal, F64)], original: [(Signal, F64)], is_slow: Bool = false) {
+  // An act is recorded to the nearest tick, which is within a millisecond. Slow ticks are longer.
+  within = if is_slow { 4.0 / 3.0 } else { 1.0 }
   expect replayed.size == original.size
   for i, (signal, at) in replayed {
-    // An act is recorded to the nearest tick, which is within a millisecond.
-    expect signal == original[i].0 and (at - original[i].1).abs() < 1.0
+    expect signal == original[i].0 and (at - original[i].1).abs() < within
   }
 }
 
@@ -168,6 +172,58 @@ test "notes that were cut short replay the same" {
   expect_same(signals_since(1), original)
 }
 
+test "an evening replays at the paces that it was played at, whatever is chosen since" {
+  set_time_limit(120s)
+  tab = open_table()
+  tab.click("Slow")
+  play(tab, "dg==", each_for: 850ms)
+
+  // This is 78 ms before the bar line where Brisk comes in.
+  play(tab, "k", each_for: 900ms)
+  for course in ["fish", "roast", "cheese"] {
+    tab.click("Ring for the {course}")
+    wait(4s)
+  }
+
+  play(tab, "2hjkl--as", each_for: 331ms)
+  wait(3s)
+  save_and_pause(tab)
+  original = signals_since(0)
+  expect Set.of(beats()) == Set.of([870, 522, 462, 414, 364, 606])
+
+  tab.click("Steady")
+  start_replay(tab)
+  play(tab, "=", each_for: 1s)
+  expect shown_pace(tab) == "Slow" and tab.is_disabled("Brisk")
+  wait(25s)
+  expect_same(signals_since(9), original, is_slow: true)
+  tab.click("Back to my table")
+  expect shown_pace(tab) == "Steady"
+}
+
+test "a pace that was chosen in a pause replays, and doesn't delay the next key" {
+  tab = open_table()
+  play(tab, "d")
+  for button in ["Pause", "Brisk"] { tab.click(button) }
+  wait(5s)
+  play(tab, "g", each_for: 4s)
+  save_and_pause(tab)
+  original = beats()[1..]
+  start_replay(tab)
+  wait(6s)
+  expect beats()[original.size + 3..] == original and original.last() == 522
+  expect whole_ms(Speakers.hold.calls[3].args.at - Speakers.hold.calls[2].args.at) == 326
+}
+
+test "last night's dinner is steady at a slow table" {
+  tab = open_table()
+  for button in ["Slow", "Hear last night’s dinner"] { tab.click(button) }
+  wait(3s)
+  expect Set.of(beats()) == Set.of([652]) and shown_pace(tab) == "Steady"
+  tab.click("Back to my table")
+  expect shown_pace(tab) == "Slow"
+}
+
 type Gesture =
   | toggle(Key)
   | pick(Guest)
@@ -178,6 +234,7 @@ type Gesture =
   | hush(Guest)
   | hush_band
   | toast(Guest)
+  | pace(Pace)
 
 type Delay = Int where 0 <= it <= 700
 type Gestures = List<(Gesture, Delay)> where it.size <= 12
@@ -206,6 +263,7 @@ test "any playing replays the same, however its keys and trades overlap" (gestur
       :hush(place) => tab.press("qwert"[Int(place)..Int(place) + 1])
       :hush_band => tab.press("y")
       :toast(place) => tab.press("zxcvb"[Int(place)..Int(place) + 1])
+      :pace(pace) => tab.click(pace.title)
     }
 
     wait(Duration.from_ms(delay))
@@ -219,7 +277,8 @@ test "any playing replays the same, however its keys and trades overlap" (gestur
 
   start_replay(tab)
   wait(10s)
-  expect_same(signals_since(presses), original)
+  is_slow = gestures.any(((gesture, _)) => gesture == :pace(:slow))
+  expect_same(signals_since(presses), original, is_slow: is_slow)
 }
 
 test "an evening that was saved with a key down lets go of it as the replay ends" {
@@ -303,5 +362,3 @@ test "the page plays an evening of the first edition as it always has" {
 
   expect heard.value == 620_227_652
 }
-
-fn whole_ms(time: F64) -> Int { time.round().to_int() else panic("a time is finite") }

@@ -3,20 +3,25 @@ import ./audio/speakers { Speakers, now_ms }
 import ./poster/layout { Point }
 import ./poster/motion { Drop, Motion }
 import ./rules/cast { Guest }
+import ./rules/courses { Course }
 import ./rules/dinner { Act, Offset }
 import ./rules/evening { Evening, Recording }
 import ./rules/kept { Kept }
+import ./rules/pace { Pace }
 import ./rules/pulse { ticks_per_step }
 import ./rules/replay { Replay }
 import ./rules/score
 import ./rules/sounding { Sounding }
 
 // Each step is worked out this many milliseconds before it's heard, so that a busy page still keeps
-// time. It has to be shorter than the fastest course's step.
+// time. It has to be shorter than the fastest course's step at a brisk pace.
 const lead = 90.0
 
 pub var recording = Recording()
 pub var tables_cleared = 0
+
+// The player's latest choice, which each new evening begins at.
+var usual_pace = Pace.steady
 
 // When the player last made a move, even if the table has been cleared since.
 pub var moved_at: Moment? = none
@@ -47,9 +52,18 @@ pub live can_resume = if @replay is some(replay) {
   @has_begun and not @dinner.is_over()
 }
 
-live step_ms = @dinner.course.step_ms()
+pub live can_choose_pace = @replay is none and not @has_ended
+pub live pace = if @has_begun or @replay is not none { @dinner.pacing.asked } else { @usual_pace }
 
-// Everything that the player does at the table comes through here.
+live step_ms = @dinner.course.step_ms(@dinner.pacing.in_force)
+
+// The length of a step just before the latest is heard, if `lateness` is negative, or just after.
+// A new course's tempo applies to both, since that's how saved evenings have always been timed.
+fn step_ms_at(lateness: F64) -> F64 {
+  if lateness < 0.0 { @dinner.course.step_ms(@dinner.pacing.previous) } else { @step_ms }
+}
+
+// Everything that the player does at the table comes through here, but for choosing a pace.
 pub fn perform(act: Act) {
   time = now_ms()
   if @replay is not none or @dinner.is_over() {
@@ -61,11 +75,26 @@ pub fn perform(act: Act) {
   if act is :release(key) and not @dinner.held_keys.has(key) { return }
 
   resume()
-  ticks = ((time - @step_heard_at) / @step_ms * F64(ticks_per_step)).round()
+  if not @has_begun and @pace != :steady { @recording.apply(:begin_at(@pace), 0) }
+  record(act, time)
+  present_act(act, time)
+  if @evening.has_just_begun() { present_step() }  // The first move strikes up the band.
+}
+
+// Unlike other moves, this doesn't begin the evening or end a pause.
+pub fn choose_pace(choice: Pace) {
+  if not @can_choose_pace { return }
+
+  @usual_pace = choice
+  if @has_begun and choice != @pace {
+    record(:pace(choice), if @is_running { now_ms() } else { @step_heard_at })
+  }
+}
+
+fn record(act: Act, time: F64) {
+  ticks = (steps_past_latest(time) * F64(ticks_per_step)).round()
   @recording.apply(act, Offset(ticks.to_int_clamped(-ticks_per_step, ticks_per_step)))
   @moved_at = Clock.now()
-  present_act(act, time)
-  if @recording.evening.cues.size == 1 { present_step() }  // The first act strikes up the band.
 }
 
 pub fn can_lift(head: Guest) -> Bool {
@@ -173,11 +202,12 @@ task play_back {
 
   while @can_resume {
     if @replay?.due_cue() is some(cue) {
-      at = @step_heard_at + F64(cue.offset) / F64(ticks_per_step) * @step_ms
+      steps = F64(cue.offset) / F64(ticks_per_step)
+      at = @step_heard_at + steps * step_ms_at(steps)
       await sleep_until(at - lead)
       advance_replay()
       present_act(cue.act, at)
-      if @replay?.so_far.evening.cues.size == 1 { present_step() }
+      if @replay?.so_far.evening.has_just_begun() == true { present_step() }
     } else {
       // A cue may be heard up to one lead before its step, and needs a lead of its own.
       await reach_next_step(2.0 * lead)
@@ -220,8 +250,11 @@ task animate {
 // Setting up the audio takes a moment, which the first key shouldn't have to wait for.
 task warm_up { Speakers.warm_up() }
 
-fn steps_at(time: F64) -> F64 {
-  F64(@dinner.step) + min((time - @step_heard_at) / @step_ms, 1.0)
+fn steps_at(time: F64) -> F64 { F64(@dinner.step) + min(steps_past_latest(time), 1.0) }
+
+fn steps_past_latest(time: F64) -> F64 {
+  lateness = time - @step_heard_at
+  lateness / step_ms_at(lateness)
 }
 
 fn sleep_until(time: F64) {
@@ -247,3 +280,5 @@ fn present_act(act: Act, at: F64) {
     :pace(_) | :begin_at(_) => {}
   }
 }
+
+expect Course.all.all(course => lead < course.step_ms(:brisk))

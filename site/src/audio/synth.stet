@@ -59,7 +59,7 @@ pub fn Synth.start(edit self, sound: Sound, at: F64) -> Tone {
 
   // A held note follows its guest down the road, which is walked at the farewell's tempo.
   for step in 1..sound.fade.size {
-    time = at + F64(step) * Course.farewell.step_ms() / 1000.0
+    time = at + F64(step) * Course.farewell.step_ms(:steady) / 1000.0
     nearness_then = F64(sound.loudness_after(step)) / 100.0
     distance.gain.set_target_at_time(nearness_then, time, glide)
     side.pan.set_target_at_time(patch.pan * nearness_then, time, glide)

@@ -38,6 +38,7 @@ kbd { min-width: 1.3em; padding: 0.1em 0; font: bold 0.85em / 1 var(--font-headi
   .pair { gap: 2px; margin-inline: 0.2em; font-size: 0.9em; }
   .pair button { flex-wrap: wrap; align-content: center; gap: 1px 0.3em; }
   .pair button > * { order: -1; }
+  .band button { padding-inline: 0.3em; font-size: 0.9em; white-space: normal; }
   kbd { font-size: 1em; }
   button { min-height: 34px; }
 }

@@ -32,7 +32,7 @@ test "Q silences Osgood from the next beat, and he comes back in his place" {
   expect pressed(tab) == "Q" and buttons_that_are(tab, ".waiting") == "Q"
   expect tab.attribute("Hush Osgood’s place", "aria-description") == "Waiting for the next beat"
   wait_steps(2)
-  expect pressed(tab) == "Q" and buttons_that_are(tab, ".waiting, [aria-description]") == ""
+  expect pressed(tab) == "Q" and buttons_that_are(tab, ":is(.waiting, [aria-description])") == ""
   wait_steps(34)
   tab.click("Hush Osgood’s place")
   expect pressed(tab) == "" and buttons_that_are(tab, ".waiting") == "Q"

@@ -1,5 +1,6 @@
 // The menu. Each course has its own tempo and harmony. The harmony moves under the tunes and never
 // bends them, since a remembered note has to stay the one that was played.
+import ./pace { Pace }
 
 pub table Course | title: Str | style: Str             | tempo: Int {
   soup           | "Soup"     | "a stroll in C"        | 92
@@ -12,8 +13,8 @@ pub table Course | title: Str | style: Str             | tempo: Int {
 
 pub fn Course.next(self) -> Course? { Course.all.get(Int(self) + 1) }
 
-// The tempo is in beats a minute, and a beat has four steps.
-pub fn Course.step_ms(self) -> F64 { 15_000.0 / F64(@tempo) }
+// The tempo is in beats a minute, and a beat has four steps, which cancels the pace's quarters.
+pub fn Course.step_ms(self, pace: Pace) -> F64 { 60_000.0 / F64(@tempo * pace.quarters) }
 
 expect Course.dessert.next() == :farewell and Course.farewell.next() is none
-expect Course.dessert.step_ms() == 187.5
+expect Pace.all.map(pace => Course.dessert.step_ms(pace)) == [250.0, 187.5, 150.0]

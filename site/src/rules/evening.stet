@@ -19,6 +19,11 @@ pub fn Evening.last_course(self) -> Course {
 
 pub fn Evening.note_count(self) -> Int { @cues.count(cue => cue.act is :press(_)) }
 
+// Whether there has been just one move, not counting the pace that the evening begins at.
+pub fn Evening.has_just_begun(self) -> Bool {
+  @cues.size == if @cues.first()?.act is some(:begin_at(_)) { 2 } else { 1 }
+}
+
 // Whether the two differ at most in how long they go on.
 pub fn Evening.is_played_like(self, other: Evening) -> Bool {
   @edition == other.edition and @cues == other.cues
