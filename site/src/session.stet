@@ -1,4 +1,5 @@
 // The evening in progress. This is where musical time meets the clock and the speakers.
+import storage
 import ./audio/speakers { Speakers, now_ms }
 import ./poster/layout { Point }
 import ./poster/motion { Drop, Motion }
@@ -20,8 +21,8 @@ const lead = 90.0
 pub var recording = Recording()
 pub var tables_cleared = 0
 
-// The player's latest choice, which each new evening begins at.
-var usual_pace = Pace.steady
+// The player's latest choice, which each new evening begins at. Only this area outlasts a crash.
+live usual_pace = storage.slot("pace", Pace.steady, area: :unsent, shows_notice: false)
 
 // When the player last made a move, even if the table has been cleared since.
 pub var moved_at: Moment? = none
@@ -53,7 +54,7 @@ pub live can_resume = if @replay is some(replay) {
 }
 
 pub live can_choose_pace = @replay is none and not @has_ended
-pub live pace = if @has_begun or @replay is not none { @dinner.pacing.asked } else { @usual_pace }
+pub live pace = if @has_begun or @replay is not none { @dinner.pacing.asked } else { @usual_pace.value }
 
 live step_ms = @dinner.course.step_ms(@dinner.pacing.in_force)
 
@@ -85,7 +86,7 @@ pub fn perform(act: Act) {
 pub fn choose_pace(choice: Pace) {
   if not @can_choose_pace { return }
 
-  @usual_pace = choice
+  @usual_pace.set(choice)
   if @has_begun and choice != @pace {
     record(:pace(choice), if @is_running { now_ms() } else { @step_heard_at })
   }

@@ -175,6 +175,47 @@ test "a choice before the first key leaves the table silent, and sets the very f
     and (times_of(:spoon)[0] - Speakers.hold.calls[0].args.at).abs() < 1.0
 }
 
+test "the device remembers the pace, and each new evening begins at it" {
+  earlier = osgood_singing()
+  for button in ["Slow", "New evening", "Clear it"] { earlier.click(button) }
+  expect shown_pace(earlier) == "Slow"
+  earlier.close()
+
+  played = Speakers.play.calls.size
+  tab = open_table()
+  expect shown_pace(tab) == "Slow" and shown_pace(open_tab("/", browser: "another")) == "Steady"
+  hurries = each(false, true)
+  if hurries { tab.click("Brisk") }
+  wait(5s)
+  expect Speakers.play.calls.size == played
+  play(tab, "d", each_for: 900ms)
+  expect beats().last() == if hurries { 522 } else { 870 }
+}
+
+test "a full device still takes a pace" {
+  tab = open_table()
+  tab.set_storage_full(true)
+  tab.click("Slow")
+  wait(5s)
+  expect shown_pace(tab) == "Slow"
+  play(tab, "d", each_for: 900ms)
+  expect beats() == [870]
+}
+
+test "another tab's choice sets the next evening's pace, and leaves this evening alone" {
+  (playing, other) = (open_table(), open_table())
+  play(playing, "d")
+  other.click("Slow")
+  wait(5s)
+  expect shown_pace(playing) == "Steady" and Set.of(beats()) == Set.of([652])
+  playing.close()
+
+  tab = open_table()
+  expect tab.is_visible("The table is paused.") and shown_pace(tab) == "Steady"
+  for button in ["New evening", "Clear it"] { tab.click(button) }
+  expect shown_pace(tab) == "Slow"
+}
+
 test "a choice straight after the first key waits for the bar line" {
   tab = open_table()
   play(tab, "d-", each_for: 1ms)
