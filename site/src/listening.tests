@@ -10,7 +10,8 @@ pub data SilentSpeakers {}
 
 pub SilentSpeakers is Speakers {
   fn warm_up(self) {}
-  fn play(self, _sound: Sound, _at: F64, _length: F64) {}
+  fn play(self, _sound: Sound, _at: F64, _length: F64, _step_ms: F64) {}
+  fn change_pace(self, _at: F64, _stretch: F64) {}
   fn cut_short(self, _sound: Sound, _at: F64) {}
   fn hold(self, _key: Key, _sound: Sound, _at: F64) {}
   fn let_go(self, _key: Key, _at: F64) {}

@@ -15,7 +15,12 @@ import ./rules/score { Sound }
 
 with test_tabs, Speakers = SilentSpeakers {}
 
-type Signal = hold(Key, Sound) | let_go(Key) | play(sound: Sound, length: F64) | cut_short(Sound)
+type Signal =
+  | hold(Key, Sound)
+  | let_go(Key)
+  | play(sound: Sound, length: F64)
+  | cut_short(Sound)
+  | change_pace(stretch: F64)
 
 // Every signal from one press of a key onward, with its time since that press.
 fn signals_since(press: Int) -> List<(Signal, F64)> {
@@ -26,7 +31,9 @@ fn signals_since(press: Int) -> List<(Signal, F64)> {
   notes =
     Speakers.play.calls.map(call => (Signal.play(call.args.sound, call.args.length), call.args.at))
   cuts = Speakers.cut_short.calls.map(call => (Signal.cut_short(call.args.sound), call.args.at))
-  (holds + ends + notes + cuts)
+  changes =
+    Speakers.change_pace.calls.map(call => (Signal.change_pace(call.args.stretch), call.args.at))
+  (holds + ends + notes + cuts + changes)
     .filter(((_, at)) => at >= began)
     .map(((signal, at)) => (signal, at - began))
 }
@@ -353,6 +360,7 @@ test "the page plays an evening of the first edition as it always has" {
       :hold(_, sound) => heard.add_sound(sound)
       :let_go(key) => heard.add([key])
       :cut_short(_) => panic("nobody is hushed")
+      :change_pace(_) => panic("it's steady throughout")
       :play(sound, length) => {
         heard.add_sound(sound)
         heard.add([whole_ms(length)])

@@ -8,7 +8,7 @@ import ./rules/courses { Course }
 import ./rules/dinner { Act, Offset }
 import ./rules/evening { Evening, Recording }
 import ./rules/kept { Kept }
-import ./rules/pace { Pace }
+import ./rules/pace { Pace, Pacing }
 import ./rules/pulse { ticks_per_step }
 import ./rules/replay { Replay }
 import ./rules/score
@@ -54,7 +54,12 @@ pub live can_resume = if @replay is some(replay) {
 }
 
 pub live can_choose_pace = @replay is none and not @has_ended
-pub live pace = if @has_begun or @replay is not none { @dinner.pacing.asked } else { @usual_pace.value }
+
+pub live pace = if @has_begun or @replay is not none {
+  @dinner.pacing.asked
+} else {
+  @usual_pace.value
+}
 
 live step_ms = @dinner.course.step_ms(@dinner.pacing.in_force)
 
@@ -68,7 +73,7 @@ fn step_ms_at(lateness: F64) -> F64 {
 pub fn perform(act: Act) {
   time = now_ms()
   if @replay is not none or @dinner.is_over() {
-    if act is :press(key) { Speakers.play(score.glass(key), time, 0.0) }
+    if act is :press(key) { Speakers.play(score.glass(key), time, 0.0, @step_ms) }
     return
   }
 
@@ -264,9 +269,14 @@ fn sleep_until(time: F64) {
 
 fn present_step() {
   @motion.follow_step(@dinner)
+  Pacing { previous, in_force, .. } = @dinner.pacing
+  if previous != in_force {
+    Speakers.change_pace(@step_heard_at, F64(previous.quarters) / F64(in_force.quarters))
+  }
+
   for sound in @sounding_notes.follow_step(@dinner) { Speakers.cut_short(sound, @step_heard_at) }
   for sound in score.at_step(@dinner) {
-    Speakers.play(sound, @step_heard_at, (F64(sound.steps) - 0.3) * @step_ms)
+    Speakers.play(sound, @step_heard_at, (F64(sound.steps) - 0.3) * @step_ms, @step_ms)
   }
 }
 
@@ -275,8 +285,8 @@ fn present_act(act: Act, at: F64) {
   match act {
     :press(key) => Speakers.hold(key, score.for_key(@dinner, key), at)
     :release(key) => Speakers.let_go(key, at)
-    :trade(_, _) => Speakers.play(score.cork, at, 0.0)
-    :ring => Speakers.play(score.bell, at, 0.0)
+    :trade(_, _) => Speakers.play(score.cork, at, 0.0, @step_ms)
+    :ring => Speakers.play(score.bell, at, 0.0, @step_ms)
     :pick(_) | :pick_nobody | :take_back | :hush(_) | :hush_band | :toast(_) => {}
     :pace(_) | :begin_at(_) => {}
   }

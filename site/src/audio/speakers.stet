@@ -5,7 +5,11 @@ import ../rules/score { Sound }
 // Times are milliseconds on the clock of `now_ms`. One that has already come means at once.
 pub port Speakers {
   warm_up()
-  play(sound: Sound, at: F64, length: F64)
+  play(sound: Sound, at: F64, length: F64, step_ms: F64)
+
+  // From then on a step is `stretch` times as long, for the sounds that were played earlier. Their
+  // fades follow it. They may end sooner for it, but never later.
+  change_pace(at: F64, stretch: F64)
 
   // Stops a sound that was played earlier, and leaves its echo.
   cut_short(sound: Sound, at: F64)

@@ -2,7 +2,6 @@
 import browser
 import random
 import ./patches { Patch }
-import ../rules/courses { Course }
 import ../rules/score { Sound }
 
 // The quickest tap on a key is still held for long enough to be heard.
@@ -25,12 +24,20 @@ pub type Synth {
   waves: Map<Text, PeriodicWave> = Map(),
 }
 
+// How near a singer is, from this time on.
+data Footfall { time: F64, nearness: F64 }
+
 // A sound that has been started.
 pub type Tone {
   patch: Patch,
   began: F64,
+  frequency: F64,
   volume: GainNode,
+  distance: GainNode,
+  side: StereoPannerNode,
+  mouth: BiquadFilterNode,
   sources: List<AudioScheduledSourceNode>,
+  footfalls: List<Footfall> = [],
 }
 
 pub fn Synth.new() -> Synth {
@@ -57,25 +64,12 @@ pub fn Synth.start(edit self, sound: Sound, at: F64) -> Tone {
   mouth.frequency.set_target_at_time(brightness(frequency, nearness), at, patch.opening * 3.0)
   mouth.connect(volume)
 
-  // A held note follows its guest down the road, which is walked at the farewell's tempo.
-  for step in 1..sound.fade.size {
-    time = at + F64(step) * Course.farewell.step_ms(:steady) / 1000.0
-    nearness_then = F64(sound.loudness_after(step)) / 100.0
-    distance.gain.set_target_at_time(nearness_then, time, glide)
-    side.pan.set_target_at_time(patch.pan * nearness_then, time, glide)
-    mouth.frequency.set_target_at_time(
-      brightness(frequency, nearness_then),
-      time,
-      patch.opening * 3.0,
-    )
-  }
-
   reed = OscillatorNode(@context, frequency: frequency, periodic_wave: @wave(patch.harmonics))
   reed.detune.set_value_at_time(patch.scoop, at).set_target_at_time(0, at, patch.opening)
   reed.connect(mouth)
   reed.start(at)
 
-  var tone = Tone { patch, began: at, volume, sources: [reed] }
+  var tone = Tone { patch, began: at, frequency, volume, distance, side, mouth, sources: [reed] }
   if patch.vibrato_depth > 0.0 { tone.sources.push(@vibrato(patch, reed, at)) }
   if patch.breath > 0.0 { tone.sources.push(@breath(patch, mouth, at)) }
   if patch.decay is some(decay) { tone.fade(at + 4.0 * patch.attack, decay) }
@@ -85,6 +79,36 @@ pub fn Synth.start(edit self, sound: Sound, at: F64) -> Tone {
 // Distance keeps a sound dull, as well as quiet.
 fn brightness(frequency: F64, nearness: F64) -> F64 {
   frequency * 1.5 + 6000.0 * nearness * nearness
+}
+
+// A held note follows its guest down the road.
+pub fn Tone.follow_fade(edit self, sound: Sound, step_time: F64) {
+  for step in 1..sound.fade.size {
+    nearness = F64(sound.loudness_after(step)) / 100.0
+    @walk_to(Footfall { time: @began + F64(step) * step_time, nearness })
+  }
+}
+
+// Spaces out the part of the fade that's still to come, or closes it up.
+pub fn Tone.stretch_fade(edit self, at: F64, stretch: F64) {
+  to_come = replace(edit @footfalls, []).filter(footfall => footfall.time >= at)
+  if to_come.is_empty() { return }
+
+  for setting in [@distance.gain, @side.pan, @mouth.frequency] {
+    setting.cancel_scheduled_values(at)
+  }
+
+  for footfall in to_come {
+    @walk_to(Footfall { ..footfall, time: at + (footfall.time - at) * stretch })
+  }
+}
+
+fn Tone.walk_to(edit self, footfall: Footfall) {
+  Footfall { time, nearness } = footfall
+  @distance.gain.set_target_at_time(nearness, time, glide)
+  @side.pan.set_target_at_time(@patch.pan * nearness, time, glide)
+  @mouth.frequency.set_target_at_time(brightness(@frequency, nearness), time, @patch.opening * 3.0)
+  @footfalls.push(footfall)
 }
 
 pub fn Tone.release(self, at: F64) {

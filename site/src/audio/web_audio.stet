@@ -23,14 +23,15 @@ pub data WebAudio {}
 pub WebAudio is Speakers {
   fn warm_up(self) { start_engine() }
 
-  fn play(self, sound: Sound, at: F64, length: F64) {
+  fn play(self, sound: Sound, at: F64, length: F64, step_ms: F64) {
     if is_held_back() { return wake() }
-    if start(sound, at) is some(tone) {
-      tone.release(audio_time(at + length))
-      remember(Played { sound, tone, ends: at + length })
-    }
+    var tone = start(sound, at) else return
+    tone.follow_fade(sound, step_ms / 1000.0)
+    tone.release(audio_time(at + length))
+    remember(Played { sound, tone, ends: at + length })
   }
 
+  fn change_pace(self, at: F64, stretch: F64) { retime(at, stretch) }
   fn cut_short(self, sound: Sound, at: F64) { damp(sound, at) }
   fn hold(self, key: Key, sound: Sound, at: F64) { press(key, sound, at) }
   fn let_go(self, key: Key, at: F64) { release(key, at) }
@@ -51,6 +52,18 @@ fn remember(take latest: Played) {
   now = now_ms()
   @played.retain(earlier => now < earlier.ends + longest_tail)
   @played.push(latest)
+}
+
+fn retime(at: F64, stretch: F64) {
+  time = audio_time(at)
+  for i in 0..@played.size {
+    @played[i].tone.stretch_fade(time, stretch)
+    ends = at + (@played[i].ends - at) * stretch
+    if at < ends < @played[i].ends {
+      @played[i].ends = ends
+      @played[i].tone.release(audio_time(ends))
+    }
+  }
 }
 
 fn damp(sound: Sound, at: F64) {
