@@ -111,7 +111,7 @@ pub type Dinner {
 
 pub fn Dinner.new(edition: Edition = latest_edition) -> Dinner {
   claim result.memory.played.is_empty() and result.memory.loans.is_empty()
-  claim result.edition == edition
+  claim result.edition == edition and result.pacing == Pacing.at(:steady)
 
   Dinner { edition }
 }
@@ -320,6 +320,25 @@ pub fn Dinner.apply(edit self, act: Act, offset: Offset) {
     act.is_hushing() or identical(@hushing, old @hushing)
   }
 
+  // A pace changes nothing else, and no other act changes the pace.
+  claim if act.is_pacing() {
+    identical(self, Dinner { ..old self, pacing: @pacing })
+  } else {
+    @pacing == old @pacing
+  }
+
+  // Every choice is taken, in place of any earlier one, and waits. Only the pace that an evening
+  // begins at is in force at once.
+  claim if act is :pace(pace) { @pacing == Pacing { ..old @pacing, asked: pace } }
+  claim if act is :begin_at(pace) {
+    @pacing
+      == if @step == 0 {
+        Pacing { asked: pace, in_force: pace, previous: pace }
+      } else {
+        old @pacing
+      }
+  }
+
   now = @step * ticks_per_step + offset
   match act {
     :pick(body) => if not @is_closing() { @pick(body) }
@@ -403,6 +422,11 @@ pub fn Dinner.advance(edit self) {
   // Only the toast that was asked for is left after a beat, so toasting that head again ends it.
   claim if is_beat(@step) { @hushing.displaced is none }
 
+  // The latest choice of pace comes into force on the bar line, whatever the course. No bar changes
+  // its pace partway through.
+  claim @pacing.asked == old @pacing.asked and @pacing.previous == old @pacing.in_force
+  claim @pacing.in_force == if @step % 16 == 0 { old @pacing.asked } else { old @pacing.in_force }
+
   is_landing = @flight?.lands == @step + 1
   arrival = if is_landing { @flight.take() } else { none }
   @step += 1
@@ -425,9 +449,9 @@ spec fn makes_way(before: Quiet, after: Quiet, lesson: Lesson) -> Bool {
     }
 }
 
-// Whether two tables differ at most in who's hushed and toasted.
+// Whether two tables differ at most in who's hushed and toasted, and in their pace.
 pub spec fn are_alike(a: Dinner, b: Dinner) -> Bool {
-  identical(a, Dinner { ..b, hushing: a.hushing })
+  identical(a, Dinner { ..b, hushing: a.hushing, pacing: a.pacing })
 }
 
 // The head that would learn the next key to be pressed.

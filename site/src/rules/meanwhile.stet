@@ -129,14 +129,14 @@ pub fn down_the_road(start: Dinner, events: [Event]) -> Dinner {
 pub fn with_and_without_hushing(start: Dinner, events: [Event]) -> (Dinner, Dinner) {
   // Every tune, rhythm, keepsake and landing is the same at both, and so is every note that's
   // sung, aloud or not.
-  claim are_alike(result.0, result.1)
+  claim are_alike(result.0, result.1) and result.0.pacing == result.1.pacing
   claim every body: Guest {
     singing.sung_by(result.0, body) == singing.sung_by(result.1, body)
   }
 
   var hushed = start, plain = start
   for event in events {
-    invariant are_alike(hushed, plain)
+    invariant are_alike(hushed, plain) and hushed.pacing == plain.pacing
 
     match event {
       :step => advance_both(edit hushed, edit plain)
@@ -148,9 +148,40 @@ pub fn with_and_without_hushing(start: Dinner, events: [Event]) -> (Dinner, Dinn
   (hushed, plain)
 }
 
+// Two tables that start alike. One has all the events, and the other all but the choices of pace.
+pub fn with_and_without_pacing(start: Dinner, events: [Event]) -> (Dinner, Dinner) {
+  // Every tune, rhythm, keepsake, landing and hush is the same at both. So is all that's heard on
+  // each step, from the guests, the band and the keys, so no note is dropped, doubled or moved.
+  claim are_alike(result.0, result.1) and identical(result.0.hushing, result.1.hushing)
+  claim if score.at_step(result.0) returns _ and score.at_step(result.1) returns _ {
+    score.at_step(result.0) == score.at_step(result.1)
+  }
+
+  claim every key: Key { score.for_key(result.0, key) == score.for_key(result.1, key) }
+
+  var paced = start, plain = start
+  for event in events {
+    invariant are_alike(paced, plain) and identical(paced.hushing, plain.hushing)
+
+    match event {
+      :step => advance_both(edit paced, edit plain)
+      :act(act, offset) if act.is_pacing() => paced.apply(act, offset)
+      :act(act, offset) => apply_to_both(edit paced, edit plain, act, offset)
+    }
+  }
+
+  proof if score.at_step(paced) returns _ and score.at_step(plain) returns _ {
+    score.ignores_pace(paced, plain)
+  }
+
+  (paced, plain)
+}
+
 fn advance_both(edit a: Dinner, edit b: Dinner) {
   proved require are_alike(a, b)
   claim are_alike(a, b)
+  claim if identical(old a.hushing, old b.hushing) { identical(a.hushing, b.hushing) }
+  claim if old a.pacing == old b.pacing { a.pacing == b.pacing }
 
   a.advance()
   b.advance()
@@ -166,6 +197,8 @@ fn advance_both(edit a: Dinner, edit b: Dinner) {
 fn apply_to_both(edit a: Dinner, edit b: Dinner, act: Act, offset: Offset) {
   proved require are_alike(a, b)
   claim are_alike(a, b)
+  claim if identical(old a.hushing, old b.hushing) { identical(a.hushing, b.hushing) }
+  claim if old a.pacing == old b.pacing { a.pacing == b.pacing }
 
   a.apply(act, offset)
   b.apply(act, offset)

@@ -1,7 +1,7 @@
 // Everything that can be heard. It all follows from the Dinner, so a replay sounds the same.
 import ./cast { Guest }
 import ./courses { Course }
-import ./dinner { Dinner }
+import ./dinner { Dinner, are_alike }
 import ./farewell { walk_steps }
 import ./notes { Key, Note }
 import ./pulse { steps_per_bar }
@@ -82,7 +82,11 @@ pub fn at_step(dinner: Dinner) -> List<Sound> {
   // Every note is heard at home, whoever was hushed before.
   claim if dinner.course == :farewell { result == in_full(dinner) }
 
-  in_full(dinner).filter(sound => not is_silenced(dinner, sound))
+  unsilenced(dinner, in_full(dinner))
+}
+
+fn unsilenced(dinner: Dinner, sounds: [Sound]) -> List<Sound> {
+  sounds.filter(sound => not is_silenced(dinner, sound))
 }
 
 // This is asked of a sound as it begins, and at each step for as long as it's held.
@@ -133,8 +137,8 @@ pub fn in_full(dinner: Dinner) -> List<Sound> {
     }
   }
 
-  voices = Guest.all.filter_map(body => singing.sung_by(dinner, body))
-  sounds = voices.map(sung => voice_of(sung, fade_of(dinner, sung)))
+  voices = chorus(dinner)
+  sounds = voices_of(dinner, voices)
 
   // These steps keep the proof short.
   prove every body: Guest {
@@ -143,6 +147,26 @@ pub fn in_full(dinner: Dinner) -> List<Sound> {
 
   prove every i, sung in voices { carries(sounds[i], sung) }
   sounds + accompaniment(dinner)
+}
+
+// A step sounds the same at any pace.
+pub proof fn ignores_pace(a: Dinner, b: Dinner) {
+  require are_alike(a, b) and identical(a.hushing, b.hushing)
+  require at_step(a) returns _ and at_step(b) returns _
+  claim at_step(a) == at_step(b)
+
+  prove every body: Guest {
+    identical(singing.sung_by(a, body), singing.sung_by(b, body))
+  }
+
+  prove every sung: Sung { identical(fade_of(a, sung), fade_of(b, sung)) }
+  prove every sound: Sound { is_silenced(a, sound) == is_silenced(b, sound) }
+  prove identical(accompaniment(a), accompaniment(b))
+
+  prove identical(chorus(a), chorus(b))
+  prove identical(voices_of(a, chorus(a)), voices_of(b, chorus(b)))
+  prove identical(in_full(a), in_full(b))
+  prove identical(unsilenced(a, in_full(a)), unsilenced(b, in_full(b)))
 }
 
 // A note keeps its first singer's voice and pitch on any neck, and is as loud as its guest is near.
@@ -175,6 +199,14 @@ pub fn for_key(dinner: Dinner, key: Key) -> Sound {
 
 pub fn glass(key: Key) -> Sound {
   Sound { instrument: :glass, pitch: notes.pitch_of(key) + 12 }
+}
+
+fn chorus(dinner: Dinner) -> List<Sung> {
+  Guest.all.filter_map(body => singing.sung_by(dinner, body))
+}
+
+fn voices_of(dinner: Dinner, voices: [Sung]) -> List<Sound> {
+  voices.map(sung => voice_of(sung, fade_of(dinner, sung)))
 }
 
 fn voice_of(sung: Sung, take fade: List<Int>) -> Sound {
