@@ -161,6 +161,7 @@ pub fn with_and_without_pacing(start: Dinner, events: [Event]) -> (Dinner, Dinne
 
   var paced = start, plain = start
   for event in events {
+    // Each event leaves them different in nothing but their pace.
     invariant are_alike(paced, plain) and identical(paced.hushing, plain.hushing)
 
     match event {

@@ -155,15 +155,9 @@ pub proof fn ignores_pace(a: Dinner, b: Dinner) {
   require at_step(a) returns _ and at_step(b) returns _
   claim at_step(a) == at_step(b)
 
-  prove every body: Guest {
-    identical(singing.sung_by(a, body), singing.sung_by(b, body))
-  }
-
+  // These steps follow the score as it's put together.
   prove every sung: Sung { identical(fade_of(a, sung), fade_of(b, sung)) }
-  prove every sound: Sound { is_silenced(a, sound) == is_silenced(b, sound) }
   prove identical(accompaniment(a), accompaniment(b))
-
-  prove identical(chorus(a), chorus(b))
   prove identical(voices_of(a, chorus(a)), voices_of(b, chorus(b)))
   prove identical(in_full(a), in_full(b))
   prove identical(unsilenced(a, in_full(a)), unsilenced(b, in_full(b)))
