@@ -76,6 +76,12 @@ These are proved about the code in site/src/rules, for any sequence of moves.
   counts. Nothing else changes them before the heads are home, but the end of a lesson, which at
   once wakes its place and ends a toast to any other head. A held note is marked to stop on the
   first step at which it's silenced, and not otherwise.
+- **Pace changes no note.** Every tune, rhythm, keepsake, landing and hush is as it would have been
+  without the choices of pace, for the same moves at the same points in the bar. So is the whole
+  score at each step, for the guests, the band and your keys, so none is dropped, doubled or moved.
+- **A pace takes effect on the next bar line,** in any course, and the latest choice wins. No other
+  move changes it. Only the pace that an evening begins at is in force at once. How long a step then
+  lasts is only tested.
 - **Swaps land on the beat.** The seating and the course change at no other time. While no heads are
   in the air and the last bell hasn't rung, a trade is set to land within a beat and a half. The
   bell is always answered then too, and sends every head one place along, or home after dessert, to
@@ -91,9 +97,9 @@ These are proved about the code in site/src/rules, for any sequence of moves.
   gone. Evenings of the first two editions are left as they were.
 - **A saved evening replays exactly.** Its file reads back as the same evening, and at each point of
   a replay the whole table is as it was at that point of the original. A replay begins at the
-  beginning, and skips no move or step. That covers hushes, toasts, lessons that were taken back,
-  and evenings that were brought back and carried on. Keeping an evening and reading it back are
-  only tested.
+  beginning, and skips no move or step. That covers hushes, toasts, paces, lessons that were taken
+  back, and evenings that were brought back and carried on. Keeping an evening and reading it back
+  are only tested.
 
 The proofs begin at a move and end at the score, and count time in steps. They don't cover the keys,
 the clock, the speakers, the drawing or the browser's storage. They take the length of a beat, the
@@ -108,8 +114,9 @@ edition, keys and times when it's read.
   tested. So is the ribbon, which runs out as the phrase ends.
 - **The keys** sound and stop at once. A held key is let go when the window loses the focus, when
   the table is paused, and when the evening ends.
-- **A replay** tells the speakers to begin and end the same sounds, to within a millisecond. That's
-  compared for a whole evening, for generated playing, and for one that interrupts another.
+- **A replay** tells the speakers to begin and end the same sounds, to within a millisecond, or
+  1.4 at Slow. That's compared for a whole evening, for generated playing, for one that changes its
+  pace, and for one that interrupts another.
 - **Evenings of each edition sound as they always have.** Fingerprints pin the step, pitch, length,
   loudness, voice and body of every note, and the keys' sounds, in last night's dinner and twenty
   unruly ones. They leave out timbre, so the voices can be retuned.
@@ -122,12 +129,17 @@ edition, keys and times when it's read.
   that the band's notes don't change. Page tests try each button and key, a replay, a table that was
   kept before there were hushes, and the napkins, glasses, mouths and cards. test/hush.py hears a
   held note and the band's chord stop on the beat, and leave only the echo.
-- **On a phone** the Hush and Toast buttons are at least 32 px each way, and cover nothing. At three
-  sizes held sideways, everything is in sight and the keys are at least 44 px wide.
+- **The pace.** Page tests time the spoon, the band and the guests through a change, and try each
+  course, the keys, a pause, a phrase that spans a change, the ribbon, two tabs and a full device.
+  test/pace.py hears a held note end on its step and fade at the new pace, and kills Chromium to see
+  that the device remembers.
+- **A head's ring and hint** stay hidden after a drag and a key, and show after Tab or an arrow key.
+- **On a phone** the Hush, Toast and Pace buttons are at least 32 px each way, and cover nothing. At
+  three sizes held sideways, everything is in sight and the keys are at least 44 px wide.
   test/sideways.py checks that no text is under 11 px at 844 by 390.
-- **The table comes back** as it was, with its keys let go, its hushes and toast, its heads in the
-  air, and any waiting trade or ring. Most of that is tried with generated playing, two tabs at
-  once, a full device and damaged files.
+- **The table comes back** as it was, with its keys let go, its hushes and toast, its pace, its
+  heads in the air, and any waiting trade or ring. Most of that is tried with generated playing, two
+  tabs at once, a full device and damaged files.
   test/long_evening.py kills Chromium after 20,000 moves. It checks that the page then writes out
   only the new ones, and does less than twice the work that it did at first.
 - **The keyboard can make every trade,** and a pause or a replay doesn't change how trades and rings
@@ -157,10 +169,13 @@ edition, keys and times when it's read.
   Hushing the band also damps the strings and the jug that are still ringing.
 - A napkin covers the mouth at a hushed place, and drops to a bib while that head is toasted, being
   taught or in the air. What's waiting for its beat is dashed, and its button wears an hourglass.
+  A pace that's waiting for its bar line is only dashed.
 - Like any move but a choice of pace, a hush or a toast strikes up the band, or carries on from a
   pause.
 - A replay goes at the paces that it was played at, so older evenings and last night's dinner are
   Steady. The Pace control shows them, and is disabled then and once the last guest has gone.
+- A key that's struck in the 90 ms before a new course is timed by that course's tempo, as it always
+  has been, so that saved evenings replay as they did. It's timed by the pace that's being heard.
 - A table that comes back has its own pace, even if another tab has chosen a different one since.
 - A note that's held into a faster bar is shortened to end on its step, so that it can't outlast a
   hush or its guest. One that's held into a slower bar keeps its length. Both fade at the new pace.
@@ -197,10 +212,11 @@ edition, keys and times when it's read.
 | keeper.stet | Keeps the evening on the device, and brings it back. |
 | audio/ | The voices and the band, behind a port that tests can listen to. |
 | poster/ | The drawings, and their motion. |
-| controls/ | The keys, the place cards, the bell, hushing, dragging and saving. |
+| controls/ | The keys, the place cards, the bell, hushing, the pace, dragging and saving. |
 
 The page uses Stet's look, dialog, toasts, icons and uploads. It leaves out extra/sortable, which
 reorders a list's rows, since heads trade places inside a drawing. It leaves out widgets/shortcuts,
 which doesn't hear a key come up, and extra/data_table, since the saved evenings are a short list
 with no columns. The evening in progress is one file and not a storage.slot, which would write out
-every move again each time.
+every move again each time. The Pace control is three plain buttons that match the Hush buttons, in
+place of the look's `segmented` group.
