@@ -46,7 +46,10 @@ It's written in Stet, whose pages are experimental, and it has been tried only i
 
 ### Proved
 
-These are proved about the code in site/src/rules, for any sequence of moves.
+These are proved about the code in site/src/rules, for any sequence of moves. It counts time in
+*steps*, which are sixteenth notes, and ends at the *score*, the list of sounds for each step. A
+head's *keepsakes* are the notes that it has kept from other guests, and its *verse* is its tune
+followed by an answer that works them in.
 
 - **Every remembered note is one you played.** Each note that a head holds or sings came from a
   press of that key while its first singer was listening, and still names that singer. A listening
@@ -54,58 +57,58 @@ These are proved about the code in site/src/rules, for any sequence of moves.
 - **Heads keep their tunes, and bodies their rhythms.** Only keys that are played to that head or
   that body change them, or taking those keys back. No trade, course or other guest's lesson does.
   The keys go to the guest that you pick, and never pass by themselves to a head that has a tune.
+  That a body learns the rhythm just as you played it is only tested.
 - **Taking a lesson back restores exactly what it replaced.** It's the latest lesson that replaced a
   tune or a rhythm, finished or not, wherever the head is by then. The body begins again within a
-  bar, at the point where it began before that lesson. A head or body that had nothing keeps what it
-  learned, and no other tune, rhythm, keepsake, trade or course changes. Any lesson ends, and the
-  keys go to the glasses. It works once, with no redo, and not after the last bell.
+  bar, at its old point in the bar. A head or body that had nothing keeps what it learned, and no
+  other tune, rhythm, keepsake, trade or course changes. Any lesson ends, and the keys go to the
+  glasses. It works once, with no redo, and not after the last bell.
 - **A head keeps one note from each guest whose neck it borrows,** as soon as that guest has a tune.
-  It never loses or exchanges that keepsake, and gets none from a neck that it hasn't been on. The
-  list that it sings from has each of its keepsakes once, and nothing else.
+  It never loses or exchanges that keepsake, and gets none from a neck that it hasn't been on.
 - **The body says when, and the head says what.** Once a guest has come in, they sing on every hit
   of their body's rhythm and at no other time, unless they're being taught, have gone, or have a
   head with no notes. Each hit takes the next note of that head's verse, which opens with its whole
   tune and has all its keepsakes. The score has each of those notes in its first singer's voice,
   unless it's silenced, and no other voices.
 - **Hushing and toasting only silence notes.** Every tune, rhythm, keepsake and landing is as it
-  would have been without them, and so is every note that a guest sings, aloud or not. A note is
-  heard just if its head is toasted, or if nobody is and its place isn't hushed. The band is left
-  out just when it's hushed, and the spoon, the corks and your keys never are.
-- **A hush or a toast lands on the next beat.** Each press changes only its own, and two in a row on
-  one button cancel out. A head with no notes can't be toasted, and after the last bell no press
-  counts. Nothing else changes them before the heads are home, but the end of a lesson, which at
-  once wakes its place and ends a toast to any other head. A held note is marked to stop on the
-  first step at which it's silenced, and not otherwise.
-- **Pace changes no note.** Every tune, rhythm, keepsake, landing and hush is as it would have been
-  without the choices of pace, for the same moves at the same points in the bar. So is the whole
-  score at each step, for the guests, the band and your keys, so none is dropped, doubled or moved.
+  would have been without them, and so is every note that a guest sings, aloud or not. While a head
+  is toasted, it's the only one heard. Otherwise every place is heard that isn't hushed. The band is
+  left out only while it's hushed, and the spoon, the corks and your keys never are.
+- **A hush or a toast lands on the next beat.** Each press changes only its own hush or the toast,
+  and pressing it straight away again cancels it. A head with no notes can't be toasted, and after
+  the last bell no press counts. Nothing else changes them before the heads are home, but the end of
+  a lesson, which at once wakes its place and ends a toast to any other head. A held note is told to
+  stop if it's silenced before its steps have run out, and not otherwise.
+- **Pace changes no note.** For the same moves at the same points in the bar, every tune, rhythm,
+  keepsake, landing and hush is the same at any pace. So is the whole score, for the guests, the
+  band and your keys, so no note is dropped, doubled or moved.
 - **A pace takes effect on the next bar line,** in any course, and the latest choice wins. No other
-  move changes it. Only the pace that an evening begins at is in force at once. How long a step then
-  lasts is only tested.
-- **Swaps land on the beat.** The seating and the course change at no other time. While no heads are
-  in the air and the last bell hasn't rung, a trade is set to land within a beat and a half. The
-  bell is always answered then too, and sends every head one place along, or home after dessert, to
+  move changes it. Only the pace that an evening begins at is in force at once.
+- **Swaps land on the beat.** The seating and the course change at no other time. A trade lands
+  within a beat and a half. The bell sends every head one place along, or home after dessert, to
   land on a bar line. Heads in the air land where and when they were sent, whatever is done
-  meanwhile. No head is ever lost or doubled.
-- **After dessert every head is home,** and nobody can be taught. Nobody is hushed or toasted
-  there, and no note is left out or cut short. Each head sings its whole verse before anyone leaves,
-  except in an evening of the first edition. One guest at most is on the road at a time, their notes
-  are scored softer with each step, and they begin none once they've gone. The last has gone ten
-  bars after the first stood up.
-- **A held note fades with its guest.** Once the heads are home, a note that's begun at the table or
-  on the road is scored at each step as loud as a new one would be, and as silent once its guest has
-  gone. Evenings of the first two editions are left as they were.
-- **A saved evening replays exactly.** Its file reads back as the same evening, and at each point of
-  a replay the whole table is as it was at that point of the original. A replay begins at the
-  beginning, and skips no move or step. That covers hushes, toasts, paces, lessons that were taken
-  back, and evenings that were brought back and carried on. Keeping an evening and reading it back
-  are only tested.
+  meanwhile, and none is ever lost or doubled. A trade or a ring that's made while heads are already
+  in the air waits its turn, which is only tested.
+- **After dessert every head is home,** and nobody can be taught, hushed or toasted. Each head sings
+  its whole verse before anyone leaves, except in an evening saved by the page's first edition. One
+  guest at most is on the road at a time, their notes are softer with each step, and they begin none
+  once they've gone. The last has gone ten bars after the first stood up.
+- **A held note fades with its guest.** Once the heads are home, a held note is as loud at each step
+  as a new one would be, and silent once its guest has gone. Evenings saved by the first two
+  editions don't have this fade.
+- **A saved evening replays exactly.** Its file reads back as the same evening. A replay begins at
+  the beginning and skips nothing, and at each point the whole table is as it was in the original.
+  That covers hushes, toasts, paces, lessons that were taken back, and evenings that were carried on
+  after a crash. Bringing a table back after a crash is only tested.
 
-The proofs begin at a move and end at the score, and count time in steps. They don't cover the keys,
-the clock, the speakers, the drawing or the browser's storage. They take the length of a beat, the
-order of the courses and each note's pitch as the code gives them. A proof says nothing about a call
-that panics: indexes and sums that aren't proved safe are checked at run time, as are a file's
-edition, keys and times when it's read.
+The proofs don't cover the keyboard, the clock, the speakers, the drawing or the browser's storage.
+So how long a step or a note really lasts is only tested. The page works out each step 90 ms before
+it's heard, so a hush, a toast or a pace that comes later than that waits for the following beat or
+bar line. REVIEWS.md has the cases where a note is known to last too long.
+
+The proofs also take the length of a beat, the order of the courses and each note's pitch as the
+code gives them, and say nothing about a call that panics. Indexes and sums that aren't proved safe
+are checked at run time, as are a file's edition, keys and times when it's read.
 
 ### Only tested
 
@@ -135,8 +138,8 @@ edition, keys and times when it's read.
   that the device remembers.
 - **A head's ring and hint** stay hidden after a drag and a key, and show after Tab or an arrow key.
 - **On a phone** the Hush, Toast and Pace buttons are at least 32 px each way, and cover nothing. At
-  three sizes held sideways, everything is in sight and the keys are at least 44 px wide.
-  test/sideways.py checks that no text is under 11 px at 844 by 390.
+  three sizes held sideways, from 740 px wide, everything is in sight and the keys are at least
+  44 px wide. test/sideways.py checks that no text is under 11 px at 844 by 390.
 - **The table comes back** as it was, with its keys let go, its hushes and toast, its pace, its
   heads in the air, and any waiting trade or ring. Most of that is tried with generated playing, two
   tabs at once, a full device and damaged files.
