@@ -58,3 +58,55 @@ These three work as earlier tickets asked.
   Osgood's, with no redo.
 - A rest of two beats can split a phrase, and its second half then goes to the next guest.
 - The homecoming has no cap. With a long tune on a sparse body, nobody left for over three minutes.
+
+## 2027-01-08, at ab301f0
+
+This looked where the last review didn't: several fingers at once, the sound in real time on a busy
+table, and other keyboard layouts. I drove the built page in Chromium, on a four-core Xeon, with
+emulated touch. I didn't listen, used no real phone, and didn't try the three bugs above again.
+
+These held: dragging a head with a key under another finger, at three sizes; the keys after the
+focused button is disabled, and behind dialogs; saving on a full device, which warns, and again once
+there's room; deleting eight evenings and undoing all eight; killing the browser in a lesson, and
+then taking an earlier one back; a frozen tab; adding files of editions 1 to 3, one of 100,000
+moves, and refusing edition 4; and last night's dinner, whose sound kept up from start to end.
+
+### Bugs
+
+**1. On a touch screen, the buttons do nothing while another finger is down.**
+- Input: at 844 by 390, hold a key with one finger, and tap Hush with another.
+- Right: the place is hushed. README.md invites playing with "your fingers", and says that a hush
+  shows at once. The same tap works with no key down, and heads can be tapped or dragged with one.
+- Seen: the tap is lost, with no sign. So is one on Toast, Hush the band, Slow, Pause, a place card
+  or the bell. Two Hush buttons that are tapped together hush neither place. The bell and Hush do the
+  same at 390 by 800 and 1024 by 768.
+- It can spoil a tune. Tap D S A S, touch Pim's card 40 ms before the last finger lifts, and tap
+  H J K J. Osgood has all eight notes, and Pim has none. With no overlap, they have four each.
+
+**2. A busy table can overload the sound, which then goes on getting worse.**
+- Input: at Brisk, teach all five guests 16 notes in sixteenths, and ring on to the cheese.
+- Right: the table keeps time, since those phrases and that pace are allowed. If the device can't
+  keep up for a moment, it should recover, and Pause should clear it.
+- Seen: in three runs of eight, the audio clock fell further and further behind, and in a fourth it
+  had begun to. In the worst, it made 0.5 seconds of sound a second as the cheese began, and 0.2
+  after ten seconds. Once I had played the glasses for half a minute too, it made 0.05. It still
+  hadn't caught up 18 seconds after Pause. The other four runs kept up, and in the three that I
+  measured the sound took 85% to 100% of a core.
+- It depends on the machine, so a slower one should meet it sooner. Last night's dinner takes about
+  35% of a core here, and five guests in eighths take 60% in the cheese at Steady. At that table,
+  sweeping the mouse across the glasses four times a second, for ten seconds, brought the sound down
+  to 0.3. It caught up about ten seconds after I stopped. Twice a second was fine.
+
+### For the owner to decide
+
+- **The letters on the page are wrong for a French or German keyboard.** Keys go by their position,
+  which the code means to do, but neither the page nor README.md says so. On AZERTY the page asks for
+  "A to L", and A hushes Osgood. On QWERTZ, Y toasts Osgood and Z hushes the band, the reverse of
+  their buttons. On a Swedish keyboard, plus goes slower.
+- **A phrase stays open through a pause, and through a closed browser.** I played Vesper one note,
+  paused, killed the browser and came back. My next two keys were added to that old note. The prompt
+  says only "The table is paused."
+- **Three small looks.** At 390 by 800, each saved evening's Delete button drops to a line of its
+  own, between that evening and the next. The Undo notice covers the first evening's Download and
+  Delete buttons at 844 by 390. On a laptop, with this machine's fonts, the page is 3 or 4 px too
+  tall in the cheese and dessert, so a scroll bar comes and goes.
