@@ -88,9 +88,21 @@ pub fn letters_of(tab: BrowserTab, head: Guest) -> Text {
   letters
 }
 
+// How long a body has held each of its notes.
+pub fn lengths_sung_by(body: Guest) -> List<Int> {
+  Speakers.play.calls
+    .filter(call => call.args.sound.instrument is :voice(_, singing) and singing == body)
+    .map(call => whole_ms(call.args.length))
+}
+
 // The steps on which a body's place card has its holes.
 pub fn onsets_of(tab: BrowserTab, body: Guest) -> Text {
   attributes(tab, "[data-body={body.name}] .hit", "x").join(" ")
+}
+
+// A hole is 0.3 steps shorter than its note.
+pub fn holes_of(tab: BrowserTab, body: Guest) -> Text {
+  attributes(tab, "[data-body={body.name}] .hit", "width").join(" ")
 }
 
 // The matches have to be the last children of one parent.

@@ -2,7 +2,8 @@
 import test_tabs { BrowserTab, css, open_tab, wait }
 import ./audio/speakers { Speakers }
 import ./listening {
-  SilentSpeakers, beats, keys_let_go, play, pressed, shown_pace, soup_for_two, sung_by, whole_ms,
+  SilentSpeakers, beats, holes_of, keys_let_go, lengths_sung_by, play, pressed, shown_pace,
+  soup_for_two, sung_by, whole_ms,
 }
 import ./rules/cast { Guest }
 import ./rules/evening { Evening }
@@ -163,6 +164,72 @@ test "a table that was kept before there were hushes can be hushed, saved and re
   start_replay(tab)
   wait(7s)
   expect (sung_by(:strongman).size, sung_by(:juggler).size) == (1, 3) and pressed(tab) == "Q"
+}
+
+// Plays D S A S in eighths, and picks Pim just before the last key comes up.
+fn pick_too_soon(tab: BrowserTab) {
+  play(tab, "dsa")
+  tab.key_down("s")
+  wait(300ms)
+  tab.press("2")
+  tab.key_up("s")
+  wait(3s)
+}
+
+test "a last note that was down as its lesson ended has its own length, and replays with it" {
+  tab = open_table()
+  pick_too_soon(tab)
+  save_and_pause(tab)
+  original = signals_since(0)
+  expect lengths_sung_by(:strongman) == [277, 277, 277, 277]
+  expect holes_of(tab, :strongman) == "1.7 1.7 1.7 1.7"
+
+  start_replay(tab)
+  wait(6s)
+  expect_same(signals_since(4), original)
+}
+
+// The page of the third edition saved this after `pick_too_soon`.
+const stretched_evening = `{"edition":3,"cues":[{"wait":0,"offset":0,"act":{"press":2}},`
+  + `{"wait":2,"offset":0,"act":{"release":2}},{"wait":0,"offset":0,"act":{"press":1}},`
+  + `{"wait":2,"offset":0,"act":{"release":1}},{"wait":0,"offset":0,"act":{"press":0}},`
+  + `{"wait":2,"offset":0,"act":{"release":0}},{"wait":0,"offset":0,"act":{"press":1}},`
+  + `{"wait":2,"offset":-16,"act":{"pick":"juggler"}},`
+  + `{"wait":0,"offset":-16,"act":{"release":1}}],"tail":18}`
+
+fn replay_file(tab: BrowserTab, file: Str) {
+  tab.click("Saved evenings")
+  tab.add_file("old.json", "application/json", file)
+  tab.type(css("input[type=file]"), "old.json")
+  tab.click("Replay")
+}
+
+fn third_edition_file(evening: Str) -> Text {
+  `{"edition":3,"saved_at":"2027-03-01T08:00:00Z","evening":` + evening + "}"
+}
+
+test "a last note that was stretched in an older evening replays stretched" {
+  tab = open_table()
+  replay_file(tab, third_edition_file(stretched_evening))
+  wait(6s)
+  expect lengths_sung_by(:strongman) == [277, 277, 277, 1582]
+}
+
+test "an older table comes back with its stretched note, and stretches no new one" {
+  earlier = open_table()
+  file = `{"moved_at":"2027-03-01T08:00:00Z","waiting_moves":[],"steps":26,"evening":`
+  earlier.store_file("table", (file + stretched_evening + "}").bytes)
+  earlier.close()
+  tab = open_table()
+  pick_too_soon(tab)
+  save_and_pause(tab)
+  expect lengths_sung_by(:strongman)[..4] == [277, 277, 277, 1582]
+  expect lengths_sung_by(:juggler) == [277, 277, 277, 277]
+  original = signals_since(0)
+
+  start_replay(tab)
+  wait(10s)
+  expect_same(signals_since(8), original)
 }
 
 test "notes that were cut short replay the same" {
@@ -347,11 +414,7 @@ test "the page plays an evening of the first edition as it always has" {
   set_time_limit(120s)
   tab = open_table()
   evening = Evening { ..last_night.evening(), edition: 1 }
-  file = Saved { edition: 1, saved_at: Clock.now(), evening }.to_file()
-  tab.click("Saved evenings")
-  tab.add_file("old.json", "application/json", file)
-  tab.type(css("input[type=file]"), "old.json")
-  tab.click("Replay")
+  replay_file(tab, Saved { edition: 1, saved_at: Clock.now(), evening }.to_file())
   wait(3m)
   var heard = Fingerprint {}
   for (signal, at) in signals_since(0) {

@@ -1,6 +1,8 @@
 import test_tabs { css, open_tab, wait }
 import ../audio/speakers { Speakers }
-import ../listening { SilentSpeakers, banner_colors, play, sung_by }
+import ../listening {
+  SilentSpeakers, banner_colors, keys_let_go, lengths_sung_by, play, sung_by, whole_ms,
+}
 
 with test_tabs, Speakers = SilentSpeakers {}
 
@@ -30,6 +32,30 @@ test "picking another guest, even with a key down, leaves the first one singing"
   wait(3s)
   expect sung_by(:seer).map(note => note.pitch) == [60]
   expect sung_by(:wire_walker).map(note => note.pitch) == [79, 81]
+}
+
+test "a note that's still down when the next guest is picked is learned as if it had come up" {
+  tab = open_tab("/")
+  tab.key_down("d")
+  wait(300ms)
+  tab.press("2")
+  wait(26ms)
+  tab.key_up("d")
+  wait(8s)
+  expect lengths_sung_by(:strongman) == [277, 277, 277] and banner_colors(tab, :juggler).is_empty()
+}
+
+test "so is one that's down when the glasses are chosen, and its key sounds until it's let go" {
+  tab = open_tab("/")
+  tab.key_down("d")
+  wait(652ms)
+  tab.click("Play the glasses")
+  wait(652ms)
+  expect keys_let_go().is_empty()
+  tab.key_up("d")
+  wait(4s)
+  expect whole_ms(Speakers.let_go.calls[0].args.at - Speakers.hold.calls[0].args.at) == 1304
+  expect lengths_sung_by(:strongman) == [603, 603]
 }
 
 test "the glasses ring without teaching anyone" {
