@@ -88,6 +88,8 @@ pub type Dinner {
   claim if @lesson is some(lesson) {
     @picked == lesson.body and lesson.rhythm.hits.size == @memory.tune(lesson.head).size
   }
+  // A note is open only while its key is down.
+  claim if @lesson?.sounding is some(key) { @held_keys.has(key) }
   // What can be brought back is fit to be sung.
   claim if @replaced is some(earlier) {
     earlier.rhythm.is_playable() and @memory.can_restore(earlier.head, earlier.tune)
@@ -238,6 +240,15 @@ pub fn Dinner.apply(edit self, act: Act, offset: Offset) {
       or (restored is some(earlier) and earlier.body == body and not earlier.rhythm.hits.is_empty())
   }
 
+  // Whichever act ends a lesson, the body learns what has been played up to that moment, unless it
+  // gets an earlier rhythm back.
+  claim if old @lesson is some(lesson) and @lesson is none {
+    lesson.is_played_as(@body(lesson.body).rhythm, @step * ticks_per_step + offset)
+      or (restored is some(earlier)
+        and earlier.body == lesson.body
+        and not earlier.rhythm.hits.is_empty())
+  }
+
   // The first key of a lesson begins a new tune. Later ones add to it, for as long as there's room.
   claim if act is :press(key) and (old self).listener() is some(head) {
     spec note = Note { key, first_singer: head }
@@ -375,6 +386,9 @@ pub fn Dinner.advance(edit self) {
   // No tune or rhythm is changed by time, by a landing or by the end of a lesson.
   claim every head: Guest { @memory.tune(head) == (old @memory).tune(head) }
   claim every body: Guest { @rhythm_so_far(body) == (old self).rhythm_so_far(body) }
+
+  // Time ends a lesson only once its last note has ended.
+  claim @lesson is not none or old @lesson?.sounding is none
 
   // A body keeps its place in its rhythm, until it gets a new head, a new course or a new phrase.
   claim every body: Guest {

@@ -32,6 +32,24 @@ test "a lesson lasts for as long as a key is held" {
   expect dinner.lesson is not none
 }
 
+test "however a lesson is ended, a note that's still down is as long as it has been held" {
+  ending = each(Act.pick(:juggler), :pick(:clown), :pick_nobody, :take_back, :ring)
+  (steps, offset, length) =
+    each((0, Offset(10), 1), (3, Offset(-51), 2), (3, Offset(50), 4), (40, Offset(0), 16))
+
+  // It's dessert, and Osgood's second lesson can be taken back.
+  var dinner = Dinner()
+  serve(edit dinner, courses: 4)
+  for _ in 0..2 { teach(edit dinner, :strongman, [1]) }
+  dinner.apply(:pick(:clown), 0)
+  dinner.apply(:press(3), 0)
+  pass(edit dinner, steps)
+  dinner.apply(ending, offset)
+  pass(edit dinner, 8)
+  dinner.apply(:release(3), 0)
+  expect dinner.body(:clown).rhythm.hits.map(hit => hit.length) == [length]
+}
+
 test "a lesson stays with its head when the head is carried off" {
   var dinner = Dinner()
   dinner.apply(:press(3), 0)

@@ -18,7 +18,8 @@ pub type Lesson {
   pub readonly has_overflowed: Bool = false,
   began: Int,
   pub readonly last_touch: Int,
-  sounding: Key? = none,
+  // The key of the latest note, while it's down.
+  pub readonly sounding: Key? = none,
 }
   claim @rhythm.is_playable()
 
@@ -36,6 +37,17 @@ spec fn Lesson.next_onset(self, now: Int) -> Int {
   nearest = (now - @began + 50).floor_div(100)
   latest = @rhythm.hits.last()?.onset else -1
   if nearest > latest { nearest } else { latest + 1 }
+}
+
+// Whether this is the phrase as it has been played up to now. A note that's still down has lasted
+// until now, and any note lasts from one step to a bar.
+pub spec fn Lesson.is_played_as(self, learned: Rhythm, now: Int) -> Bool {
+  learned.hits.size == @rhythm.hits.size and every i, hit in @rhythm.hits {
+    spec is_down = i == @rhythm.hits.size - 1 and @sounding is not none
+    spec held = (now - @began + 50).floor_div(100) - hit.onset
+    learned.hits[i].onset == hit.onset
+      and learned.hits[i].length == if is_down { min(max(held, 1), 16) } else { hit.length }
+  }
 }
 
 // Returns false if the phrase has no room for the note.
