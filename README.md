@@ -163,6 +163,8 @@ are checked at run time, as are a file's edition, keys and times when it's read.
   aren't remembered. It ends after two to six beats of silence, where it began in the bar, or when
   you pick someone. A new phrase replaces the old, and leaves the keepsakes.
 - So a rest of two beats can end a phrase. Waiting longer would delay every singing back.
+- However a lesson ends, a note that's still down is learned as if you had let go at that moment.
+  Its key sounds until you do. In evenings of the first three editions it's learned as a bar long.
 - A lesson that's begun while heads are in the air goes to the head that's leaving the neck.
 - Two presses on one Toast button before the beat cancel out, even if the first took the toast from
   another head, which then keeps it. With a beat between them, they leave nobody toasted.

@@ -159,7 +159,7 @@ test "a saved evening waits for a long verse, unless it's of the first edition" 
   is_old = each(false, true)
   if is_old {
     tab.click("Delete")
-    file = tab.downloads()[0].text().replace(`"edition":3`, `"edition":1`)
+    file = tab.downloads()[0].text().replace(`"edition":4`, `"edition":1`)
     tab.add_file("old.json", "application/json", file)
     tab.type(css("input[type=file]"), "old.json")
   }

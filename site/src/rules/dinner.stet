@@ -127,6 +127,11 @@ pub fn Dinner.rhythm_so_far(self, guest: Guest) -> Rhythm {
   if @lesson is some(lesson) and lesson.body == guest { lesson.rhythm } else { @body(guest).rhythm }
 }
 
+// Whether a body is learning a note whose key is still down.
+pub spec fn Dinner.is_note_open(self, body: Guest) -> Bool {
+  @lesson is some(lesson) and lesson.body == body and lesson.sounding is not none
+}
+
 // Once the last bell has rung, nobody can be taught.
 pub fn Dinner.is_closing(self) -> Bool { @course == :farewell or @flight?.course == :farewell }
 
@@ -227,7 +232,8 @@ pub fn Dinner.apply(edit self, act: Act, offset: Offset) {
   }
 
   // A tune survives everything but a key that's played to its own head, and a rhythm everything but
-  // one that's played to its own body, and the taking back of a lesson that replaced it.
+  // one that's played to its own body, and the taking back of a lesson that replaced it. A note
+  // that's still down is finished as its lesson ends.
   claim every head: Guest {
     @memory.tune(head) == (old @memory).tune(head)
       or (act is :press(_) and (old self).listener() == head)
@@ -237,12 +243,13 @@ pub fn Dinner.apply(edit self, act: Act, offset: Offset) {
   claim every body: Guest {
     @rhythm_so_far(body) == (old self).rhythm_so_far(body)
       or (act is :press(_) | :release(_) and old @picked == body)
+      or (old @is_note_open(body) and @lesson is none and @edition > 3)
       or (restored is some(earlier) and earlier.body == body and not earlier.rhythm.hits.is_empty())
   }
 
   // Whichever act ends a lesson, the body learns what has been played up to that moment, unless it
   // gets an earlier rhythm back.
-  claim if old @lesson is some(lesson) and @lesson is none {
+  claim if old @lesson is some(lesson) and @lesson is none and @edition > 3 {
     lesson.is_played_as(@body(lesson.body).rhythm, @step * ticks_per_step + offset)
       or (restored is some(earlier)
         and earlier.body == lesson.body
@@ -352,13 +359,13 @@ pub fn Dinner.apply(edit self, act: Act, offset: Offset) {
 
   now = @step * ticks_per_step + offset
   match act {
-    :pick(body) => if not @is_closing() { @pick(body) }
-    :pick_nobody => @pick(none)
+    :pick(body) => if not @is_closing() { @pick(body, now) }
+    :pick_nobody => @pick(none, now)
     :press(key) => @press(key, now)
     :release(key) => @release(key, now)
     :trade(a, b) => @trade(a, b)
-    :ring => @ring()
-    :take_back => @take_back()
+    :ring => @ring(now)
+    :take_back => @take_back(now)
     :hush(place) => if not @is_closing() { @hushing.hush(place) }
     :hush_band => if not @is_closing() { @hushing.hush_band() }
     :toast(place) => if @can_toast(place) { @hushing.toast(@seating.head_on(place)) }
@@ -476,8 +483,13 @@ pub fn Dinner.listener(self) -> Guest? {
   if @lesson is some(lesson) { lesson.head } else { @seating.head_on(try @picked) }
 }
 
-fn Dinner.pick(edit self, body: Guest?) {
+fn Dinner.pick(edit self, body: Guest?, now: Int) {
   proved require body is none or not @is_closing()
+
+  // The key stays among the held ones, since it sounds until it's let go.
+  if @edition > 3 and edit @lesson is some(lesson) and lesson.sounding is some(key) {
+    lesson.release(key, now)
+  }
 
   @end_lesson(@step + 1)  // This step has been sung already.
   @picked = body
@@ -530,11 +542,11 @@ fn Dinner.set_aside(edit self, body: Guest) {
   @replaced = Replaced { head, tune, body, rhythm, since }
 }
 
-fn Dinner.take_back(edit self) {
+fn Dinner.take_back(edit self, now: Int) {
   if @is_closing() { return }
 
   Replaced { head, tune, body, rhythm, since } = @replaced.take() else return
-  @pick(none)
+  @pick(none, now)
   @memory.restore(head, tune)
   if not rhythm.hits.is_empty() {
     @bodies[Int(body)] = Body { rhythm, since: pulse.same_point_in_bar(since, @step + 1) }
@@ -553,11 +565,11 @@ fn Dinner.trade(edit self, a: Guest, b: Guest) {
   @flight = Flight { seating: @seating.traded(a, b), course: @course, took_off: @step, lands }
 }
 
-fn Dinner.ring(edit self) {
+fn Dinner.ring(edit self, now: Int) {
   if not @can_move_heads() { return }
 
   course = @course.next() else return
-  if course == :farewell { @pick(none) }
+  if course == :farewell { @pick(none, now) }
   @flight = Flight {
     seating: if course == :farewell { Seating.home() } else { @seating.passed_along() },
     course,

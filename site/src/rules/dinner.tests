@@ -106,6 +106,11 @@ fn knowledge_of(dinner: Dinner) -> Knowledge {
   }
 }
 
+fn with_keys_up(take dinner: Dinner) -> Dinner {
+  for key in copy dinner.held_keys { dinner.apply(:release(key), 0) }
+  dinner
+}
+
 type ShortWait = Int where 0 <= it <= 24
 
 test "taking back undoes the latest lesson that replaced something, and nothing else" (
@@ -118,6 +123,7 @@ test "taking back undoes the latest lesson that replaced something, and nothing 
     if move == :take_back
         and slip.take() is some((head, body, before))
         and not dinner.is_closing() {
+      expected = knowledge_of(with_keys_up(dinner))  // It ends any lesson.
       if not before.tunes[head].is_empty() { expected.tunes[head] = before.tunes[head] }
       if not before.rhythms[body].hits.is_empty() { expected.rhythms[body] = before.rhythms[body] }
     }

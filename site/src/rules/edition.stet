@@ -4,6 +4,7 @@
 //
 // In the first edition, guests begin to leave after six bars, even if a verse is unfinished.
 // In the first two, a held note keeps the loudness that it began with, even on the road.
-pub const latest_edition = 3
+// In the first three, a note that's still down as its lesson ends is learned as a bar long.
+pub const latest_edition = 4
 
 pub type Edition = Int where 1 <= it <= latest_edition

@@ -22,8 +22,12 @@ fn fingerprint_of(script: Evening) -> Int {
 }
 
 test "last night's dinner sounds as it always has, in each edition" {
-  (edition, fingerprint) =
-    each((Edition(1), 467_970_629), (Edition(2), 467_970_629), (Edition(3), 802_913_012))
+  (edition, fingerprint) = each(
+    (Edition(1), 467_970_629),
+    (Edition(2), 467_970_629),
+    (Edition(3), 802_913_012),
+    (Edition(4), 802_913_012),
+  )
   expect fingerprint_of(Evening { ..evening(), edition }) == fingerprint
 }
 
@@ -61,8 +65,12 @@ fn unruly_evening(edit seed: Int, edition: Edition) -> Evening {
 }
 
 test "twenty unruly evenings of each edition sound as they always have" {
-  (edition, fingerprint) =
-    each((Edition(1), 146_952_656), (Edition(2), 354_895_732), (Edition(3), 24_710_056))
+  (edition, fingerprint) = each(
+    (Edition(1), 146_952_656),
+    (Edition(2), 354_895_732),
+    (Edition(3), 24_710_056),
+    (Edition(4), 24_710_056),
+  )
   var seed = 1, heard = Fingerprint {}
   for _ in 0..20 {
     heard.add([fingerprint_of(unruly_evening(edit seed, edition))])

@@ -3,6 +3,7 @@
 import ./cast { Guest }
 import ./dinner { Act, Dinner, Offset, are_alike }
 import ./notes { Key }
+import ./rhythm { Rhythm }
 import ./score
 import ./singing
 
@@ -35,13 +36,18 @@ pub fn until_landing(start: Dinner, events: [Event]) -> Dinner {
 pub fn without_teaching(start: Dinner, events: [Event], head: Guest, body: Guest) -> Dinner {
   // A tune and a rhythm survive any number of trades, courses and other guests' lessons.
   claim result.memory.tune(head) == start.memory.tune(head)
-  claim result.rhythm_so_far(body) == start.rhythm_so_far(body)
+  claim result.rhythm_so_far(body) == start.rhythm_so_far(body) or start.is_note_open(body)
+
+  // A note that was still down may have been given its length since, but that's all.
+  claim differs_only_at_end(result.rhythm_so_far(body), start.rhythm_so_far(body))
 
   var dinner = start
   for event in events {
     // Each event leaves both as they were.
     invariant dinner.memory.tune(head) == start.memory.tune(head)
-    invariant dinner.rhythm_so_far(body) == start.rhythm_so_far(body)
+    invariant differs_only_at_end(dinner.rhythm_so_far(body), start.rhythm_so_far(body))
+    invariant start.is_note_open(body)
+      or (dinner.rhythm_so_far(body) == start.rhythm_so_far(body) and not dinner.is_note_open(body))
 
     is_listening = dinner.listener() == head or dinner.picked == body
     if is_listening and event is :act(:press(_) | :release(_), _) { continue }
@@ -53,6 +59,13 @@ pub fn without_teaching(start: Dinner, events: [Event], head: Guest, body: Guest
   }
 
   dinner
+}
+
+// Whether two rhythms are the same, but perhaps for how long the last note is held.
+spec fn differs_only_at_end(a: Rhythm, b: Rhythm) -> Bool {
+  a.hits.size == b.hits.size and every i, hit in a.hits {
+    hit.onset == b.hits[i].onset and (hit.length == b.hits[i].length or i == a.hits.size - 1)
+  }
 }
 
 // The table after a lesson that begins with this key has been taken back. In between come the

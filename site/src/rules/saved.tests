@@ -28,7 +28,7 @@ test "a file of the first edition still names the same acts and guests" {
 }
 
 test "a file is read as the edition that it names, if this page knows it" {
-  (named, read_as) = each((1, some(1)), (2, some(2)), (3, some(3)), (4, none))
+  (named, read_as) = each((1, some(1)), (2, some(2)), (3, some(3)), (4, some(4)), (5, none))
   file = one_note
     .replace(`"edition":1`, `"edition":` + "{named}")
     .replace(`"tail":3`, `"tail":3,"edition":` + "{named}")
