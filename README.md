@@ -181,6 +181,8 @@ are checked at run time, as are a file's edition, keys and times when it's read.
   Steady. The Pace control shows them, and is disabled then and once the last guest has gone.
 - A key that's struck in the 90 ms before a new course is timed by that course's tempo, as it always
   has been, so that saved evenings replay as they did. It's timed by the pace that's being heard.
+- A table that was kept by an earlier edition comes back with all that it had learned. From your
+  next move it goes by today's rules, and it replays each part as it was played.
 - A table that comes back has its own pace, even if another tab has chosen a different one since.
 - A note that's held into a faster bar is shortened to end on its step, so that it can't outlast a
   hush or its guest. One that's held into a slower bar keeps its length. Both fade at the new pace.

@@ -6,6 +6,7 @@ import ./poster/motion { Drop, Motion }
 import ./rules/cast { Guest }
 import ./rules/courses { Course }
 import ./rules/dinner { Act, Offset }
+import ./rules/edition { latest_edition }
 import ./rules/evening { Evening, Recording }
 import ./rules/kept { Kept }
 import ./rules/pace { Pace, Pacing }
@@ -98,6 +99,9 @@ pub fn choose_pace(choice: Pace) {
 }
 
 fn record(act: Act, time: F64) {
+  // This is timed as early as it can be, so that a replay doesn't wait for it.
+  if @dinner.edition < latest_edition { @recording.apply(:adopt(latest_edition), -ticks_per_step) }
+
   ticks = (steps_past_latest(time) * F64(ticks_per_step)).round()
   @recording.apply(act, Offset(ticks.to_int_clamped(-ticks_per_step, ticks_per_step)))
   @moved_at = Clock.now()
@@ -288,7 +292,7 @@ fn present_act(act: Act, at: F64) {
     :trade(_, _) => Speakers.play(score.cork, at, 0.0, @step_ms)
     :ring => Speakers.play(score.bell, at, 0.0, @step_ms)
     :pick(_) | :pick_nobody | :take_back | :hush(_) | :hush_band | :toast(_) => {}
-    :pace(_) | :begin_at(_) => {}
+    :pace(_) | :begin_at(_) | :adopt(_) => {}
   }
 }
 

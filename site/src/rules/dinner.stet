@@ -3,7 +3,7 @@
 import json { Json }
 import ./cast { Guest, guest_count }
 import ./courses { Course }
-import ./edition { Edition, latest_edition }
+import ./edition { Edition, first_kept_edition, latest_edition }
 import ./farewell { Whereabouts }
 import ./hushing { Hushing, Quiet }
 import ./lesson { Lesson }
@@ -35,6 +35,7 @@ pub type Act =
   | toast(Guest)
   | pace(Pace)
   | begin_at(Pace)
+  | adopt(Edition)
 
 pub Act is Json
 
@@ -189,7 +190,7 @@ pub proof fn one_on_the_road(dinner: Dinner, a: Guest, b: Guest) {
 pub fn Dinner.apply(edit self, act: Act, offset: Offset) {
   // No act moves a head at once.
   claim identical(@seating, old @seating) and @course == old @course and @step == old @step
-  claim @served_at == old @served_at and @homecoming == old @homecoming and @edition == old @edition
+  claim @served_at == old @served_at and @homecoming == old @homecoming
   claim keeps_keepsakes(old @memory, @memory)
   claim every loan: Loan { @memory.loans.has(loan) == (old @memory).loans.has(loan) }
 
@@ -357,6 +358,13 @@ pub fn Dinner.apply(edit self, act: Act, offset: Offset) {
       }
   }
 
+  // A table that was kept can go on under later rules. That changes nothing that it has learned.
+  claim if act is :adopt(edition) and first_kept_edition <= old @edition < edition {
+    identical(self, Dinner { ..old self, edition })
+  } else {
+    @edition == old @edition
+  }
+
   now = @step * ticks_per_step + offset
   match act {
     :pick(body) => if not @is_closing() { @pick(body, now) }
@@ -371,6 +379,7 @@ pub fn Dinner.apply(edit self, act: Act, offset: Offset) {
     :toast(place) => if @can_toast(place) { @hushing.toast(@seating.head_on(place)) }
     :pace(pace) => @pacing.asked = pace
     :begin_at(pace) => if @step == 0 { @pacing = Pacing.at(pace) }
+    :adopt(edition) => if first_kept_edition <= @edition < edition { @edition = edition }
   }
 }
 

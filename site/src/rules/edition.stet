@@ -7,4 +7,8 @@
 // In the first three, a note that's still down as its lesson ends is learned as a bar long.
 pub const latest_edition = 4
 
+// Since this edition, a table is kept on the device. One that's carried on in a later page adopts
+// that page's edition with its next move, and so replays each part under its own rules.
+pub const first_kept_edition = 3
+
 pub type Edition = Int where 1 <= it <= latest_edition

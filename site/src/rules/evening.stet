@@ -8,7 +8,8 @@ import ./edition { Edition, latest_edition }
 pub data Cue { wait: Size, offset: Offset, act: Act }
 pub Cue is Json
 
-// `tail` is the number of steps since the last cue. The first edition's evenings didn't name it.
+// `tail` is the number of steps since the last cue. `edition` is the one that the evening began in,
+// which the first edition's evenings didn't name.
 pub data Evening { edition: Edition = 1, cues: List<Cue>, tail: Size }
 pub Evening is Json
 
