@@ -16,4 +16,5 @@ if __name__ == "__main__":
     voice = listen("hushWholeNote", seconds=19)
     only_the_echo_is_left(voice)
     assert voice["next"] > voice["before"] / 2, "she doesn't come back"
+    only_the_echo_is_left(listen("hushInTheFish", seconds=31))
     only_the_echo_is_left(listen("hushBand", seconds=18))

@@ -3,7 +3,7 @@ import test_tabs { BrowserTab, css, open_tab, wait }
 import ./audio/speakers { Speakers }
 import ./listening {
   SilentSpeakers, beats, holes_of, keys_let_go, lengths_sung_by, play, pressed, shown_pace,
-  soup_for_two, sung_by, whole_ms,
+  soup_for_two, sung_by, times_of, whole_ms,
 }
 import ./rules/cast { Guest }
 import ./rules/evening { Evening }
@@ -230,6 +230,18 @@ test "an older table comes back with its stretched note, and stretches no new on
   start_replay(tab)
   wait(10s)
   expect_same(signals_since(8), original)
+}
+
+// Pim's whole note is held into the fish, and there's a key half a step before the fish is heard.
+test "an older evening's notes and keys are timed as they were where the course changes" {
+  evening = `{"edition":3,"cues":[{"wait":0,"offset":0,"act":{"pick":"juggler"}},`
+    + `{"wait":12,"offset":0,"act":{"press":6}},{"wait":16,"offset":0,"act":{"release":6}},`
+    + `{"wait":21,"offset":0,"act":"ring"},{"wait":15,"offset":-50,"act":{"press":2}}],"tail":4}`
+  tab = open_table()
+  replay_file(tab, third_edition_file(evening))
+  wait(12s)
+  expect lengths_sung_by(:juggler) == [2560, 2560] and Speakers.change_pace.calls.is_empty()
+  expect whole_ms(times_of(:cork)[0] - Speakers.hold.calls[1].args.at) == 72
 }
 
 test "notes that were cut short replay the same" {

@@ -294,6 +294,25 @@ async function hushWholeNote() {
   return { before: level(9, -110), soon: level(9, 150), later: level(11, 300), next: level(12, 300) };
 }
 
+// Pim's whole note begins on the fourth beat, and is sung into the fish. All five places are hushed in
+// the fish's third beat, so its fourth is where the note ends and where the hush lands.
+async function hushInTheFish() {
+  const [soupBeat, fishBeat] = [bar(92) / 4, bar(104) / 4];
+  const voices = await recordVoices(async play => {
+    sendKey("keydown", "Digit2");
+    await pass(3 * soupBeat);
+    await play("KeyJ", 4 * soupBeat);
+    await pass(5.5 * soupBeat);
+    await click("Ring for the fish");
+    await pass(3.5 * soupBeat + 2.5 * fishBeat);
+    for (const letter of "QWERT") await hold(`Key${letter}`, 0);
+    await pass(3 * fishBeat);
+  });
+
+  const level = from => loudness(voices, 16 * soupBeat + 3 * fishBeat + from, 100);
+  return { before: level(-150), soon: level(80), later: level(1000) };
+}
+
 // The band is hushed in the middle of dessert's long chord, with a string ringing.
 async function hushBand() {
   const beat = bar(80) / 4;
