@@ -9,7 +9,7 @@ import ./rules/dinner { Act, Offset }
 import ./rules/edition { latest_edition }
 import ./rules/evening { Evening, Recording }
 import ./rules/kept { Kept }
-import ./rules/pace { Pace, Pacing }
+import ./rules/pace { Pace }
 import ./rules/pulse { ticks_per_step }
 import ./rules/replay { Replay }
 import ./rules/score
@@ -62,12 +62,11 @@ pub live pace = if @has_begun or @replay is not none {
   @usual_pace.value
 }
 
-live step_ms = @dinner.course.step_ms(@dinner.pacing.in_force)
+live step_ms = courses.step_ms(@dinner.speed())
 
 // The length of a step just before the latest is heard, if `lateness` is negative, or just after.
-// A new course's tempo applies to both, since that's how saved evenings have always been timed.
 fn step_ms_at(lateness: F64) -> F64 {
-  if lateness < 0.0 { @dinner.course.step_ms(@dinner.pacing.previous) } else { @step_ms }
+  if lateness < 0.0 { courses.step_ms(@dinner.previous_speed()) } else { @step_ms }
 }
 
 // Everything that the player does at the table comes through here, but for choosing a pace.
@@ -273,10 +272,8 @@ fn sleep_until(time: F64) {
 
 fn present_step() {
   @motion.follow_step(@dinner)
-  Pacing { previous, in_force, .. } = @dinner.pacing
-  if previous != in_force {
-    Speakers.change_pace(@step_heard_at, F64(previous.quarters) / F64(in_force.quarters))
-  }
+  (previous, speed) = (@dinner.previous_speed(), @dinner.speed())
+  if previous != speed { Speakers.change_pace(@step_heard_at, F64(previous) / F64(speed)) }
 
   for sound in @sounding_notes.follow_step(@dinner) { Speakers.cut_short(sound, @step_heard_at) }
   for sound in score.at_step(@dinner) {

@@ -14,7 +14,11 @@ pub table Course | title: Str | style: Str             | tempo: Int {
 pub fn Course.next(self) -> Course? { Course.all.get(Int(self) + 1) }
 
 // The tempo is in beats a minute, and a beat has four steps, which cancels the pace's quarters.
-pub fn Course.step_ms(self, pace: Pace) -> F64 { 60_000.0 / F64(@tempo * pace.quarters) }
+pub fn Course.steps_a_minute(self, pace: Pace) -> Int { @tempo * pace.quarters }
+
+pub fn step_ms(steps_a_minute: Int) -> F64 { 60_000.0 / F64(steps_a_minute) }
+
+pub fn Course.step_ms(self, pace: Pace) -> F64 { step_ms(@steps_a_minute(pace)) }
 
 expect Course.dessert.next() == :farewell and Course.farewell.next() is none
 expect Pace.all.map(pace => Course.dessert.step_ms(pace)) == [250.0, 187.5, 150.0]

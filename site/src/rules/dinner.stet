@@ -121,6 +121,12 @@ pub fn Dinner.new(edition: Edition = latest_edition) -> Dinner {
 
 pub fn Dinner.body(self, guest: Guest) -> read Body { @bodies[Int(guest)] }
 
+// How fast the table goes from this step on, in steps a minute.
+pub fn Dinner.speed(self) -> Int { @course.steps_a_minute(@pacing.in_force) }
+
+// The speed of the step before, which is still being heard as this one is worked out.
+pub fn Dinner.previous_speed(self) -> Int { @course.steps_a_minute(@pacing.previous) }
+
 // A body's rhythm, or as much of a new one as it has been taught.
 pub fn Dinner.rhythm_so_far(self, guest: Guest) -> Rhythm {
   claim @lesson?.body == guest or result == @body(guest).rhythm
@@ -456,6 +462,9 @@ pub fn Dinner.advance(edit self) {
   // its pace partway through.
   claim @pacing.asked == old @pacing.asked and @pacing.previous == old @pacing.in_force
   claim @pacing.in_force == if @step % 16 == 0 { old @pacing.asked } else { old @pacing.in_force }
+
+  // The step that's still being heard keeps its speed, whatever arrives with this one.
+  claim @previous_speed() == old @speed()
 
   is_landing = @flight?.lands == @step + 1
   arrival = if is_landing { @flight.take() } else { none }
