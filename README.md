@@ -104,7 +104,7 @@ followed by an answer that works them in.
 The proofs don't cover the keyboard, the clock, the speakers, the drawing or the browser's storage.
 So how long a step or a note really lasts is only tested. The page works out each step 90 ms before
 it's heard, so a hush, a toast or a pace that comes later than that waits for the following beat or
-bar line. REVIEWS.md has the cases where a note is known to last too long.
+bar line.
 
 The proofs also take the length of a beat, the order of the courses and each note's pitch as the
 code gives them, and say nothing about a call that panics. Indexes and sums that aren't proved safe
@@ -179,13 +179,15 @@ are checked at run time, as are a file's edition, keys and times when it's read.
   pause.
 - A replay goes at the paces that it was played at, so older evenings and last night's dinner are
   Steady. The Pace control shows them, and is disabled then and once the last guest has gone.
-- A key that's struck in the 90 ms before a new course is timed by that course's tempo, as it always
-  has been, so that saved evenings replay as they did. It's timed by the pace that's being heard.
+- A key is timed by the beat that's being heard, even just before a new course or a new pace.
 - A table that was kept by an earlier edition comes back with all that it had learned. From your
   next move it goes by today's rules, and it replays each part as it was played.
 - A table that comes back has its own pace, even if another tab has chosen a different one since.
 - A note that's held into a faster bar is shortened to end on its step, so that it can't outlast a
   hush or its guest. One that's held into a slower bar keeps its length. Both fade at the new pace.
+  That goes for a new course as well as a new pace.
+- In evenings of the first three editions, a new course doesn't shorten a held note, and a key in
+  the 90 ms before it is timed by its tempo, so that they replay as they did.
 - A keepsake keeps its first singer's voice as well as their color, and is worn as an earring. A
   head sings its tune plainly, and then again with its keepsakes standing in for some notes.
 - A lender who has no tune yet owes the first note that they learn, so a guest who's never taught

@@ -7,8 +7,8 @@ pub port Speakers {
   warm_up()
   play(sound: Sound, at: F64, length: F64, step_ms: F64)
 
-  // From then on a step is `stretch` times as long, for the sounds that were played earlier. Their
-  // fades follow it. They may end sooner for it, but never later.
+  // A new pace or a new course makes a step `stretch` times as long from then on. The fades of the
+  // sounds that were played earlier follow it. They may end sooner for it, but never later.
   change_pace(at: F64, stretch: F64)
 
   // Stops a sound that was played earlier, and leaves its echo.

@@ -60,6 +60,8 @@ pub type Dinner {
   pub readonly edition: Edition,
   pub readonly step: Int = 0,
   pub readonly course: Course = :soup,
+  // The course of the step before.
+  previous_course: Course = :soup,
   pub readonly served_at: Int = 0,
   pub readonly seating: Seating = Seating.home(),
   pub readonly flight: Flight? = none,
@@ -125,7 +127,10 @@ pub fn Dinner.body(self, guest: Guest) -> read Body { @bodies[Int(guest)] }
 pub fn Dinner.speed(self) -> Int { @course.steps_a_minute(@pacing.in_force) }
 
 // The speed of the step before, which is still being heard as this one is worked out.
-pub fn Dinner.previous_speed(self) -> Int { @course.steps_a_minute(@pacing.previous) }
+pub fn Dinner.previous_speed(self) -> Int {
+  course = if @edition > 3 { @previous_course } else { @course }
+  course.steps_a_minute(@pacing.previous)
+}
 
 // A body's rhythm, or as much of a new one as it has been taught.
 pub fn Dinner.rhythm_so_far(self, guest: Guest) -> Rhythm {
@@ -464,13 +469,14 @@ pub fn Dinner.advance(edit self) {
   claim @pacing.in_force == if @step % 16 == 0 { old @pacing.asked } else { old @pacing.in_force }
 
   // The step that's still being heard keeps its speed, whatever arrives with this one.
-  claim @previous_speed() == old @speed()
+  claim @previous_speed() == old @speed() or (@edition <= 3 and @course != old @course)
 
   is_landing = @flight?.lands == @step + 1
   arrival = if is_landing { @flight.take() } else { none }
   @step += 1
   if is_beat(@step) { @hushing.land() }
   @pacing.reach(@step)
+  @previous_course = @course
   if arrival is some(flight) { @land(flight) }
   if @lesson is some(lesson) and @held_keys.is_empty() and lesson.is_over(@step) {
     pupil = @next_pupil(lesson.body)

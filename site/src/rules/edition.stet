@@ -4,7 +4,8 @@
 //
 // In the first edition, guests begin to leave after six bars, even if a verse is unfinished.
 // In the first two, a held note keeps the loudness that it began with, even on the road.
-// In the first three, a note that's still down as its lesson ends is learned as a bar long.
+// In the first three, a note that's still down as its lesson ends is learned as a bar long. And
+// the step before a new course goes by that course's tempo, for keys and for notes that are held.
 pub const latest_edition = 4
 
 // Since this edition, a table is kept on the device. One that's carried on in a later page adopts
