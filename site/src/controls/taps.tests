@@ -1,6 +1,9 @@
-import test_tabs { BrowserTab, open_blank_tab, wait }
+import random
+import test_tabs { BrowserTab, css, open_blank_tab, wait }
 import ../audio/speakers { Speakers }
 import ../listening { SilentSpeakers, keys_let_go, letters_of, shown_pace, times_of }
+import ../rules/cast { Guest }
+import ../rules/pace { Pace }
 
 with test_tabs, Speakers = SilentSpeakers {}
 
@@ -64,4 +67,113 @@ test "a card that's touched before the last key is up gets the next phrase" {
 
   for key in ["Key H, so", "Key J, la", "Key K, do", "Key J, la"] { tab.tap(key) }
   expect letters_of(tab, :strongman) == "DSAS" and letters_of(tab, :juggler) == "HJKJ"
+}
+
+test "the tickets, and the dialogs that they open, take taps while a key is held" {
+  set_time_limit(120s)
+  tab = open_phone()
+  for button in ["Key D, do", "Teach Osgood"] { tab.tap(button) }
+  touch(tab, "Key G, mi", 1)
+  tap_with(tab, "Take it back", 2)
+  expect letters_of(tab, :strongman) == "D"
+  for button in ["Pause", "Carry on", "Save this evening", "Saved evenings"] {
+    tap_with(tab, button, 2)
+  }
+
+  expect Speakers.hush.calls.size == 1 and tab.is_visible("Replay")
+  for button in ["Close", "New evening", "Clear it"] { tap_with(tab, button, 2) }
+  expect tab.is_visible("Hear last night’s dinner")
+}
+
+type Target =
+  | hush(Guest)
+  | hush_band
+  | card(Guest)
+  | head(Guest)
+  | torso(Guest)
+  | glasses
+  | pace(Pace)
+  | key(Int)
+
+fn name_of(target: Target) -> Text {
+  match target {
+    :hush(place) => "Hush {place.title}’s place"
+    :hush_band => "Hush the band"
+    :card(guest) => "Teach {guest.title}"
+    :head(guest) => "{guest.title}’s head"
+    :torso(guest) => css(".torso:has(+ #head-on-{guest.name})")
+    :glasses => "Play the glasses"
+    :pace(pace) => pace.title
+    :key(finger) => css(".keys button:nth-child({finger})")
+  }
+}
+
+// What the taps so far should have done. No time passes, so no lesson ends by itself.
+data Tally { hushed: Set<Text> = Set(), picked: Text = "Teach Osgood", pace: Pace = :steady }
+
+fn Tally.count(edit self, target: Target) {
+  match target {
+    :hush(_) | :hush_band => {
+      name = name_of(target)
+      if @hushed.has(name) { @hushed.swap_remove(name) } else { @hushed.add(name) }
+    }
+    :card(guest) | :head(guest) | :torso(guest) => @picked = name_of(:card(guest))
+    :glasses => @picked = name_of(target)
+    :pace(pace) => @pace = pace
+    :key(_) => {}
+  }
+}
+
+test "whatever four fingers do, each tap acts once, and one that slides off does nothing" {
+  set_time_limit(180s)
+  tab = open_phone()
+  var rng = random.new(each(1, 2)), tally = Tally {}, key_count = 0
+  var down = Map<Int, (Target, Bool)>()
+  for _ in 0..150 {
+    finger = 1 + rng.below(4)
+    match down.swap_remove(finger) {
+      none => {
+        // Only Osgood and Pim are taught, and they aren't hushed, since a lesson wakes its place.
+        (pupil, place) = (Guest.all[rng.below(2)], Guest.all[2 + rng.below(3)])
+        targets: List<Target> = [
+          :hush(place), :hush(place), :hush_band, :card(pupil), :head(pupil), :torso(pupil),
+          :glasses, :pace(Pace.all[rng.below(3)]), :key(finger), :key(finger),
+        ]
+        target = targets[rng.below(targets.size)]
+        touch(tab, name_of(target), finger)
+        if target is :key(_) { key_count += 1 }
+        down[finger] = (target, false)
+      }
+
+      // A finger that slides from a key or a head is playing or dragging.
+      some((target, false)) if target is not :key(_) | :head(_) and rng.below(4) == 0 => {
+        tab.finger_move(css(".prompt"), 20.0, 20.0, finger: finger)
+        down[finger] = (target, true)
+      }
+      some((target, has_slid_off)) => {
+        tab.finger_up(finger: finger)
+        if not has_slid_off { tally.count(target) }
+      }
+    }
+
+    expect is_on(tab, tally.picked) and shown_pace(tab) == tally.pace.title
+    expect tally.hushed.all(name => is_on(tab, name))
+    expect tab.count(css("[aria-label^=Hush][aria-pressed=true]")) == tally.hushed.size
+    expect Speakers.hold.calls.size == key_count
+  }
+}
+
+test "a finger that scrolls the page presses nothing, alone or with another" {
+  set_time_limit(120s)
+  tab = open_phone(width: 360, height: 500)
+  fingers = each(1, 2)
+  for finger in 1..=fingers { touch(tab, "Teach {Guest.all[finger].title}", finger) }
+  for _ in 0..3 {
+    for finger in 1..=fingers {
+      tab.finger_move("Teach {Guest.all[finger].title}", 35.0, 10.0, finger: finger)
+    }
+  }
+
+  for finger in 1..=fingers { tab.finger_up(finger: finger) }
+  expect tab.bounding_box(css("main")).y < 0.0 and is_on(tab, "Teach Osgood")
 }
