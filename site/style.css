@@ -61,6 +61,9 @@ body { display: grid; place-items: center; min-height: 100dvh; margin: 0; backgr
 
 .prompt { grid-area: prompt; align-content: center; max-width: none; margin: 0; font-size: 1.2em; font-style: italic; text-align: center; }
 
+/* A touch is lost if what it began on is removed, as a button's icon may be. */
+button * { pointer-events: none; }
+
 /* Dialogs and toasts keep their size when the poster shrinks. */
 dialog, .toast { font-size: 1rem; color: var(--ink); background: var(--cream); }
 dialog { border: 4px double var(--ink); }

@@ -12,6 +12,7 @@ import ./controls/places { Places }
 import ./controls/prompt { Prompt }
 import ./controls/service { Service }
 import ./controls/take_back { TakeBack }
+import ./controls/taps
 import ./controls/tickets { Tickets }
 import ./keeper
 import ./poster/backdrop { Backdrop }
@@ -22,7 +23,7 @@ import ./session
 with Speakers = WebAudio {}
 
 view Page() {
-  <main class="poster light" on.keydown={key_down(event)} on.keyup={key_up(event)}>
+  <main class="poster light" on.keydown={key_down(event)} on.keyup={key_up(event)} on.mount={taps.listen()}>
     <div class="picture">
       <Backdrop course={session.dinner.course} spotlit={session.dinner.picked}/>
       <Title/>
