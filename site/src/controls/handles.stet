@@ -114,6 +114,9 @@ pub view Handles(body: Guest) {
   live head = session.dinner.seating.head_on(body)
   live at = poses.perch(body)
 
+  // A finger gets no grip while another has one, or is panning. Its tap comes as a click instead.
+  var had_grip = false
+
   <rect
     class="torso"
     role="presentation"
@@ -138,7 +141,12 @@ pub view Handles(body: Guest) {
     aria-description="Left and Right move it to the next neck. To go further, Up lifts it and Down drops it."
     on.pointerdown={grab(body, event)}
     on.pointermove={}
-    on.pointerup={if is_held_by(event) { let_go(body) }}
+    on.pointerup={
+      @had_grip = is_held_by(event)
+      if @had_grip { let_go(body) }
+    }
+    on.touchstart={@had_grip = false}
+    on.click={if event.touch and not @had_grip { places.pick(body) }}
     on.pointercancel={if is_held_by(event) { @grip = none }}
     on.keydown.left.prevent={nudge(body, -1)}
     on.keydown.right.prevent={nudge(body, 1)}

@@ -1,12 +1,14 @@
 // The keys, which can be played by the computer's keyboard, a mouse or several fingers.
+import ./taps
 import ../rules/notes { Key, key_count }
 import ../session
 
 const letters = ["A", "S", "D", "F", "G", "H", "J", "K", "L"]
 const syllables = ["so", "la", "do", "re", "mi", "so", "la", "do", "re"]
 
-// `button` is a key's own button, pressed by Enter or a screen reader.
-type Finger = typing(Key) | pointer(id: Int) | button(Key)
+// `button` is a key's own button, pressed by Enter or a screen reader. `touch` is a finger that has
+// no pointer, since another is panning the page.
+type Finger = typing(Key) | pointer(id: Int) | button(Key) | touch(Key)
 
 var fingers = Map<Finger, Key>()
 
@@ -87,6 +89,9 @@ pub view Keys() {
         }
         aria-label="Key {letters[key]}, {syllables[key]}"
         on.click={if event.click_count == 0 { tap(key) }}
+        on.touchstart={if taps.is_panning { put_down(:touch(key), key) }}
+        on.touchend={lift(:touch(key))}
+        on.touchcancel={lift(:touch(key))}
       >
         <b>{letters[key]}</b>
         <i>{syllables[key]}</i>

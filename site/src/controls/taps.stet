@@ -5,7 +5,7 @@
 import browser
 
 // Whatever a click can press.
-const pressable = "button, .torso"
+const pressable = "button, .torso, .grip"
 
 // A finger that stays within this many pixels hasn't moved.
 const slop = 10.0
@@ -15,10 +15,15 @@ data Press { button: Element, from: (F64, F64), has_moved: Bool = false, has_com
 
 var presses = Map<Int, Press>()
 
+// While this is true, a new finger has touch events but no pointer events.
+pub var is_panning = false
+
 pub fn listen() {
   document.on_touchstart(event => put_down(event), passive: true)
   document.on_touchmove(event => follow(event), passive: true)
   document.on_touchend(event => lift(event))
+  document.on_pointercancel(_ => @is_panning = true)
+  document.on_pointerdown(_ => @is_panning = false)
 }
 
 fn put_down(event: TouchEvent) {
@@ -52,6 +57,7 @@ fn is_over(button: Element, touch: Touch) -> Bool {
 
 fn lift(event: TouchEvent) {
   follow(event)
+  if event.touches.is_empty() { @is_panning = false }
   for touch in event.changed_touches {
     press = @presses.swap_remove(touch.identifier) else continue
 
@@ -65,10 +71,11 @@ fn lift(event: TouchEvent) {
   }
 }
 
-// It's counted as a pointer's click, which the keys ignore, since they've sounded already.
+// It's counted as a finger's click, which the keys ignore, since they've sounded already.
 action click(button: Element) {
   overlap if running
 
   if button.matches(":disabled") { return }
-  _ = await button.dispatch_event(MouseEvent("click", bubbles: true, cancelable: true, detail: 1))
+  event = browser.PointerEvent("click", bubbles: true, detail: 1, pointer_type: "touch")
+  _ = await button.dispatch_event(event)
 }

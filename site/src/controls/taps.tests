@@ -85,6 +85,16 @@ test "the tickets, and the dialogs that they open, take taps while a key is held
   expect tab.is_visible("Hear last night’s dinner")
 }
 
+test "a key and a head take a tap while another finger pans, or holds another head" {
+  set_time_limit(120s)
+  tab = open_phone()
+  held = each("Teach Osgood", "Osgood’s head")
+  touch(tab, held, 1)
+  tab.finger_move(held, 30.0, -30.0)
+  for target in ["Pim’s head", "Key H, so"] { tap_with(tab, target, 2) }
+  expect letters_of(tab, :juggler) == "H" and keys_let_go() == [5]
+}
+
 type Target =
   | hush(Guest)
   | hush_band
