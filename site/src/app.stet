@@ -23,7 +23,12 @@ import ./session
 with Speakers = WebAudio {}
 
 view Page() {
-  <main class="poster light" on.keydown={key_down(event)} on.keyup={key_up(event)} on.mount={taps.listen()}>
+  <main
+    class="poster light"
+    on.keydown={key_down(event)}
+    on.keyup={key_up(event)}
+    on.mount={taps.listen()}
+  >
     <div class="picture">
       <Backdrop course={session.dinner.course} spotlit={session.dinner.picked}/>
       <Title/>

@@ -1,5 +1,5 @@
 import test_tabs { BrowserTab, css, open_blank_tab, open_tab, wait }
-import ./listening { head_at, heads_in_the_air }
+import ./listening { head_at, heads_in_the_air, shown_pace }
 
 with test_tabs
 
@@ -39,6 +39,35 @@ test "a phone that's held sideways has everything in sight and apart, and large 
   }
 
   expect tab.bounding_boxes(css(".keys button")).count(key => key.width >= 44.0) == 9
+}
+
+test "a small phone that's held sideways can teach, drag, hush, slow, ring and save, unscrolled" {
+  set_time_limit(120s)
+  (width, height) = each((667, 375), (640, 360))
+  tab = open_sideways(width, height)
+  tab.tap("Key D, do")
+  tab.finger_down(css(".scene"), 160.0, 300.0)
+  tab.finger_move(css(".scene"), 380.0, 300.0)
+  tab.finger_up()
+  for button in ["Hush Vesper’s place", "Slow", "Ring for the fish", "Save this evening"] {
+    tab.tap(button)
+    expect tab.bounding_box(css("main")).y == 0.0
+  }
+
+  wait(3s)
+  expect head_at(tab, :strongman).0 == 600.0 and shown_pace(tab) == "Slow"
+  expect tab.attribute("Hush Vesper’s place", "aria-pressed") == "true"
+  tab.tap("Saved evenings")
+  expect tab.is_visible("1 note, as far as the soup")
+}
+
+test "the smallest phone has the guests, their buttons, the keys and the bell in sight together" {
+  set_time_limit(120s)
+  tab = open_sideways(568, 320)
+  for part in tab.bounding_boxes(css(".picture, .cloth button, .keys button, .bell")) {
+    expect part.x >= 0.0 and part.x + part.width <= 568.0
+    expect part.y >= 0.0 and part.y + part.height <= 320.0
+  }
 }
 
 test "a phone that's held sideways can hush, toast, play and ring, and comes back in mid-air" {
