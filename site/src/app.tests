@@ -25,20 +25,50 @@ fn open_sideways(width: Int, height: Int) -> BrowserTab {
   tab
 }
 
-test "a phone that's held sideways has everything in sight and apart, and large enough to touch" {
-  set_time_limit(120s)
-  (width, height) = each((844, 390), (740, 360), (932, 430))
-  tab = open_sideways(width, height)
-  tab.tap("Key D, do")
-  parts = tab.bounding_boxes(css("button, .picture, .prompt, ol[aria-label=Menu]"))
+// Each part has to be in sight, but for the menu and the tickets of a phone under 640 px wide.
+fn expect_to_fit(tab: BrowserTab, width: Int, height: Int) {
+  tab.resize(width, height)
+  all = "button, .picture, .prompt, ol[aria-label=Menu]"
+  parts = tab.bounding_boxes(css(all))
   for part in parts {
     expect part.x >= 0.0 and part.x + part.width <= F64(width)
-    expect part.y >= 0.0 and part.y + part.height <= F64(height)
     expect part.width >= 32.0 and part.height >= 32.0
     expect parts.count(other => other.overlaps(part)) == 1
   }
 
+  needed = if width >= 640 { all } else { ".picture, .cloth button, .console button" }
+  for part in tab.bounding_boxes(css(needed)) {
+    expect part.y >= 0.0 and part.y + part.height <= F64(height)
+  }
+
   expect tab.bounding_boxes(css(".keys button")).count(key => key.width >= 44.0) == 9
+  expect not tab.overflows_horizontally(css("html, button, .prompt, ol[aria-label=Menu] li"))
+}
+
+// The widths include those on each side of a change of layout.
+fn expect_every_phone_to_fit(tab: BrowserTab) {
+  for width in [568, 600, 639] { expect_to_fit(tab, width, 320) }
+  for width in [640, 667, 700, 701, 740, 844, 932] {
+    for height in [360, 375, 390, 430, 560] { expect_to_fit(tab, width, height) }
+  }
+}
+
+test "a phone that's held sideways has everything in sight and apart, and large enough to touch" {
+  set_time_limit(180s)
+  tab = open_sideways(844, 390)
+  expect_every_phone_to_fit(tab)
+  tab.tap("Key D, do")
+  expect_every_phone_to_fit(tab)
+
+  // The prompt and the bell now have their longest words.
+  for course in ["fish", "roast", "cheese", "dessert"] {
+    tab.tap("Ring for the {course}")
+    wait(5s)
+  }
+
+  tab.tap("Teach Ottoline")
+  expect tab.is_visible("Play a phrase. Osgood will learn its notes, and Ottoline its rhythm.")
+  expect_every_phone_to_fit(tab)
 }
 
 test "a small phone that's held sideways can teach, drag, hush, slow, ring and save, unscrolled" {
