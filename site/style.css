@@ -76,7 +76,7 @@ dialog button:not(.primary, .danger, .ghost) { color: var(--ink); background: va
 
 /* A phone that's turned sideways has the table and the keys on the left, and the rest beside them.
    Nothing here is set smaller than 0.9em, which is over 11px. */
-@media (min-width: 701px) and (max-height: 560px) {
+@media (min-width: 560px) and (max-height: 560px) {
   .poster {
     display: grid;
     grid-template:
@@ -98,7 +98,30 @@ dialog button:not(.primary, .danger, .ghost) { color: var(--ink); background: va
   .prompt { font-size: 1em; }
 }
 
-@media (max-width: 700px) {
+/* On a small one the keys have to keep their 44px, and the picture gets less of the width. */
+@media (min-width: 560px) and (max-width: 700px) and (max-height: 560px) {
+  .poster { grid-template-columns: minmax(0, 1fr) 3.6em 4.2em 9em; font-size: 12.5px; }
+
+  /* Only the sky has room for a notice. */
+  .toasts { --toasts-inset: 0 auto auto 0.5rem; }
+  .toast { padding-block: 0.25rem; font-size: 12.5px; }
+}
+
+/* The smallest has its menu below the screen. */
+@media (min-width: 560px) and (max-width: 639px) and (max-height: 560px) {
+  .poster {
+    grid-template:
+      "picture tickets tickets" auto
+      "picture prompt prompt" 1fr
+      "cloth pace pace" auto
+      "cloth back band" auto
+      "keys bell bell" 4.8em
+      "menu menu menu" 9em / minmax(0, 1fr) 4.4em 6.7em;
+    min-height: calc(100dvh + 9.25em);
+  }
+}
+
+@media (max-width: 559px), (max-width: 700px) and (min-height: 561px) {
   .console { grid-template: "prompt prompt back" "keys keys keys" "menu band band" "menu bell bell" 1fr "pace pace pace" / minmax(min-content, calc(50% - 0.4em)) 1fr 6em; gap: 0.8em; padding-inline: 0; }
   .prompt { min-height: 3em; font-size: 1em; }
   body { place-items: stretch; }

@@ -85,6 +85,9 @@ test "a small phone that's held sideways can teach, drag, hush, slow, ring and s
   }
 
   wait(3s)
+  notice = tab.bounding_box(css(".toast"))
+  expect not tab.bounding_boxes(css(".cloth button, .console button, .tickets button, .grip"))
+    .any(part => part.overlaps(notice))
   expect head_at(tab, :strongman).0 == 600.0 and shown_pace(tab) == "Slow"
   expect tab.attribute("Hush Vesper’s place", "aria-pressed") == "true"
   tab.tap("Saved evenings")

@@ -34,7 +34,7 @@ button.waiting { border-style: dashed; background-clip: padding-box; opacity: 1;
 
 kbd { min-width: 1.3em; padding: 0.1em 0; font: bold 0.85em / 1 var(--font-heading); text-align: center; color: inherit; background: none; border: 1px solid; border-radius: 0.2em; box-shadow: none; }
 
-@media (min-width: 701px) and (max-height: 560px) {
+@media (min-width: 560px) and (max-height: 560px) {
   .pair { gap: 2px; margin-inline: 0.2em; font-size: 0.9em; }
   .pair button { flex-wrap: wrap; align-content: center; gap: 1px 0.3em; }
   .pair button > * { order: -1; }
@@ -43,7 +43,7 @@ kbd { min-width: 1.3em; padding: 0.1em 0; font: bold 0.85em / 1 var(--font-headi
   button { min-height: 34px; }
 }
 
-@media (max-width: 700px) {
+@media (max-width: 559px), (max-width: 700px) and (min-height: 561px) {
   .pair { grid-template-columns: repeat(auto-fit, minmax(32px, 1fr)); gap: 1px; margin: 0 1.5px; font-size: 11px; }
 }
 

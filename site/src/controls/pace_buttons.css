@@ -31,11 +31,11 @@ button.waiting, button.waiting:enabled:hover { border-style: dashed; background-
   kbd { display: none; }
 }
 
-@media (max-width: 700px) {
+@media (max-width: 559px), (max-width: 700px) and (min-height: 561px) {
   .pace { gap: 0.5em; }
   b, button { font-size: 1em; }
 }
 
-@media (min-width: 701px) and (max-height: 560px) {
+@media (min-width: 560px) and (max-height: 560px) {
   b { display: none; }
 }

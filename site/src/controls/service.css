@@ -30,6 +30,10 @@ svg { width: 3.6em; height: 3.6em; overflow: visible; }
   button { gap: 0.2em; padding: 0.2em; }
 }
 
+@media (min-width: 560px) and (max-width: 639px) and (max-height: 560px) {
+  .service { grid-template-columns: 4.2em 1fr; gap: 0.3em; }
+}
+
 @keyframes ring {
   25% { rotate: 18deg; }
   75% { rotate: -18deg; }
