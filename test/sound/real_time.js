@@ -1,0 +1,57 @@
+// This runs in the page before its own script, and leaves the clocks and the audio device real.
+let context, ear;
+
+window.AudioContext = class extends AudioContext {
+  constructor(options) { super({ ...options, sampleRate }); context = this; }
+};
+
+const connect = AudioNode.prototype.connect;
+AudioNode.prototype.connect = function (target) {
+  if (target === this.context.destination) connect.call(this, ear = new AnalyserNode(this.context));
+  return connect.call(this, target);
+};
+
+const pass = time => new Promise(done => setTimeout(done, time));
+
+function sendKey(type, code) {
+  document.querySelector("main").dispatchEvent(new KeyboardEvent(type, { code, key: code.at(-1), bubbles: true }));
+}
+
+async function hold(code, time) {
+  sendKey("keydown", code);
+  await pass(time);
+  sendKey("keyup", code);
+}
+
+async function click(label) {
+  [...document.querySelectorAll("button:enabled")].find(each => each.textContent.trim() === label).click();
+}
+
+async function getReady() {
+  while (!ear) await pass(50);
+  await context.resume();
+  await setBusyTable();
+  return true;
+}
+
+// Gives how far behind the audio clock is after each second, in milliseconds, and how many notes began.
+async function keepBusy(letters) {
+  const lag = () => performance.now() - 1000 * context.currentTime;
+  const [atFirst, earlier] = [lag(), reeds.length];
+  const lags = await playGlasses(30, letters, () => Math.round(lag() - atFirst));
+  return { lags, notes: reeds.length - earlier };
+}
+
+// Gives the milliseconds until a key is heard, two seconds after a pause.
+async function playAfterPause() {
+  const samples = new Float32Array(ear.fftSize);
+  const isHeard = () => (ear.getFloatTimeDomainData(samples), samples.some(x => x > 0.03));
+  await click("Pause");
+  await pass(2000);
+  if (isHeard()) throw new Error("the pause isn't silent");
+
+  const struck = performance.now();
+  sendKey("keydown", "KeyG");
+  while (!isHeard()) await pass(1);
+  return performance.now() - struck;
+}
