@@ -5,6 +5,7 @@ const quantum = 128 / samplesPerMs;  // The audio clock moves in jumps of this m
 
 let context, rendering, rendered = 0;
 let now = 0, eveningBegan = 0, audioLag = 0, timerDelays = [0], isSoundAllowed = true;
+let deviceSpeed = 1;  // The seconds of sound that the device makes in a second.
 const timers = new Map();
 let timerCount = 0;
 
@@ -28,7 +29,7 @@ Object.defineProperty(navigator.userActivation, "isActive", { get: () => isSound
 const settle = () => scheduler.postTask(() => {});
 
 async function moveClocksTo(time) {
-  if (!isSoundAllowed) audioLag += Math.max(time - now, 0);
+  audioLag += Math.max(time - now, 0) * (isSoundAllowed ? 1 - deviceSpeed : 1);
   now = Math.max(now, time);
   const audioTime = Math.floor((now - audioLag) / quantum) * quantum;
   if (audioTime <= rendered) return;

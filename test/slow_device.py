@@ -1,0 +1,29 @@
+#!/usr/bin/env python3
+"""Plays the busiest table on devices of several speeds, and counts the notes that each is given.
+
+A device that's given more work for being behind can never catch up.
+"""
+import sys
+
+sys.dont_write_bytecode = True  # The import would otherwise leave a cache in test/.
+from sound import measure, source
+
+
+def busy_at(speed):
+    script = "\n".join(source(name) for name in ["evening.js", "busy.js", "slow_device.js"])
+    counts = measure(f"const recordedSeconds = 40;\n{script}", f"busyAt({speed})")
+    print(speed, counts)
+    return counts
+
+
+if __name__ == "__main__":
+    quick, *slow = [busy_at(speed) for speed in [1, 0.7, 0.3, 0]]
+
+    # Five guests sing 11 notes a second each, the band and the spoon play 23 a bar, and there are 4 keys.
+    assert abs(quick["notes"] - 8 * (11 * (5 + 23 / 16) + 4)) < 8, "notes are missing"
+    assert quick["cut"] == 0, "a device that keeps up loses part of a note"
+    for counts in slow:
+        assert counts["worked"] <= quick["worked"], "the work piles up"
+    for counts in [quick, *slow]:
+        assert counts["paused"] == 0, "a pause leaves work to do"
+        assert counts["keyWait"] == 0, "a key is late after a pause"

@@ -1,0 +1,47 @@
+// This follows evening.js and busy.js. It keeps track of the notes that the device has to work on.
+const { connect, disconnect } = AudioNode.prototype;
+AudioNode.prototype.connect = function (target) {
+  (this.targets ??= []).push(target);
+  return connect.call(this, target);
+};
+
+AudioNode.prototype.disconnect = function () {
+  this.targets = [];
+  disconnect.call(this);
+};
+
+const stopOscillator = OscillatorNode.prototype.stop;
+OscillatorNode.prototype.stop = function (at) { stopOscillator.call(this, this.stopsAt = at); };
+
+const isPluggedIn = node => node === context.destination || (node.targets ?? []).some(isPluggedIn);
+const isUnfinished = ({ node }) => !(node.stopsAt <= context.currentTime);
+
+// Plays the busy table on a device that goes at this speed, and then pauses. A note is `worked` on from
+// when it's started until it's finished or unplugged, and is `cut` if it's unplugged first.
+async function busyAt(speed) {
+  const look = () => {
+    const unfinished = reeds.filter(isUnfinished);
+    const worked = unfinished.filter(({ node }) => isPluggedIn(node)).length;
+    return { worked, cut: unfinished.length - worked };
+  };
+
+  await waitFor(() => context);
+  await setBusyTable();
+  deviceSpeed = speed;
+  const earlier = reeds.length;
+  const looks = await playGlasses(8, "G", look);
+  const notes = reeds.length - earlier;
+  await click("Pause");
+  await pass(500);
+  const paused = look().worked;
+  sendKey("keydown", "KeyG");
+  const key = reeds.at(-1);
+  await pass(100);
+  return {
+    worked: Math.max(...looks.map(each => each.worked)),
+    cut: Math.max(...looks.map(each => each.cut)),
+    notes,
+    paused,
+    keyWait: isPluggedIn(key.node) ? key.wait : null,
+  };
+}
