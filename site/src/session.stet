@@ -273,7 +273,9 @@ fn sleep_until(time: F64) {
 fn present_step() {
   @motion.follow_step(@dinner)
   (previous, speed) = (@dinner.previous_speed(), @dinner.speed())
-  if previous != speed { Speakers.change_pace(@step_heard_at, F64(previous) / F64(speed)) }
+  if previous != speed {
+    Speakers.change_pace(@step_heard_at, F64(previous) / F64(speed))
+  }
 
   for sound in @sounding_notes.follow_step(@dinner) { Speakers.cut_short(sound, @step_heard_at) }
   for sound in score.at_step(@dinner) {

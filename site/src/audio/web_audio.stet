@@ -45,7 +45,16 @@ fn start_engine() {
 fn start(sound: Sound, at: F64) -> Tone? {
   wake()
   time = audio_time(at)
-  if edit @engine is some(engine) { engine.start(sound, time) } else { none }
+  tone = try (if edit @engine is some(engine) { engine.start(sound, time) } else { none })
+  unplug_when_over(tone)
+  tone
+}
+
+action unplug_when_over(tone: Tone) {
+  overlap if running
+
+  await tone.wait_until_over()
+  tone.unplug()
 }
 
 fn remember(take latest: Played) {
