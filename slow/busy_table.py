@@ -31,5 +31,14 @@ def the_sound_keeps_up(letters):
     assert heard["key"] < 100, "a key is late after a pause"
 
 
+def a_slower_device_gets_no_worse():
+    """Four times the samples make this one four times as slow."""
+    heard = play("G", sample_rate=192_000)
+    lags = heard["lags"]
+    assert lags[29] - lags[19] < 1.2 * lags[9] + 100, "it falls behind faster and faster"
+    assert heard["key"] < 100, "a key is late after a pause"
+
+
 if __name__ == "__main__":
     the_sound_keeps_up("G")
+    a_slower_device_gets_no_worse()

@@ -13,6 +13,10 @@ def only_the_key_that_is_down_sounds_as_the_first_touch_ends():
         assert abs(listen(scene, seconds=1) / tap - 1) < 0.01, "old sounds pile up"
 
 
+def the_first_key_waits_for_a_device_that_is_slow_to_start():
+    assert listen("firstKeyOnASleepyDevice", seconds=1) > 0.08, "it's skipped for being late"
+
+
 def the_first_key_click_or_touch_turns_the_sound_on():
     def key(_):
         return [("Key", dict(type=kind, code="KeyG", key="g")) for kind in ["keyDown", "keyUp"]]
@@ -36,4 +40,5 @@ def the_first_key_click_or_touch_turns_the_sound_on():
 
 if __name__ == "__main__":
     only_the_key_that_is_down_sounds_as_the_first_touch_ends()
+    the_first_key_waits_for_a_device_that_is_slow_to_start()
     the_first_key_click_or_touch_turns_the_sound_on()

@@ -8,16 +8,10 @@ import sys
 sys.dont_write_bytecode = True  # The import would otherwise leave a cache in test/.
 from sound import measure, source
 
-
-def busy_at(speed):
-    script = "\n".join(source(name) for name in ["evening.js", "busy.js", "slow_device.js"])
-    counts = measure(f"const recordedSeconds = 40;\n{script}", f"busyAt({speed})")
-    print(speed, counts)
-    return counts
-
-
 if __name__ == "__main__":
-    quick, *slow = [busy_at(speed) for speed in [1, 0.7, 0.3, 0]]
+    script = "\n".join(source(name) for name in ["evening.js", "busy.js", "slow_device.js"])
+    quick, *slow = measure(f"const recordedSeconds = 45;\n{script}", "busyAtEach([1, 0.7, 0.3, 0])")
+    print(quick, *slow, sep="\n")
 
     # Five guests sing 11 notes a second each, the band and the spoon play 23 a bar, and there are 4 keys.
     assert abs(quick["notes"] - 8 * (11 * (5 + 23 / 16) + 4)) < 8, "notes are missing"

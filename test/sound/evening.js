@@ -380,6 +380,19 @@ const firstTouchWhilePimSings = () => firstTouch(20, async () => {
   await hold("KeyD", 300);
 });
 
+// The device takes a beat to start, and the spoon has been played again before it makes a sound.
+async function firstKeyOnASleepyDevice() {
+  const [left] = await record(async () => {
+    deviceSpeed = 0;
+    await hold("KeyL", 80);
+    await pass(600);
+    deviceSpeed = 1;
+    await pass(600);
+  });
+
+  return loudness(left, 40, 50);
+}
+
 async function lastNight() {
   const channels = await record(async () => {
     await click("Hear last night’s dinner");

@@ -16,7 +16,7 @@ OscillatorNode.prototype.stop = function (at) { stopOscillator.call(this, this.s
 const isPluggedIn = node => node === context.destination || (node.targets ?? []).some(isPluggedIn);
 const isUnfinished = ({ node }) => !(node.stopsAt <= context.currentTime);
 
-// Plays the busy table on a device that goes at this speed, and then pauses. A note is `worked` on from
+// Plays along on a device that goes at this speed, and then pauses. A note is `worked` on from
 // when it's started until it's finished or unplugged, and is `cut` if it's unplugged first.
 async function busyAt(speed) {
   const look = () => {
@@ -25,8 +25,6 @@ async function busyAt(speed) {
     return { worked, cut: unfinished.length - worked };
   };
 
-  await waitFor(() => context);
-  await setBusyTable();
   deviceSpeed = speed;
   const earlier = reeds.length;
   const looks = await playGlasses(8, "G", look);
@@ -37,6 +35,7 @@ async function busyAt(speed) {
   sendKey("keydown", "KeyG");
   const key = reeds.at(-1);
   await pass(100);
+  sendKey("keyup", "KeyG");
   return {
     worked: Math.max(...looks.map(each => each.worked)),
     cut: Math.max(...looks.map(each => each.cut)),
@@ -44,4 +43,12 @@ async function busyAt(speed) {
     paused,
     keyWait: isPluggedIn(key.node) ? key.wait : null,
   };
+}
+
+async function busyAtEach(speeds) {
+  await waitFor(() => context);
+  await setBusyTable();
+  const counts = [];
+  for (const speed of speeds) counts.push(await busyAt(speed));
+  return counts;
 }

@@ -11,7 +11,12 @@ const allowed_drift = 0.03
 // No sound can be heard this many milliseconds after its end.
 const longest_tail = 3000.0
 
-data Played { sound: Sound, tone: Tone, ends: F64 }
+// A sound is late once the device has fallen this many seconds behind with it.
+const longest_lag = 0.2
+
+// A key's tone has no `sound`, since nothing cuts it short. `gap` is how the clocks stood when it
+// was given its end, if the audio clock was going.
+data Played { sound: Sound?, tone: Tone, ends: F64, gap: F64? }
 
 var engine: Synth? = none
 var played = List<Played>()
@@ -28,7 +33,7 @@ pub WebAudio is Speakers {
     var tone = start(sound, at) else return
     tone.follow_fade(sound, step_ms / 1000.0)
     tone.release(audio_time(at + length))
-    remember(Played { sound, tone, ends: at + length })
+    remember(sound, tone, at + length)
   }
 
   fn change_pace(self, at: F64, stretch: F64) { retime(at, stretch) }
@@ -57,10 +62,27 @@ action unplug_when_over(tone: Tone) {
   tone.unplug()
 }
 
-fn remember(take latest: Played) {
-  now = now_ms()
-  @played.retain(earlier => now < earlier.ends + longest_tail)
-  @played.push(latest)
+// What's left of a late sound is skipped, once it should have ended. Otherwise a device that's
+// behind would have more and more sounds to make at once, and would never catch up.
+fn remember(take sound: Sound?, take tone: Tone, ends: F64) {
+  (now, gap) = (now_ms(), gap_between_clocks())
+  for earlier in replace(edit @played, []) {
+    is_late = earlier.gap is some(was) and gap is some(it) and was - it > longest_lag
+    if is_late and now > earlier.ends {
+      earlier.tone.unplug()
+    } else if now < earlier.ends + longest_tail {
+      @played.push(earlier)
+    }
+  }
+
+  @played.push(Played { sound, tone, ends, gap })
+}
+
+// A device takes a moment to start, which mustn't cost the first key its sound.
+fn gap_between_clocks() -> F64? {
+  context = try @engine?.context
+  if context.state != :running or context.current_time == 0.0 { return none }
+  context.current_time - now_ms() / 1000.0
 }
 
 fn retime(at: F64, stretch: F64) {
@@ -90,12 +112,24 @@ fn press(key: Key, sound: Sound, at: F64) {
 fn release(key: Key, at: F64) {
   wake()
   tone = @held.swap_remove(key) else return
-  if is_held_back() { tone.cancel() } else { tone.release(audio_time(at)) }
+  if is_held_back() { return tone.cancel() }
+
+  tone.release(audio_time(at))
+  remember(none, tone, at)
 }
 
 fn silence() {
-  for key in @held.keys() { release(key, 0.0) }
+  for key in @held.keys() { release(key, now_ms()) }
   if edit @engine is some(engine) { engine.hush() }
+  unplug_once_hushed(replace(edit @played, []).map(earlier => earlier.tone))
+}
+
+// This goes by the page's clock, so that a device that's behind is left with nothing to do.
+action unplug_once_hushed(tones: List<Tone>) {
+  overlap if running
+
+  await sleep(250ms)
+  for tone in tones { tone.unplug() }
 }
 
 // The audio clock stands still while the browser allows no sound. So a sound that's over by the
