@@ -232,6 +232,31 @@ test "an older table comes back with its stretched note, and stretches no new on
   expect_same(signals_since(8), original)
 }
 
+test "keys that are just before each new course replay at their times" {
+  set_time_limit(120s)
+  tab = open_table()
+  play(tab, "d", each_for: 1ms)
+  for (course, bar) in [
+    ("fish", 2608ms),
+    ("roast", 2308ms),
+    ("cheese", 2069ms),
+    ("dessert", 1818ms),
+  ] {
+    tab.click("Ring for the {course}")
+    wait(bar - 80ms)
+    play(tab, "s", each_for: 80ms)
+  }
+
+  wait(1s)
+  save_and_pause(tab)
+  original = signals_since(0)
+  expect original.count(((signal, _)) => signal is :change_pace(_)) == 4
+
+  start_replay(tab)
+  wait(11s)
+  expect_same(signals_since(5), original)
+}
+
 // Pim's whole note is held into the fish, and there's a key half a step before the fish is heard.
 test "an older evening's notes and keys are timed as they were where the course changes" {
   evening = `{"edition":3,"cues":[{"wait":0,"offset":0,"act":{"pick":"juggler"}},`
