@@ -8,6 +8,7 @@ It's written in Stet, whose pages are experimental, and it has been tried only i
 
     stet run --watch    # serves it at http://127.0.0.1:8080
     stet prove --thorough && stet test --thorough --scripts
+    stet build && SITE=site/tmp/site slow/busy_table.py    # in real time, on an idle machine
 
 ## How to play
 
@@ -42,6 +43,20 @@ It's written in Stet, whose pages are experimental, and it has been tried only i
 
 **Hear last night's dinner** shows all of it in two and a half minutes.
 
+The letters name positions on a QWERTY keyboard. On another layout, press the key that's in the same
+place, whatever is printed on it. On a touch screen you can use several fingers at once.
+
+## How busy a table can be
+
+The busiest table has five guests in sixteenths, in the cheese at Brisk. With the glasses played
+four times a second, that's 75 notes a second. Its sound took about 45% of one core on the four-core
+computer where it was measured, so **the limit is a device about half as fast as that.** Sweeping
+all nine glasses four times a second took 85%.
+
+Past the limit the sound breaks up, but it doesn't go on getting worse. Each note still begins when
+it should. Once the device is a fifth of a second behind with a note that should have ended, the
+rest of that note is skipped. Pause clears any lag, and hushes or a slower pace lighten the load.
+
 ## The rules that it keeps
 
 ### Proved
@@ -57,12 +72,16 @@ followed by an answer that works them in.
 - **Heads keep their tunes, and bodies their rhythms.** Only keys that are played to that head or
   that body change them, or taking those keys back. No trade, course or other guest's lesson does.
   The keys go to the guest that you pick, and never pass by themselves to a head that has a tune.
-  That a body learns the rhythm just as you played it is only tested.
+- **However a lesson ends, a note that's still down is learned as if you had let go then,** and the
+  rest of the phrase is left as it was. Silence ends a lesson only once its last note has ended. In
+  evenings of the first three editions, such a note is a bar long. That each key reaches the lesson
+  with the right time is only tested.
 - **Taking a lesson back restores exactly what it replaced.** It's the latest lesson that replaced a
   tune or a rhythm, finished or not, wherever the head is by then. The body begins again within a
   bar, at its old point in the bar. A head or body that had nothing keeps what it learned, and no
-  other tune, rhythm, keepsake, trade or course changes. Any lesson ends, and the keys go to the
-  glasses. It works once, with no redo, and not after the last bell.
+  other tune, rhythm, keepsake, trade or course changes. Any lesson ends, along with a note that's
+  still down, and the keys go to the glasses. It works once, with no redo, and not after the last
+  bell.
 - **A head keeps one note from each guest whose neck it borrows,** as soon as that guest has a tune.
   It never loses or exchanges that keepsake, and gets none from a neck that it hasn't been on.
 - **The body says when, and the head says what.** Once a guest has come in, they sing on every hit
@@ -84,6 +103,9 @@ followed by an answer that works them in.
   band and your keys, so no note is dropped, doubled or moved.
 - **A pace takes effect on the next bar line,** in any course, and the latest choice wins. No other
   move changes it. Only the pace that an evening begins at is in force at once.
+- **The step that's being heard keeps its speed** while the next is worked out, whichever pace or
+  course arrives with that one. The first three editions have this only for a pace. That keys and
+  held notes are timed by those speeds is only tested.
 - **Swaps land on the beat.** The seating and the course change at no other time. A trade lands
   within a beat and a half. The bell sends every head one place along, or home after dessert, to
   land on a bar line. Heads in the air land where and when they were sent, whatever is done
@@ -99,7 +121,7 @@ followed by an answer that works them in.
 - **A saved evening replays exactly.** Its file reads back as the same evening. A replay begins at
   the beginning and skips nothing, and at each point the whole table is as it was in the original.
   That covers hushes, toasts, paces, lessons that were taken back, and evenings that were carried on
-  after a crash. Bringing a table back after a crash is only tested.
+  after a crash or in a later edition. Bringing a table back after a crash is only tested.
 
 The proofs don't cover the keyboard, the clock, the speakers, the drawing or the browser's storage.
 So how long a step or a note really lasts is only tested. The page works out each step 90 ms before
@@ -115,6 +137,11 @@ are checked at run time, as are a file's edition, keys and times when it's read.
 - **Timing a phrase.** How a lesson rounds a key's time to a step is proved. That it's given the
   right time, when it ends, and on which step a guest comes in after a lesson or a landing are
   tested. So is the ribbon, which runs out as the phrase ends.
+- **A change of course.** Page tests time a key just before dessert, and a note that's held into the
+  fish. test/hush.py hears that note end by its step.
+- **Taps.** Four fingers go down, slide off and lift in a drawn order, and each tap has to act just
+  once. Other tests try the tickets and their dialogs with a key held, and scrolling. The touch is
+  Chromium's emulation, and no real phone has been tried.
 - **The keys** sound and stop at once. A held key is let go when the window loses the focus, when
   the table is paused, and when the evening ends.
 - **A replay** tells the speakers to begin and end the same sounds, to within a millisecond, or
@@ -122,7 +149,8 @@ are checked at run time, as are a file's edition, keys and times when it's read.
   pace, and for one that interrupts another.
 - **Evenings of each edition sound as they always have.** Fingerprints pin the step, pitch, length,
   loudness, voice and body of every note, and the keys' sounds, in last night's dinner and twenty
-  unruly ones. They leave out timbre, so the voices can be retuned.
+  unruly ones. They leave out timbre, so the voices can be retuned. Page tests replay the third
+  edition's stretched note and its timing at a new course, and carry on one of its tables.
 - **A note is drawn in its first singer's color,** and keeps its pitch. Page tests also read back
   the banners and place cards, and try dragging, and saving on a device that's full.
 - **The browser asks before you leave** just when some playing would be lost.
@@ -138,8 +166,9 @@ are checked at run time, as are a file's edition, keys and times when it's read.
   that the device remembers.
 - **A head's ring and hint** stay hidden after a drag and a key, and show after Tab or an arrow key.
 - **On a phone** the Hush, Toast and Pace buttons are at least 32 px each way, and cover nothing. At
-  three sizes held sideways, from 740 px wide, everything is in sight and the keys are at least
-  44 px wide. test/sideways.py checks that no text is under 11 px at 844 by 390.
+  35 sizes held sideways, from 640 by 360, everything is in sight and the keys are at least 44 px
+  wide. At 568 by 320 only the menu is below the screen. test/sideways.py checks that no text is
+  under 11 px at 844 by 390.
 - **The table comes back** as it was, with its keys let go, its hushes and toast, its pace, its
   heads in the air, and any waiting trade or ring. Most of that is tried with generated playing, two
   tabs at once, a full device and damaged files.
@@ -153,6 +182,9 @@ are checked at run time, as are a file's edition, keys and times when it's read.
   road, a pause is silent, and last night's dinner never clips. test/held_note.py hears a whole note
   fade, and go with its guest. Nothing checks that the voices are pleasant, and nobody has yet
   listened to them.
+- **A busy table.** test/slow_device.py checks that no note is lost on a device that keeps up, that
+  a slower one is never given more work, and that a pause leaves none. Only slow/busy_table.py
+  checks that the sound keeps up in real time, and the gate doesn't run it.
 - **The first sound.** test/first_sound.py checks that a key, a click or a touch turns the sound on
   in Chromium, and that nothing piles up until then.
 
@@ -163,8 +195,12 @@ are checked at run time, as are a file's edition, keys and times when it's read.
   aren't remembered. It ends after two to six beats of silence, where it began in the bar, or when
   you pick someone. A new phrase replaces the old, and leaves the keepsakes.
 - So a rest of two beats can end a phrase. Waiting longer would delay every singing back.
-- However a lesson ends, a note that's still down is learned as if you had let go at that moment.
-  Its key sounds until you do. In evenings of the first three editions it's learned as a bar long.
+- A phrase's start goes to the nearest eighth note, so one that begins on an odd sixteenth comes
+  back a sixteenth off against the band.
+- A phrase goes round in whole bars, up to the one in which its last note begins. That note is cut
+  where its round ends, however long you held it.
+- A phrase stays open through a pause, and through a closed browser, so your next keys add to it.
+- A key that's still down when its lesson ends goes on sounding until you let go.
 - A lesson that's begun while heads are in the air goes to the head that's leaving the neck.
 - Two presses on one Toast button before the beat cancel out, even if the first took the toast from
   another head, which then keeps it. With a beat between them, they leave nobody toasted.
@@ -209,6 +245,10 @@ are checked at run time, as are a file's edition, keys and times when it's read.
   can't be read, the next evening takes its place.
 - A full device goes on holding what it last kept, and the page tries again without saying so.
 - A pause cuts off the notes that are sounding, and those due within a fifth of a second.
+- A button acts as its finger lifts. A finger that has slid off presses nothing, even if it comes
+  back.
+- A phone that's held sideways has its own layout from 560 px wide. A narrower one has the upright
+  layout, and has to be scrolled.
 - There's no "tap to begin". A browser allows no sound until the first touch has ended, so only that
   touch's last key is heard.
 
@@ -221,7 +261,7 @@ are checked at run time, as are a file's edition, keys and times when it's read.
 | keeper.stet | Keeps the evening on the device, and brings it back. |
 | audio/ | The voices and the band, behind a port that tests can listen to. |
 | poster/ | The drawings, and their motion. |
-| controls/ | The keys, the place cards, the bell, hushing, the pace, dragging and saving. |
+| controls/ | The keys, the place cards, the bell, hushing, the pace, taps, dragging and saving. |
 
 The page uses Stet's look, dialog, toasts, icons and uploads. It leaves out extra/sortable, which
 reorders a list's rows, since heads trade places inside a drawing. It leaves out widgets/shortcuts,
