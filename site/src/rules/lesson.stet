@@ -57,6 +57,8 @@ pub fn Lesson.press(edit self, key: Key, now: Int) -> Bool {
   claim @rhythm.hits[..old @rhythm.hits.size] == old @rhythm.hits
   claim if result {
     @rhythm.hits.last()?.onset == (old self).next_onset(now) and @sounding == key
+  } else {
+    @sounding == old @sounding
   }
 
   claim @head == old @head and @body == old @body and @began == old @began
@@ -78,6 +80,7 @@ pub fn Lesson.press(edit self, key: Key, now: Int) -> Bool {
 
 pub fn Lesson.release(edit self, key: Key, now: Int) {
   // Only the latest note's own key ends it, and it then lasts from one step to a bar.
+  claim @sounding == if old @sounding == key { none } else { old @sounding }
   claim @rhythm.hits.size == old @rhythm.hits.size
   claim every i, before in old @rhythm.hits {
     spec is_ended = i == @rhythm.hits.size - 1 and old @sounding == key
