@@ -110,7 +110,8 @@ test "a whole evening replays, with keys in every course, to its last chord" {
   tab.key_up("j")
   tab.click("Save this evening")
   original = signals_since(0)
-  expect original.last()?.0 is some(:play(Sound { instrument: :glass, loudness: 30, .. }, _))
+  last = original.last_where(((signal, _)) => signal is not :change_pace(_))
+  expect last?.0 is some(:play(Sound { instrument: :glass, loudness: 30, .. }, _))
   expect keys_let_go().size == 16
 
   start_replay(tab)
