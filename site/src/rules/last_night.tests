@@ -4,6 +4,7 @@ import ./dinner { Act, Offset }
 import ./edition { Edition }
 import ./evening { Cue }
 import ./fingerprinting { Fingerprint }
+import ./pace { Pace }
 import ./replay { Replay }
 import ./score
 
@@ -77,4 +78,68 @@ test "twenty unruly evenings of each edition sound as they always have" {
   }
 
   expect heard.value == fingerprint
+}
+
+// The unruly evenings let every key up before the next move. Here a key is down through a move that
+// may end its lesson, which is where the fourth edition parts from the third.
+fn hasty_evening(edit seed: Int, edition: Edition) -> Evening {
+  var cues = List<Cue>()
+  while cues.size < 200 {
+    (guest, key) = (Guest.all[draw(edit seed, 5)], Key(draw(edit seed, 9)))
+    interruption: Act = match draw(edit seed, 12) {
+      0 | 1 => :ring
+      2 => :pick_nobody
+      3 | 4 => :take_back
+      5 => :pace(Pace.all[draw(edit seed, 3)])
+      else => :pick(Guest.all[draw(edit seed, 5)])
+    }
+
+    for act in [Act.pick(guest), :press(key), interruption, :release(key)] {
+      wait = Size(draw(edit seed, 10))
+      cues.push(Cue { wait, offset: Offset(draw(edit seed, 201) - 100), act })
+    }
+  }
+
+  Evening { edition, cues, tail: 64 }
+}
+
+test "twenty hasty evenings, whose lessons end with a key down, sound as they always have" {
+  (edition, fingerprint) = each(
+    (Edition(1), 935_203_355),
+    (Edition(2), 935_203_355),
+    (Edition(3), 910_746_144),
+    (Edition(4), 901_147_918),
+  )
+  var seed = 1, heard = Fingerprint {}
+  for _ in 0..20 {
+    heard.add([fingerprint_of(hasty_evening(edit seed, edition))])
+  }
+
+  expect heard.value == fingerprint
+}
+
+// The page times keys and held notes by these two speeds, which the score doesn't show.
+fn fingerprint_of_speeds(script: Evening) -> Int {
+  var replay = Replay(script), speeds = Fingerprint {}
+  while not replay.is_finished() {
+    replay.advance()
+    speeds.add([replay.so_far.dinner.previous_speed(), replay.so_far.dinner.speed()])
+  }
+
+  speeds.value
+}
+
+test "twenty hasty evenings change speed as they always have, at a new course or a new pace" {
+  (edition, fingerprint) = each(
+    (Edition(1), 978_821_822),
+    (Edition(2), 978_821_822),
+    (Edition(3), 978_821_822),
+    (Edition(4), 988_741_924),
+  )
+  var seed = 1, speeds = Fingerprint {}
+  for _ in 0..20 {
+    speeds.add([fingerprint_of_speeds(hasty_evening(edit seed, edition))])
+  }
+
+  expect speeds.value == fingerprint
 }
