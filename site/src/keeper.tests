@@ -5,6 +5,7 @@ import ./listening {
   ring_until_farewell, shown_pace,
 }
 import ./rules/cast { Guest }
+import ./rules/score { Sound }
 
 with test_tabs, Speakers = SilentSpeakers {}
 
@@ -260,4 +261,34 @@ fn click_any(tab: BrowserTab, buttons: [Str]) {
   for button in buttons {
     if tab.is_visible(button) { tab.click(button) }
   }
+}
+
+test "a phrase stays open through a pause, and through a reload" {
+  tab = open_table()
+  for (letter, rest) in [("d", 1m), ("s", 5s)] {
+    play(tab, letter)
+    tab.click("Pause")
+    wait(rest)
+  }
+
+  tab.reload()
+  expect tab.is_visible("The table is paused.")
+  play(tab, "a")
+  expect letters_of(tab, :strongman) == "DSA" and letters_of(tab, :juggler) == ""
+}
+
+test "a key after the end rings a glass, and leaves a saved evening done with" {
+  tab = open_table()
+  play(tab, "d")
+  ring_until_farewell(tab)
+  wait(1m)
+  expect tab.count(css(".souvenir")) == 5
+  tab.click("Save this evening")
+  (played, held) = (Speakers.play.calls.size, Speakers.hold.calls.size)
+  tab.press("g")
+  wait(3s)
+  rung = Speakers.play.calls[played..].map(call => call.args.sound)
+  expect rung == [Sound { instrument: :glass, pitch: 76 }] and Speakers.hold.calls.size == held
+  tab.reload()
+  expect tab.browser_messages().is_empty() and is_fresh(tab)
 }

@@ -1,7 +1,7 @@
 // Notes and keys that span a change of course.
 import test_tabs { BrowserTab, open_tab, wait }
 import ./audio/speakers { Speakers }
-import ./listening { SilentSpeakers, holes_of, onsets_of, play, whole_ms }
+import ./listening { Heard, SilentSpeakers, holes_of, onsets_of, play, sung_by, times_of, whole_ms }
 import ./rules/cast { Guest }
 
 with test_tabs, Speakers = SilentSpeakers {}
@@ -44,6 +44,27 @@ test "a note that's held into the fish is over by its step, hushed or not" {
 
   // It has a beat of the soup and three of the fish, which make 2,383 ms, less a breath.
   expect durations(:juggler) == [2560, 2340]
+}
+
+test "a note that's held into dessert keeps its length, and the next has dessert's" {
+  tab = open_table()
+  tab.press("2")
+  wait(1957ms)
+  play(tab, "j", each_for: 2609ms)
+  wait(652ms)
+  for (course, bar) in [("fish", 2609ms), ("roast", 2308ms), ("cheese", 2069ms)] {
+    tab.click("Ring for the {course}")
+    wait(bar)
+  }
+
+  // This is the cheese's first beat, and the note begins on its last.
+  earlier = durations(:juggler).size
+  has_dessert = each(false, true)
+  if has_dessert { tab.click("Ring for the dessert") }
+  wait(4500ms)
+  expect durations(:juggler)[earlier..][..2] == [1784, if has_dessert { 2944 } else { 1784 }]
+  last_beat = times_of(:spoon)[23]
+  expect sung_by(:juggler)[earlier] == Heard { pitch: 81, at: last_beat }
 }
 
 // It's the first beat of a bar of the cheese, and Osgood's place is listening.

@@ -1,6 +1,6 @@
 import test_tabs { css, open_tab, wait }
 import ../audio/speakers { Speakers }
-import ../listening { SilentSpeakers, keys_let_go, play, sung_by }
+import ../listening { SilentSpeakers, keys_let_go, play, sung_by, times_of, whole_ms }
 
 with test_tabs, Speakers = SilentSpeakers {}
 
@@ -107,4 +107,14 @@ test "a key under two fingers sounds until both have lifted, wherever the pointe
   expect keys_let_go().is_empty()
   tab.pointer_up()
   expect keys_let_go() == [0]
+}
+
+test "a phrase comes back on the eighth note that's nearest to where it began in the bar" {
+  (begins, comes_back) = each((2720ms, 5217), (2830ms, 5543))
+  tab = open_tab("/")
+  tab.press("1")
+  wait(begins)
+  play(tab, "d")
+  wait(3s)
+  expect whole_ms(sung_by(:strongman)[0].at - times_of(:spoon)[0]) == comes_back
 }

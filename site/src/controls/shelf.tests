@@ -48,6 +48,19 @@ test "a file that isn't an evening is turned away" {
   expect tab.is_visible("That file isn’t an evening that this page can replay.")
 }
 
+test "a file that's added twice is listed once" {
+  file = `{"edition":1,"saved_at":"2027-01-08T19:00:00Z",`
+    + `"evening":{"cues":[{"wait":0,"offset":0,"act":{"press":8}}],"tail":3}}`
+  tab = open_tab("/")
+  tab.click("Saved evenings")
+  tab.add_file("evening.json", "application/json", file)
+  for is_repeat in [false, true] {
+    tab.type(css("input[type=file]"), "evening.json")
+    expect tab.is_visible("That evening is here already.") == is_repeat
+    expect summaries(tab) == ["1 note, as far as the soup"]
+  }
+}
+
 test "saving another evening keeps the first" {
   tab = open_tab("/")
   play(tab, "d")

@@ -54,6 +54,22 @@ test "buttons act once each while a key is held, or together, but not for a fing
   expect shown_pace(tab) == "Slow"
 }
 
+test "a finger that slides off a button presses nothing, even if it comes back" {
+  set_time_limit(120s)
+  tab = open_phone()
+  touch(tab, "Key G, mi", 1)
+  touch(tab, "Brisk", 2)
+  box = tab.bounding_box("Brisk")
+  for rise in [80.0, 0.0] {
+    tab.finger_move("Brisk", box.width / 2.0, box.height / 2.0 - rise, finger: 2)
+  }
+
+  tab.finger_up(finger: 2)
+  expect shown_pace(tab) == "Steady"
+  tap_with(tab, "Brisk", 2)
+  expect shown_pace(tab) == "Brisk" and tab.texts(css(".down b")) == ["G"]
+}
+
 test "a card that's touched before the last key is up gets the next phrase" {
   set_time_limit(120s)
   tab = open_phone()
