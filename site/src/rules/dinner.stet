@@ -3,7 +3,7 @@
 import json { Json }
 import ./cast { Guest, guest_count }
 import ./courses { Course }
-import ./edition { Edition, first_kept_edition, latest_edition }
+import ./edition { Edition, Rule, first_kept_edition, latest_edition }
 import ./farewell { Whereabouts }
 import ./hushing { Hushing, Quiet }
 import ./lesson { Lesson }
@@ -106,8 +106,9 @@ pub type Dinner {
     body.rhythm.is_playable() and body.since <= @step + steps_per_bar
   }
   // Each head has time at home for its whole verse, before anyone leaves.
-  claim @homecoming == 6 * steps_per_bar or (@homecoming > 6 * steps_per_bar and @edition > 1)
-  claim if @course == :farewell and @edition > 1 {
+  claim @homecoming == 6 * steps_per_bar
+    or (@homecoming > 6 * steps_per_bar and @follows(:verses_finish_at_home))
+  claim if @course == :farewell and @follows(:verses_finish_at_home) {
     every guest: Guest {
       spec body = @bodies[Int(guest)]
       @served_at <= body.since and verse_fits(@memory, guest, body, @served_at + @homecoming)
@@ -121,6 +122,8 @@ pub fn Dinner.new(edition: Edition = latest_edition) -> Dinner {
   Dinner { edition }
 }
 
+pub fn Dinner.follows(self, rule: Rule) -> Bool { rule.is_in(@edition) }
+
 pub fn Dinner.body(self, guest: Guest) -> read Body { @bodies[Int(guest)] }
 
 // How fast the table goes from this step on, in steps a minute.
@@ -128,7 +131,7 @@ pub fn Dinner.speed(self) -> Int { @course.steps_a_minute(@pacing.in_force) }
 
 // The speed of the step before, which is still being heard as this one is worked out.
 pub fn Dinner.previous_speed(self) -> Int {
-  course = if @edition > 3 { @previous_course } else { @course }
+  course = if @follows(:last_step_keeps_its_course) { @previous_course } else { @course }
   course.steps_a_minute(@pacing.previous)
 }
 
@@ -255,13 +258,15 @@ pub fn Dinner.apply(edit self, act: Act, offset: Offset) {
   claim every body: Guest {
     @rhythm_so_far(body) == (old self).rhythm_so_far(body)
       or (act is :press(_) | :release(_) and old @picked == body)
-      or (old @is_note_open(body) and @lesson is none and @edition > 3)
+      or (old @is_note_open(body) and @lesson is none and @follows(:open_notes_end_with_lesson))
       or (restored is some(earlier) and earlier.body == body and not earlier.rhythm.hits.is_empty())
   }
 
   // Whichever act ends a lesson, the body learns what has been played up to that moment, unless it
   // gets an earlier rhythm back.
-  claim if old @lesson is some(lesson) and @lesson is none and @edition > 3 {
+  claim if old @lesson is some(lesson)
+      and @lesson is none
+      and @follows(:open_notes_end_with_lesson) {
     lesson.is_played_as(@body(lesson.body).rhythm, @step * ticks_per_step + offset)
       or (restored is some(earlier)
         and earlier.body == lesson.body
@@ -469,7 +474,8 @@ pub fn Dinner.advance(edit self) {
   claim @pacing.in_force == if @step % 16 == 0 { old @pacing.asked } else { old @pacing.in_force }
 
   // The step that's still being heard keeps its speed, whatever arrives with this one.
-  claim @previous_speed() == old @speed() or (@edition <= 3 and @course != old @course)
+  claim @previous_speed() == old @speed()
+    or (not @follows(:last_step_keeps_its_course) and @course != old @course)
 
   is_landing = @flight?.lands == @step + 1
   arrival = if is_landing { @flight.take() } else { none }
@@ -511,7 +517,9 @@ fn Dinner.pick(edit self, body: Guest?, now: Int) {
   proved require body is none or not @is_closing()
 
   // The key stays among the held ones, since it sounds until it's let go.
-  if @edition > 3 and edit @lesson is some(lesson) and lesson.sounding is some(key) {
+  if @follows(:open_notes_end_with_lesson)
+      and edit @lesson is some(lesson)
+      and lesson.sounding is some(key) {
     lesson.release(key, now)
   }
 
@@ -621,7 +629,7 @@ fn Dinner.land(edit self, flight: Flight) {
     if @picked == body and @lesson is none and not @memory.tune(head).is_empty() { @picked = none }
   }
 
-  if flight.course == :farewell and @edition > 1 {
+  if flight.course == :farewell and @follows(:verses_finish_at_home) {
     @homecoming = homecoming_steps(@memory, @bodies, @step)
   }
 

@@ -115,7 +115,7 @@ fn uses_up_the_chance(dinner: Dinner, event: Event) -> Bool {
 
 // The table after the events, once the heads have come home.
 pub fn down_the_road(start: Dinner, events: [Event]) -> Dinner {
-  require start.course == :farewell and start.edition > 2
+  require start.course == :farewell and start.follows(:held_notes_fade)
 
   // A note that's still held is as loud as one that its guest would begin now, and so is silent
   // once they've gone.

@@ -130,7 +130,7 @@ pub fn in_full(dinner: Dinner) -> List<Sound> {
 
   // A held note is scored for where its guest will be at each step.
   claim every sound in result {
-    if sound.instrument is :voice(_, body) and dinner.edition > 2 {
+    if sound.instrument is :voice(_, body) and dinner.follows(:held_notes_fade) {
       every steps in 0..sound.steps {
         sound.loudness_after(steps) == dinner.whereabouts_after(body, steps).loudness()
       }
@@ -217,7 +217,8 @@ fn voice_of(sung: Sung, take fade: List<Int>) -> Sound {
 // This goes on past the note's end, since a voice takes a moment to die away.
 fn fade_of(dinner: Dinner, sung: Sung) -> List<Int> {
   (guest, length) = (sung.body, sung.stroke.length)
-  if dinner.edition <= 2 or dinner.whereabouts_after(guest, length) == :seated { return [] }
+  if not dinner.follows(:held_notes_fade) { return [] }
+  if dinner.whereabouts_after(guest, length) == :seated { return [] }
 
   List.filled_by(
     length + walk_steps + 1,

@@ -50,7 +50,7 @@ pub fn sung_by(dinner: Dinner, body: Guest) -> Sung? {
 
   // By the time that anyone leaves, each head has been through its whole verse.
   spec has_anyone_left = any guest: Guest { dinner.whereabouts(guest) != :seated }
-  claim if dinner.edition > 1 and has_anyone_left and result is some(sung) {
+  claim if dinner.follows(:verses_finish_at_home) and has_anyone_left and result is some(sung) {
     sung.stroke.count >= order.size
   }
 
