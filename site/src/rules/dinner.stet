@@ -56,12 +56,13 @@ pub data Body { rhythm: Rhythm = Rhythm {}, since: Int = 0 }
 // What a head and a body had as a lesson began. The tune or the rhythm may be empty.
 pub data Replaced { head: Guest, tune: List<Note>, body: Guest, rhythm: Rhythm, since: Int }
 
+// The course and the pace that a step went by. It's still being heard as the next is worked out.
+pub data PastStep { course: Course, pace: Pace }
+
 pub type Dinner {
   pub readonly edition: Edition,
   pub readonly step: Int = 0,
   pub readonly course: Course = :soup,
-  // The course of the step before.
-  previous_course: Course = :soup,
   pub readonly served_at: Int = 0,
   pub readonly seating: Seating = Seating.home(),
   pub readonly flight: Flight? = none,
@@ -73,10 +74,13 @@ pub type Dinner {
   pub readonly held_keys: Set<Key> = Set(),
   pub readonly hushing: Hushing = Hushing(),
   pub readonly pacing: Pacing = Pacing.at(:steady),
+  pub readonly previous_step: PastStep? = none,
   bodies: [Body; guest_count] = [Body {}; guest_count],
   // The steps between the heads' coming home and the first guest's leaving.
   pub readonly homecoming: Int = shortest_homecoming,
 }
+  // Only the first step has none before it.
+  claim @step >= 0 and (@previous_step is none) == (@step == 0)
   // A head that's on another's neck has that loan on record, and so has its keepsake.
   claim every body: Guest {
     @seating.head_on(body) == body
@@ -129,10 +133,13 @@ pub fn Dinner.body(self, guest: Guest) -> read Body { @bodies[Int(guest)] }
 // How fast the table goes from this step on, in steps a minute.
 pub fn Dinner.speed(self) -> Int { @course.steps_a_minute(@pacing.in_force) }
 
-// The speed of the step before, which is still being heard as this one is worked out.
+// The speed of the step before.
 pub fn Dinner.previous_speed(self) -> Int {
-  course = if @follows(:last_step_keeps_its_course) { @previous_course } else { @course }
-  course.steps_a_minute(@pacing.previous)
+  claim if @step == 0 { result == @speed() }
+
+  previous = @previous_step else return @speed()
+  course = if @follows(:last_step_keeps_its_course) { previous.course } else { @course }
+  course.steps_a_minute(previous.pace)
 }
 
 // A body's rhythm, or as much of a new one as it has been taught.
@@ -359,19 +366,14 @@ pub fn Dinner.apply(edit self, act: Act, offset: Offset) {
   claim if act.is_pacing() {
     identical(self, Dinner { ..old self, pacing: @pacing })
   } else {
-    @pacing == old @pacing
+    @pacing == old @pacing and @previous_step == old @previous_step
   }
 
   // Every choice is taken, in place of any earlier one, and waits. Only the pace that an evening
   // begins at is in force at once.
   claim if act is :pace(pace) { @pacing == Pacing { ..old @pacing, asked: pace } }
   claim if act is :begin_at(pace) {
-    @pacing
-      == if @step == 0 {
-        Pacing { asked: pace, in_force: pace, previous: pace }
-      } else {
-        old @pacing
-      }
+    @pacing == if @step == 0 { Pacing { asked: pace, in_force: pace } } else { old @pacing }
   }
 
   // A table that was kept can go on under later rules. That changes nothing that it has learned.
@@ -470,19 +472,20 @@ pub fn Dinner.advance(edit self) {
 
   // The latest choice of pace comes into force on the bar line, whatever the course. No bar changes
   // its pace partway through.
-  claim @pacing.asked == old @pacing.asked and @pacing.previous == old @pacing.in_force
+  claim @pacing.asked == old @pacing.asked
   claim @pacing.in_force == if @step % 16 == 0 { old @pacing.asked } else { old @pacing.in_force }
 
   // The step that's still being heard keeps its speed, whatever arrives with this one.
+  claim @previous_step == PastStep { course: old @course, pace: old @pacing.in_force }
   claim @previous_speed() == old @speed()
     or (not @follows(:last_step_keeps_its_course) and @course != old @course)
 
   is_landing = @flight?.lands == @step + 1
   arrival = if is_landing { @flight.take() } else { none }
+  @previous_step = PastStep { course: @course, pace: @pacing.in_force }
   @step += 1
   if is_beat(@step) { @hushing.land() }
   @pacing.reach(@step)
-  @previous_course = @course
   if arrival is some(flight) { @land(flight) }
   if @lesson is some(lesson) and @held_keys.is_empty() and lesson.is_over(@step) {
     pupil = @next_pupil(lesson.body)
@@ -502,7 +505,12 @@ spec fn makes_way(before: Quiet, after: Quiet, lesson: Lesson) -> Bool {
 
 // Whether two tables differ at most in who's hushed and toasted, and in their pace.
 pub spec fn are_alike(a: Dinner, b: Dinner) -> Bool {
-  identical(a, Dinner { ..b, hushing: a.hushing, pacing: a.pacing })
+  identical(a, Dinner { ..b, hushing: a.hushing, pacing: a.pacing, previous_step: a.previous_step })
+    and a.previous_step?.course == b.previous_step?.course
+}
+
+pub spec fn are_paced_alike(a: Dinner, b: Dinner) -> Bool {
+  a.pacing == b.pacing and a.previous_step == b.previous_step
 }
 
 // The head that would learn the next key to be pressed.

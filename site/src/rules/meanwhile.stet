@@ -1,7 +1,7 @@
 // Rules that hold over a stretch of the evening, whatever the player does meanwhile. The page never
 // calls these functions, which are here for their claims.
 import ./cast { Guest }
-import ./dinner { Act, Dinner, Offset, are_alike }
+import ./dinner { Act, Dinner, Offset, are_alike, are_paced_alike }
 import ./notes { Key }
 import ./rhythm { Rhythm }
 import ./score
@@ -142,14 +142,14 @@ pub fn down_the_road(start: Dinner, events: [Event]) -> Dinner {
 pub fn with_and_without_hushing(start: Dinner, events: [Event]) -> (Dinner, Dinner) {
   // Every tune, rhythm, keepsake and landing is the same at both, and so is every note that's
   // sung, aloud or not.
-  claim are_alike(result.0, result.1) and result.0.pacing == result.1.pacing
+  claim are_alike(result.0, result.1) and are_paced_alike(result.0, result.1)
   claim every body: Guest {
     singing.sung_by(result.0, body) == singing.sung_by(result.1, body)
   }
 
   var hushed = start, plain = start
   for event in events {
-    invariant are_alike(hushed, plain) and hushed.pacing == plain.pacing
+    invariant are_alike(hushed, plain) and are_paced_alike(hushed, plain)
 
     match event {
       :step => advance_both(edit hushed, edit plain)
@@ -195,7 +195,7 @@ fn advance_both(edit a: Dinner, edit b: Dinner) {
   proved require are_alike(a, b)
   claim are_alike(a, b)
   claim if identical(old a.hushing, old b.hushing) { identical(a.hushing, b.hushing) }
-  claim if old a.pacing == old b.pacing { a.pacing == b.pacing }
+  claim if are_paced_alike(old a, old b) { are_paced_alike(a, b) }
 
   a.advance()
   b.advance()
@@ -212,7 +212,7 @@ fn apply_to_both(edit a: Dinner, edit b: Dinner, act: Act, offset: Offset) {
   proved require are_alike(a, b)
   claim are_alike(a, b)
   claim if identical(old a.hushing, old b.hushing) { identical(a.hushing, b.hushing) }
-  claim if old a.pacing == old b.pacing { a.pacing == b.pacing }
+  claim if are_paced_alike(old a, old b) { are_paced_alike(a, b) }
 
   a.apply(act, offset)
   b.apply(act, offset)

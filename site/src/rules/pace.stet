@@ -20,17 +20,11 @@ pub fn Pace.faster(self) -> Pace {
 }
 
 // What the player has asked for comes into force on the next bar line.
-pub data Pacing {
-  asked: Pace,
-  in_force: Pace,
-  // The pace of the step before, which is still being heard as this one is worked out.
-  previous: Pace,
-}
+pub data Pacing { asked: Pace, in_force: Pace }
 
-pub fn Pacing.at(pace: Pace) -> Pacing { Pacing { asked: pace, in_force: pace, previous: pace } }
+pub fn Pacing.at(pace: Pace) -> Pacing { Pacing { asked: pace, in_force: pace } }
 
 pub fn Pacing.reach(edit self, step: Int) {
-  @previous = @in_force
   if pulse.is_bar_line(step) { @in_force = @asked }
 }
 

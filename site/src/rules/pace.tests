@@ -2,18 +2,21 @@ import ./dinner { Act, Dinner, Offset }
 import ./hosting { pass, serve, teach }
 import ./score
 
+fn previous_pace(dinner: Dinner) -> Pace { dinner.previous_step?.pace else dinner.pacing.in_force }
+
 test "the latest choice comes into force on the next bar line" {
   var dinner = Dinner()
   pass(edit dinner, each(0, 5, 15))
   for pace in [Pace.brisk, :slow] { dinner.apply(:pace(pace), 0) }
   while dinner.step < 16 {
-    expect dinner.pacing == Pacing { asked: :slow, in_force: :steady, previous: :steady }
+    expect dinner.pacing == Pacing { asked: :slow, in_force: :steady }
+      and previous_pace(dinner) == :steady
     dinner.advance()
   }
 
-  expect dinner.pacing == Pacing { asked: :slow, in_force: :slow, previous: :steady }
+  expect dinner.pacing == Pacing.at(:slow) and previous_pace(dinner) == :steady
   dinner.advance()
-  expect dinner.pacing == Pacing.at(:slow)
+  expect dinner.pacing == Pacing.at(:slow) and previous_pace(dinner) == :slow
 }
 
 test "an evening begins at its pace without waiting, and can't begin again" {
@@ -21,7 +24,7 @@ test "an evening begins at its pace without waiting, and can't begin again" {
   dinner.apply(:begin_at(:brisk), 0)
   dinner.advance()
   dinner.apply(:begin_at(:slow), 0)
-  expect dinner.pacing == Pacing.at(:brisk)
+  expect dinner.pacing == Pacing.at(:brisk) and previous_pace(dinner) == :brisk
 }
 
 test "the pace lasts through every course, and can still be changed on the road" {
@@ -29,7 +32,8 @@ test "the pace lasts through every course, and can still be changed on the road"
   dinner.apply(:pace(:slow), 0)
   serve(edit dinner, courses: 5)
   pass(edit dinner, 100)
-  expect dinner.pacing == Pacing.at(:slow) and dinner.whereabouts(:seer) == :walking(4)
+  expect dinner.pacing == Pacing.at(:slow) and previous_pace(dinner) == :slow
+  expect dinner.whereabouts(:seer) == :walking(4)
   dinner.apply(:pace(:brisk), 0)
   pass(edit dinner, 12)
   expect dinner.pacing.in_force == :brisk
@@ -54,5 +58,5 @@ test "each step has the notes that it would have had at Steady" (
     }
   }
 
-  expect steady.pacing == Pacing.at(:steady)
+  expect steady.pacing == Pacing.at(:steady) and previous_pace(steady) == :steady
 }
