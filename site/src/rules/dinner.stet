@@ -4,22 +4,19 @@ import json { Json }
 import ./cast { Guest, guest_count }
 import ./courses { Course }
 import ./edition { Edition, Rule, first_kept_edition, latest_edition }
-import ./farewell { Whereabouts }
+import ./farewell { Whereabouts, homecoming_steps, shortest_homecoming, verse_fits }
 import ./hushing { Hushing, Quiet }
 import ./lesson { Lesson }
 import ./memory { Loan, Memory, keeps_keepsakes }
 import ./notes { Key, Note }
 import ./pace { Pace, Pacing }
 import ./pulse { is_beat, steps_per_bar, ticks_per_step }
-import ./rhythm { Rhythm }
+import ./rhythm { Body, Rhythm }
 import ./seating { Seating }
-import ./verse
 
 // The fewest steps that heads spend in the air.
 const shortest_trade = 3
 const shortest_sail = 10
-
-const shortest_homecoming = 6 * steps_per_bar
 
 // A Guest here is a place at the table. With nobody picked, the keys ring the wine glasses.
 pub type Act =
@@ -49,9 +46,6 @@ pub type Offset = Int where -ticks_per_step <= it <= ticks_per_step
 
 // Heads in the air, with the seating and the course that begin when they land.
 pub data Flight { seating: Seating, course: Course, took_off: Int, lands: Int }
-
-// `since` is the step at which the body's rhythm begins.
-pub data Body { rhythm: Rhythm = Rhythm {}, since: Int = 0 }
 
 // What a head and a body had as a lesson began. The tune or the rhythm may be empty.
 pub data Replaced { head: Guest, tune: List<Note>, body: Guest, rhythm: Rhythm, since: Int }
@@ -204,6 +198,7 @@ pub fn Dinner.is_over(self) -> Bool {
   Guest.all.all(guest => @whereabouts(guest) == :gone)
 }
 
+// Guests leave singly.
 pub proof fn one_on_the_road(dinner: Dinner, a: Guest, b: Guest) {
   claim if dinner.whereabouts(a) is :walking(_) and dinner.whereabouts(b) is :walking(_) { a == b }
 }
@@ -645,47 +640,4 @@ fn Dinner.land(edit self, flight: Flight) {
   if is_new_course { @served_at = @step }
   @seating = flight.seating
   @course = flight.course
-}
-
-// Whether the rounds that a body finishes by this step have a stroke for each note of a head's
-// verse.
-spec fn verse_fits(memory: Memory, head: Guest, body: Body, step: Int) -> Bool {
-  (tune, keepsakes) = (memory.tune(head), memory.keepsakes(head))
-  note_count = verse.places(tune.size, keepsakes.size).size
-  if note_count == 0 { return true }
-
-  rhythm = body.rhythm.or_plain(tune.size, keepsakes.size)
-  (step - body.since) / rhythm.round_steps() * rhythm.hits.size >= note_count
-}
-
-// The guests stay for whole bars, until the longest verse has been sung.
-fn homecoming_steps(memory: Memory, bodies: [Body; guest_count], now: Int) -> Int {
-  claim result >= shortest_homecoming
-  claim every guest: Guest { verse_fits(memory, guest, bodies[Int(guest)], now + result) }
-
-  var steps = shortest_homecoming
-  for done, guest in Guest.all {
-    invariant every other: Guest {
-      every stay: Int {
-        if Int(other) < done and stay >= steps {
-          verse_fits(memory, other, bodies[Int(other)], now + stay)
-        }
-      }
-    }
-
-    steps = max(steps, verse_end(memory, guest, bodies[Int(guest)]) - now)
-  }
-
-  pulse.round_up_to_bar(steps)
-}
-
-// The step that ends the round in which a head finishes its verse.
-fn verse_end(memory: Memory, head: Guest, body: Body) -> Int {
-  claim every step: Int { step < result or verse_fits(memory, head, body, step) }
-
-  (tune, keepsakes) = (memory.tune(head), memory.keepsakes(head))
-  note_count = verse.places(tune.size, keepsakes.size).size
-  if note_count == 0 { return body.since }
-
-  body.since + body.rhythm.or_plain(tune.size, keepsakes.size).steps_for(note_count)
 }

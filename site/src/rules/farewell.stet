@@ -1,9 +1,59 @@
-// The walk down the road. Its times are in steps since the first guest stood up.
+// The end of the evening: how long the guests stay once their heads are home, and then their walk
+// down the road. The claims about who's on the road, and how loud, are in dinner.stet.
 import ./cast { Guest, guest_count }
+import ./memory { Memory }
+import ./pulse { steps_per_bar }
+import ./rhythm { Body }
+import ./verse
 
+pub const shortest_homecoming = 6 * steps_per_bar
 pub const walk_steps = 32
 pub const all_gone_after = guest_count * walk_steps
 
+// Whether the rounds that a body finishes by this step have a stroke for each note of a head's
+// verse.
+pub spec fn verse_fits(memory: Memory, head: Guest, body: Body, step: Int) -> Bool {
+  (tune, keepsakes) = (memory.tune(head), memory.keepsakes(head))
+  note_count = verse.places(tune.size, keepsakes.size).size
+  if note_count == 0 { return true }
+
+  rhythm = body.rhythm.or_plain(tune.size, keepsakes.size)
+  (step - body.since) / rhythm.round_steps() * rhythm.hits.size >= note_count
+}
+
+// The guests stay for whole bars, until the longest verse has been sung.
+pub fn homecoming_steps(memory: Memory, bodies: [Body; guest_count], now: Int) -> Int {
+  claim result >= shortest_homecoming
+  claim every guest: Guest { verse_fits(memory, guest, bodies[Int(guest)], now + result) }
+
+  var steps = shortest_homecoming
+  for done, guest in Guest.all {
+    invariant every other: Guest {
+      every stay: Int {
+        if Int(other) < done and stay >= steps {
+          verse_fits(memory, other, bodies[Int(other)], now + stay)
+        }
+      }
+    }
+
+    steps = max(steps, verse_end(memory, guest, bodies[Int(guest)]) - now)
+  }
+
+  pulse.round_up_to_bar(steps)
+}
+
+// The step that ends the round in which a head finishes its verse.
+fn verse_end(memory: Memory, head: Guest, body: Body) -> Int {
+  claim every step: Int { step < result or verse_fits(memory, head, body, step) }
+
+  (tune, keepsakes) = (memory.tune(head), memory.keepsakes(head))
+  note_count = verse.places(tune.size, keepsakes.size).size
+  if note_count == 0 { return body.since }
+
+  body.since + body.rhythm.or_plain(tune.size, keepsakes.size).steps_for(note_count)
+}
+
+// The road's times are in steps since the first guest stood up.
 pub type Whereabouts = seated | walking(steps: Int) | gone
 
 // The seer goes first, since she saw it coming. The clown can't bear to.
@@ -33,21 +83,6 @@ pub fn Whereabouts.loudness(self) -> Int {
     :walking(steps) => 100 - 100 * steps / walk_steps
     :gone => 0
   }
-}
-
-pub proof fn guests_leave_singly(a: Guest, b: Guest, elapsed: Int) {
-  claim if whereabouts(a, elapsed) is :walking(_) and whereabouts(b, elapsed) is :walking(_) {
-    a == b
-  }
-}
-
-// A voice never grows or drops suddenly, and it's softer after each step on the road.
-pub proof fn voices_fade(guest: Guest, elapsed: Int, next: Int) {
-  require elapsed.checked_add(1) == next
-
-  spec fall = whereabouts(guest, elapsed).loudness() - whereabouts(guest, next).loudness()
-  claim 0 <= fall <= 4
-  claim (fall > 0) == (whereabouts(guest, elapsed) is :walking(_))
 }
 
 expect whereabouts(:strongman, 40) == :walking(8)

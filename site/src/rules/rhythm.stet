@@ -13,6 +13,9 @@ pub spec fn Rhythm.is_playable(self) -> Bool {
   }
 }
 
+// `since` is the step at which the body's rhythm begins.
+pub data Body { rhythm: Rhythm = Rhythm {}, since: Int = 0 }
+
 // One playing of a hit. `count` is how many came before it, over all the rounds so far.
 pub data Stroke { hit: Size, count: Int, length: Int }
 
