@@ -14,9 +14,7 @@ import ./pulse { is_beat, steps_per_bar, ticks_per_step }
 import ./rhythm { Body, Rhythm }
 import ./seating { Seating }
 
-// The fewest steps that heads spend in the air.
-const shortest_trade = 3
-const shortest_sail = 10
+part dinner/lessons, dinner/flights, dinner/hushes
 
 // A Guest here is a place at the table. With nobody picked, the keys ring the wine glasses.
 pub type Act =
@@ -43,12 +41,6 @@ pub fn Act.is_pacing(self) -> Bool { self is :pace(_) | :begin_at(_) }
 // How many ticks after the latest step an act came. Steps are worked out a little before they're
 // heard, so it may be negative.
 pub type Offset = Int where -ticks_per_step <= it <= ticks_per_step
-
-// Heads in the air, with the seating and the course that begin when they land.
-pub data Flight { seating: Seating, course: Course, took_off: Int, lands: Int }
-
-// What a head and a body had as a lesson began. The tune or the rhythm may be empty.
-pub data Replaced { head: Guest, tune: List<Note>, body: Guest, rhythm: Rhythm, since: Int }
 
 // The course and the pace that a step went by. It's still being heard as the next is worked out.
 pub data PastStep { course: Course, pace: Pace }
@@ -136,47 +128,8 @@ pub fn Dinner.previous_speed(self) -> Int {
   course.steps_a_minute(previous.pace)
 }
 
-// A body's rhythm, or as much of a new one as it has been taught.
-pub fn Dinner.rhythm_so_far(self, guest: Guest) -> Rhythm {
-  claim @lesson?.body == guest or result == @body(guest).rhythm
-
-  if @lesson is some(lesson) and lesson.body == guest { lesson.rhythm } else { @body(guest).rhythm }
-}
-
-// Whether a body is learning a note whose key is still down.
-pub spec fn Dinner.is_note_open(self, body: Guest) -> Bool {
-  @lesson is some(lesson) and lesson.body == body and lesson.sounding is not none
-}
-
 // Once the last bell has rung, nobody can be taught.
 pub fn Dinner.is_closing(self) -> Bool { @course == :farewell or @flight?.course == :farewell }
-
-pub fn Dinner.is_serving(self) -> Bool { @flight is some(flight) and flight.course != @course }
-
-pub fn Dinner.can_move_heads(self) -> Bool {
-  claim result or @course == :farewell or @flight is not none
-
-  @course != :farewell and @flight is none
-}
-
-pub fn Dinner.can_take_back(self) -> Bool { @replaced is not none and not @is_closing() }
-
-// A head that's in the air is toasted at the place that it's leaving.
-pub fn Dinner.can_toast(self, place: Guest) -> Bool {
-  not @is_closing() and @knows_notes(@seating.head_on(place))
-}
-
-fn Dinner.knows_notes(self, head: Guest) -> Bool {
-  claim result == (@memory.tune(head).size + @memory.keepsakes(head).size > 0)
-
-  not @memory.tune(head).is_empty() or not @memory.keepsakes(head).is_empty()
-}
-
-// Whether a note that this head began on this body is kept silent. It may be on another by now.
-pub fn Dinner.silences(self, head: Guest, body: Guest) -> Bool {
-  quiet = @hushing.in_force
-  quiet.silences(head, body) or quiet.silences(head, @seating.body_under(head))
-}
 
 pub fn Dinner.whereabouts(self, guest: Guest) -> Whereabouts {
   // Nobody leaves with another's head.
@@ -204,157 +157,36 @@ pub proof fn one_on_the_road(dinner: Dinner, a: Guest, b: Guest) {
 }
 
 pub fn Dinner.apply(edit self, act: Act, offset: Offset) {
-  // No act moves a head at once.
-  claim identical(@seating, old @seating) and @course == old @course and @step == old @step
-  claim @served_at == old @served_at and @homecoming == old @homecoming
-  claim keeps_keepsakes(old @memory, @memory)
-  claim every loan: Loan { @memory.loans.has(loan) == (old @memory).loans.has(loan) }
+  spec act_time = old @step * ticks_per_step + offset
 
-  // A note counts as played only once its key has been pressed, while its first singer listens.
-  claim every note: Note {
-    if @memory.played.has(note) and not (old @memory).played.has(note) {
-      act == :press(note.key) and (old self).listener() == note.first_singer
-    }
-  }
+  // Picking, playing and taking back, whose rules are in dinner/lessons.stet.
+  claim directs_the_keys(old self, self, act)
+  claim if act is :press(key) { teaches_a_note(old self, self, key, act_time) }
+  claim if act == :take_back { takes_back_once(old self, self, act) }
+  claim sets_aside_only_what_it_replaces(old self, self, act)
+  claim learns_the_rhythm_as_played(old self, self, act, act_time)
+  claim remembers_only_played_notes(old self, self, act)
+  claim spares_keepsakes(old self, self)
+  claim spares_other_tunes(old self, self, act)
+  claim spares_other_rhythms(old self, self, act)
+  claim spares_other_bodies(old self, self, act)
 
-  // A lesson can be taken back just once, and not after the last bell. That ends any lesson, and
-  // leaves the keepsakes.
-  spec restored = if act == :take_back and not (old @is_closing()) { old @replaced } else { none }
-  claim if restored is not none {
-    @replaced is none and @lesson is none and identical(@memory.loans, old @memory.loans)
-  } else if act == :take_back {
-    identical(self, old self)
-  }
+  // Trading and ringing, whose rules are in dinner/flights.stet.
+  claim if act is :trade(a, b) { sends_two_heads(old self, self, a, b) }
+  claim if act == :ring { serves_the_next_course(old self, self) }
+  claim moves_no_head_at_once(old self, self)
+  claim spares_other_flights(old self, self, act)
 
-  // Only the first key of a lesson gives a new chance, which is to have what it found there.
-  claim identical(@replaced, old @replaced)
-    or restored is not none
-    or (act is :press(_)
-      and old @lesson is none
-      and @replaced is some(earlier)
-      and (old self).listener() == earlier.head
-      and old @picked == earlier.body
-      and earlier.tune == (old @memory).tune(earlier.head)
-      and earlier.rhythm == (old self).body(earlier.body).rhythm
-      and earlier.tune.size + earlier.rhythm.hits.size > 0)
+  // Hushing and toasting, whose rules are in dinner/hushes.stet.
+  claim if act.is_hushing() { waits_for_the_beat(old self, self) }
+  claim if act.is_hushing() { toggles_its_own_button(old self, self, act) }
+  claim spares_other_hushes(old self, self, act)
 
-  // The keys go to the place that's picked, and stay there until another pick, a taking back or the
-  // last bell.
-  claim if @is_closing() or act == :pick_nobody or restored is not none {
-    @listener() is none
-  } else if act is :pick(body) {
-    @picked == body and @listener() == @seating.head_on(body)
-  } else {
-    @picked == old @picked and @listener() == (old self).listener()
-  }
-
-  // A tune survives everything but a key that's played to its own head, and a rhythm everything but
-  // one that's played to its own body, and the taking back of a lesson that replaced it. A note
-  // that's still down is finished as its lesson ends.
-  claim every head: Guest {
-    @memory.tune(head) == (old @memory).tune(head)
-      or (act is :press(_) and (old self).listener() == head)
-      or (restored is some(earlier) and earlier.head == head and not earlier.tune.is_empty())
-  }
-
-  claim every body: Guest {
-    @rhythm_so_far(body) == (old self).rhythm_so_far(body)
-      or (act is :press(_) | :release(_) and old @picked == body)
-      or (old @is_note_open(body) and @lesson is none and @follows(:open_notes_end_with_lesson))
-      or (restored is some(earlier) and earlier.body == body and not earlier.rhythm.hits.is_empty())
-  }
-
-  // Whichever act ends a lesson, the body learns what has been played up to that moment, unless it
-  // gets an earlier rhythm back.
-  claim if old @lesson is some(lesson)
-      and @lesson is none
-      and @follows(:open_notes_end_with_lesson) {
-    lesson.is_played_as(@body(lesson.body).rhythm, @step * ticks_per_step + offset)
-      or (restored is some(earlier)
-        and earlier.body == lesson.body
-        and not earlier.rhythm.hits.is_empty())
-  }
-
-  // The first key of a lesson begins a new tune. Later ones add to it, for as long as there's room.
-  claim if act is :press(key) and (old self).listener() is some(head) {
-    spec note = Note { key, first_singer: head }
-    spec known = (old @memory).tune(head)
-    @lesson?.head == head and match old @lesson {
-      none => @memory.tune(head) == [note]
-      some(lesson) if lesson.has_room(@step * ticks_per_step + offset) =>
-        @memory.tune(head) == known + [note]
-      some(_) => @memory.tune(head) == known
-    }
-  }
-
-  // A body keeps its place in its rhythm, unless it's being taught, or gets an earlier one back.
-  claim every body: Guest {
-    @body(body) == (old self).body(body)
-      or old @lesson?.body == body
-      or (restored is some(earlier) and earlier.body == body and not earlier.rhythm.hits.is_empty())
-  }
-
-  // A trade is taken up whenever heads can move, and lands within a beat and a half.
-  claim if act is :trade(a, b) and a != b and old @can_move_heads() {
-    @flight is some(flight)
-      and flight.seating == @seating.traded(a, b)
-      and flight.course == @course
-      and flight.lands <= @step + 6
-  }
-
-  // So is the bell, which brings the next course.
-  claim if act == :ring and old @can_move_heads() {
-    @flight?.course == @course.next() and @is_serving()
-  }
-
-  // It sends every head one place along, or home after dessert, to land on one of the next two bar
-  // lines.
-  claim if act == :ring and old @can_move_heads() {
-    @flight is some(flight)
-      and pulse.is_bar_line(flight.lands)
-      and flight.lands < @step + 2 * steps_per_bar
-      and if @course == :dessert {
-        flight.seating.is_home()
-      } else {
-        flight.seating == @seating.passed_along()
-          and every body: Guest { flight.seating.head_on(body) != @seating.head_on(body) }
-      }
-  }
-
-  // Nothing else sends heads up, and nothing diverts or delays those that are in the air.
-  spec is_a_send = act == :ring or (act is :trade(a, b) and a != b)
-  claim if old @flight is not none or not is_a_send { identical(@flight, old @flight) }
-
-  // A hush or a toast changes nothing else, and nothing that's heard until the beat.
-  claim if act.is_hushing() {
-    identical(self, Dinner { ..old self, hushing: @hushing })
-      and identical(@hushing.in_force, old @hushing.in_force)
-  }
-
-  // Each press turns its own hush or toast on or off, until the last bell. A head that knows no
-  // notes can't be toasted.
-  spec before = old @hushing.asked
-  claim if act.is_hushing() and old @is_closing() { identical(self, old self) }
-  claim if act.is_hushing() and not @is_closing() {
-    spec asked = @hushing.asked
-    asked.is_band_hushed == (before.is_band_hushed != (act == :hush_band))
-      and every place: Guest {
-        asked.is_hushed(place) == (before.is_hushed(place) != (act == :hush(place)))
-      }
-      and if act is :toast(place) and @knows_notes(@seating.head_on(place)) {
-        spec head = @seating.head_on(place)
-        asked.toasted == if before.toasted == head { old @hushing.displaced } else { head }
-      } else {
-        asked.toasted == before.toasted
-      }
-  }
-
-  // No other act changes them, not even a taking back, unless it ends a lesson.
-  claim if old @lesson is some(lesson) and @lesson is none {
-    makes_way(before, @hushing.asked, lesson)
-      and makes_way(old @hushing.in_force, @hushing.in_force, lesson)
-  } else {
-    act.is_hushing() or identical(@hushing, old @hushing)
+  // Every choice of pace is taken, in place of any earlier one, and waits. Only the pace that an
+  // evening begins at is in force at once.
+  claim if act is :pace(pace) { @pacing == Pacing { ..old @pacing, asked: pace } }
+  claim if act is :begin_at(pace) {
+    @pacing == if @step == 0 { Pacing { asked: pace, in_force: pace } } else { old @pacing }
   }
 
   // A pace changes nothing else, and no other act changes the pace.
@@ -362,13 +194,6 @@ pub fn Dinner.apply(edit self, act: Act, offset: Offset) {
     identical(self, Dinner { ..old self, pacing: @pacing })
   } else {
     @pacing == old @pacing and @previous_step == old @previous_step
-  }
-
-  // Every choice is taken, in place of any earlier one, and waits. Only the pace that an evening
-  // begins at is in force at once.
-  claim if act is :pace(pace) { @pacing == Pacing { ..old @pacing, asked: pace } }
-  claim if act is :begin_at(pace) {
-    @pacing == if @step == 0 { Pacing { asked: pace, in_force: pace } } else { old @pacing }
   }
 
   // A table that was kept can go on under later rules. That changes nothing that it has learned.
@@ -489,15 +314,6 @@ pub fn Dinner.advance(edit self) {
   }
 }
 
-// The end of a lesson wakes its place, and ends a toast to any other head.
-spec fn makes_way(before: Quiet, after: Quiet, lesson: Lesson) -> Bool {
-  after.is_band_hushed == before.is_band_hushed
-    and after.toasted == (if before.toasted == lesson.head { before.toasted } else { none })
-    and every place: Guest {
-      after.is_hushed(place) == (before.is_hushed(place) and place != lesson.body)
-    }
-}
-
 // Whether two tables differ at most in who's hushed and toasted, and in their pace.
 pub spec fn are_alike(a: Dinner, b: Dinner) -> Bool {
   identical(a, Dinner { ..b, hushing: a.hushing, pacing: a.pacing, previous_step: a.previous_step })
@@ -506,138 +322,4 @@ pub spec fn are_alike(a: Dinner, b: Dinner) -> Bool {
 
 pub spec fn are_paced_alike(a: Dinner, b: Dinner) -> Bool {
   a.pacing == b.pacing and a.previous_step == b.previous_step
-}
-
-// The head that would learn the next key to be pressed.
-pub fn Dinner.listener(self) -> Guest? {
-  claim (result is none) == (@picked is none)
-  claim if @picked is some(body) { result == (@lesson?.head else @seating.head_on(body)) }
-
-  if @lesson is some(lesson) { lesson.head } else { @seating.head_on(try @picked) }
-}
-
-fn Dinner.pick(edit self, body: Guest?, now: Int) {
-  proved require body is none or not @is_closing()
-
-  // The key stays among the held ones, since it sounds until it's let go.
-  if @follows(:open_notes_end_with_lesson)
-      and edit @lesson is some(lesson)
-      and lesson.sounding is some(key) {
-    lesson.release(key, now)
-  }
-
-  @end_lesson(@step + 1)  // This step has been sung already.
-  @picked = body
-}
-
-fn Dinner.end_lesson(edit self, earliest: Int) {
-  proved require earliest <= @step + 1
-
-  if @lesson.take() is some(lesson) {
-    @bodies[Int(lesson.body)] = Body { rhythm: lesson.rhythm, since: lesson.entrance(earliest) }
-    @hushing.make_way(lesson.head, lesson.body)
-  }
-}
-
-// The next place along the table where a lesson wouldn't overwrite anything.
-fn Dinner.next_pupil(self, previous: Guest) -> Guest? {
-  claim if result is some(body) {
-    @body(body).rhythm.hits.is_empty() and not @has_tune_on(body)
-  }
-
-  for distance in 1..guest_count {
-    body = Guest.all[(Int(previous) + distance) % guest_count]
-    if @body(body).rhythm.hits.is_empty() and not @has_tune_on(body) { return body }
-  }
-
-  none
-}
-
-fn Dinner.has_tune_on(self, body: Guest) -> Bool {
-  not @memory.tune(@seating.head_on(body)).is_empty()
-}
-
-fn Dinner.press(edit self, key: Key, now: Int) {
-  @held_keys.add(key)
-  body = @picked else return
-  is_first = @lesson is none
-  if is_first { @set_aside(body) }
-  var lesson = @lesson.take() else Lesson(@seating.head_on(body), body, now)
-  if lesson.press(key, now) { @memory.learn(lesson.head, key, is_first) }
-  @lesson = lesson
-}
-
-// Keeps whatever a lesson at this place is about to replace.
-fn Dinner.set_aside(edit self, body: Guest) {
-  head = @seating.head_on(body)
-  tune = @memory.tune(head)
-  Body { rhythm, since } = @body(body)
-  if tune.is_empty() and rhythm.hits.is_empty() { return }
-
-  @replaced = Replaced { head, tune, body, rhythm, since }
-}
-
-fn Dinner.take_back(edit self, now: Int) {
-  if @is_closing() { return }
-
-  Replaced { head, tune, body, rhythm, since } = @replaced.take() else return
-  @pick(none, now)
-  @memory.restore(head, tune)
-  if not rhythm.hits.is_empty() {
-    @bodies[Int(body)] = Body { rhythm, since: pulse.same_point_in_bar(since, @step + 1) }
-  }
-}
-
-fn Dinner.release(edit self, key: Key, now: Int) {
-  @held_keys.swap_remove(key)
-  if edit @lesson is some(lesson) { lesson.release(key, now) }
-}
-
-fn Dinner.trade(edit self, a: Guest, b: Guest) {
-  if a == b or not @can_move_heads() { return }
-
-  lands = pulse.round_up_to_beat(@step + shortest_trade)
-  @flight = Flight { seating: @seating.traded(a, b), course: @course, took_off: @step, lands }
-}
-
-fn Dinner.ring(edit self, now: Int) {
-  if not @can_move_heads() { return }
-
-  course = @course.next() else return
-  if course == :farewell { @pick(none, now) }
-  @flight = Flight {
-    seating: if course == :farewell { Seating.home() } else { @seating.passed_along() },
-    course,
-    took_off: @step,
-    lands: pulse.round_up_to_bar(@step + shortest_sail),
-  }
-}
-
-fn Dinner.land(edit self, flight: Flight) {
-  proved require @flight is none and (flight.course != :farewell or flight.seating.is_home())
-  proved require @course != :farewell and (flight.course != :farewell or @picked is none)
-
-  is_new_course = flight.course != @course
-  for body in Guest.all {
-    head = flight.seating.head_on(body)
-    @memory.borrow(Loan { head, lender: body })
-    if head == @seating.head_on(body) and not is_new_course { continue }
-
-    // A trade starts from the top, so that it's heard on the very beat where it lands. In a new
-    // course each body keeps its place in the bar, or they would all come in at once.
-    delay = if is_new_course { (@body(body).since - @step).floor_mod(steps_per_bar) } else { 0 }
-    @bodies[Int(body)].since = @step + delay
-
-    // The player didn't pick this head, so a stray key mustn't wipe out its tune.
-    if @picked == body and @lesson is none and not @memory.tune(head).is_empty() { @picked = none }
-  }
-
-  if flight.course == :farewell and @follows(:verses_finish_at_home) {
-    @homecoming = homecoming_steps(@memory, @bodies, @step)
-  }
-
-  if flight.course == :farewell { @hushing = Hushing() }
-  if is_new_course { @served_at = @step }
-  @seating = flight.seating
-  @course = flight.course
 }
