@@ -41,10 +41,13 @@ fn Dinner.land(edit self, flight: Flight) {
   proved require @flight is none and (flight.course != :farewell or flight.seating.is_home())
   proved require @course != :farewell and (flight.course != :farewell or @picked is none)
 
+  // The keepsakes depend on nothing but the seating, so no hush or pace can change them.
+  claim identical(@memory, with_necks_borrowed(old @memory, flight.seating))
+
+  @memory = with_necks_borrowed(@memory, flight.seating)
   is_new_course = flight.course != @course
   for body in Guest.all {
     head = flight.seating.head_on(body)
-    @memory.borrow(Loan { head, lender: body })
     if head == @seating.head_on(body) and not is_new_course { continue }
 
     // A trade starts from the top, so that it's heard on the very beat where it lands. In a new
@@ -64,6 +67,14 @@ fn Dinner.land(edit self, flight: Flight) {
   if is_new_course { @served_at = @step }
   @seating = flight.seating
   @course = flight.course
+}
+
+fn with_necks_borrowed(take memory: Memory, seating: Seating) -> Memory {
+  for body in Guest.all {
+    memory.borrow(Loan { head: seating.head_on(body), lender: body })
+  }
+
+  memory
 }
 
 // A trade is taken up whenever heads can move, and lands within a beat and a half.
