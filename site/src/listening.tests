@@ -11,11 +11,11 @@ pub data SilentSpeakers {}
 pub SilentSpeakers is Speakers {
   fn warm_up(self) {}
   fn play(self, _sound: Sound, _at: F64, _length: F64, _step_ms: F64) {}
-  fn change_pace(self, _at: F64, _stretch: F64) {}
+  fn change_speed(self, _at: F64, _stretch: F64) {}
   fn cut_short(self, _sound: Sound, _at: F64) {}
   fn hold(self, _key: Key, _sound: Sound, _at: F64) {}
   fn let_go(self, _key: Key, _at: F64) {}
-  fn hush(self) {}
+  fn stop_all(self) {}
 }
 
 // Holds each letter's key in turn. The default is an eighth note during the soup.

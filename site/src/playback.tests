@@ -21,7 +21,7 @@ type Signal =
   | let_go(Key)
   | play(sound: Sound, length: F64)
   | cut_short(Sound)
-  | change_pace(stretch: F64)
+  | change_speed(stretch: F64)
 
 // Every signal from one press of a key onward, with its time since that press.
 fn signals_since(press: Int) -> List<(Signal, F64)> {
@@ -33,7 +33,7 @@ fn signals_since(press: Int) -> List<(Signal, F64)> {
     Speakers.play.calls.map(call => (Signal.play(call.args.sound, call.args.length), call.args.at))
   cuts = Speakers.cut_short.calls.map(call => (Signal.cut_short(call.args.sound), call.args.at))
   changes =
-    Speakers.change_pace.calls.map(call => (Signal.change_pace(call.args.stretch), call.args.at))
+    Speakers.change_speed.calls.map(call => (Signal.change_speed(call.args.stretch), call.args.at))
   (holds + ends + notes + cuts + changes)
     .filter(((_, at)) => at >= began)
     .map(((signal, at)) => (signal, at - began))
@@ -110,7 +110,7 @@ test "a whole evening replays, with keys in every course, to its last chord" {
   tab.key_up("j")
   tab.click("Save this evening")
   original = signals_since(0)
-  last = original.last_where(((signal, _)) => signal is not :change_pace(_))
+  last = original.last_where(((signal, _)) => signal is not :change_speed(_))
   expect last?.0 is some(:play(Sound { instrument: :glass, loudness: 30, .. }, _))
   expect keys_let_go().size == 16
 
@@ -251,7 +251,7 @@ test "keys that are just before each new course replay at their times" {
   wait(1s)
   save_and_pause(tab)
   original = signals_since(0)
-  expect original.count(((signal, _)) => signal is :change_pace(_)) == 4
+  expect original.count(((signal, _)) => signal is :change_speed(_)) == 4
 
   start_replay(tab)
   wait(11s)
@@ -266,7 +266,7 @@ test "an older evening's notes and keys are timed as they were where the course 
   tab = open_table()
   replay_file(tab, third_edition_file(evening))
   wait(12s)
-  expect lengths_sung_by(:juggler) == [2560, 2560] and Speakers.change_pace.calls.is_empty()
+  expect lengths_sung_by(:juggler) == [2560, 2560] and Speakers.change_speed.calls.is_empty()
   expect whole_ms(times_of(:cork)[0] - Speakers.hold.calls[1].args.at) == 72
 }
 
@@ -440,10 +440,10 @@ test "leaving a replay silences it, even with one of its keys down" {
   tab = open_table()
   tab.click("Hear last night’s dinner")
   wait(500ms)
-  (hushes, sent) = (Speakers.hush.calls.size, signals_since(0))
+  (stops, sent) = (Speakers.stop_all.calls.size, signals_since(0))
   tab.click("Back to my table")
   wait(10s)
-  expect Speakers.hush.calls.size == hushes + 1 and signals_since(0) == sent
+  expect Speakers.stop_all.calls.size == stops + 1 and signals_since(0) == sent
 }
 
 // This is a fingerprint, like those in rules/last_night.tests. It adds the page's part: the bell
@@ -461,7 +461,7 @@ test "the page plays an evening of the first edition as it always has" {
       :hold(_, sound) => heard.add_sound(sound)
       :let_go(key) => heard.add([key])
       :cut_short(_) => panic("nobody is hushed")
-      :change_pace(_) => panic("it's steady throughout")
+      :change_speed(_) => panic("it's steady, and this edition doesn't announce a course")
       :play(sound, length) => {
         heard.add_sound(sound)
         heard.add([whole_ms(length)])

@@ -145,7 +145,7 @@ pub fn pause() {
   for key in copy @dinner.held_keys { perform(:release(key)) }
   @is_running = false
   @motion.fall_silent()
-  Speakers.hush()
+  Speakers.stop_all()
 }
 
 pub fn start_over() {
@@ -274,7 +274,7 @@ fn present_step() {
   @motion.follow_step(@dinner)
   (previous, speed) = (@dinner.previous_speed(), @dinner.speed())
   if previous != speed {
-    Speakers.change_pace(@step_heard_at, F64(previous) / F64(speed))
+    Speakers.change_speed(@step_heard_at, F64(previous) / F64(speed))
   }
 
   for sound in @sounding_notes.follow_step(@dinner) { Speakers.cut_short(sound, @step_heard_at) }

@@ -13,7 +13,7 @@ test "a pause silences the table, even with a key down, until it's told to carry
   tab.key_up("d")
   played = Speakers.play.calls.size
   wait(1m)
-  expect Speakers.hush.calls.size == 1 and Speakers.play.calls.size == played
+  expect Speakers.stop_all.calls.size == 1 and Speakers.play.calls.size == played
   tab.click("Carry on")
   wait(3s)
   expect sung_by(:strongman).size == 1

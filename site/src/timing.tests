@@ -19,7 +19,7 @@ fn durations(body: Guest) -> List<Int> {
     if note.args.sound.instrument is not :voice(_, singing) or singing != body { continue }
 
     var ends = note.args.at + note.args.length
-    for change in Speakers.change_pace.calls {
+    for change in Speakers.change_speed.calls {
       at = change.args.at
       if note.args.at < at < ends { ends = min(ends, at + (ends - at) * change.args.stretch) }
     }

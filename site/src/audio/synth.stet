@@ -149,7 +149,7 @@ pub fn Tone.wait_until_over(self) { _ = await @sources[0].next_ended() }
 pub fn Tone.unplug(self) { @side.disconnect() }
 
 // Silences everything that has been started, by giving later sounds a new way to the room.
-pub fn Synth.hush(edit self) {
+pub fn Synth.stop_all(edit self) {
   @bus.gain.set_target_at_time(0, @context.current_time, damping_time)
   @bus = GainNode(@context)
   @bus.connect(@room)

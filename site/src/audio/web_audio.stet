@@ -36,11 +36,11 @@ pub WebAudio is Speakers {
     remember(sound, tone, at + length)
   }
 
-  fn change_pace(self, at: F64, stretch: F64) { retime(at, stretch) }
+  fn change_speed(self, at: F64, stretch: F64) { retime(at, stretch) }
   fn cut_short(self, sound: Sound, at: F64) { damp(sound, at) }
   fn hold(self, key: Key, sound: Sound, at: F64) { press(key, sound, at) }
   fn let_go(self, key: Key, at: F64) { release(key, at) }
-  fn hush(self) { silence() }
+  fn stop_all(self) { silence() }
 }
 
 fn start_engine() {
@@ -120,12 +120,12 @@ fn release(key: Key, at: F64) {
 
 fn silence() {
   for key in @held.keys() { release(key, now_ms()) }
-  if edit @engine is some(engine) { engine.hush() }
-  unplug_once_hushed(replace(edit @played, []).map(earlier => earlier.tone))
+  if edit @engine is some(engine) { engine.stop_all() }
+  unplug_once_silent(replace(edit @played, []).map(earlier => earlier.tone))
 }
 
 // This goes by the page's clock, so that a device that's behind is left with nothing to do.
-action unplug_once_hushed(tones: List<Tone>) {
+action unplug_once_silent(tones: List<Tone>) {
   overlap if running
 
   await sleep(250ms)

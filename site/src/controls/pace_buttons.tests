@@ -45,7 +45,7 @@ test "Slow shows at once, and everyone slows down together on the bar line" {
   expect sung.map(note => note.pitch) == [48, 45, 43, 45, 48, 45, 43, 45, 48]
   expect sung.map(note => note.at) == times_of(:spoon)[8..]
   expect gaps(times_of(:jug))[4..] == [1304, 1304, 1739, 1739]
-  expect Speakers.change_pace.calls.map(call => (call.args.at, call.args.stretch))
+  expect Speakers.change_speed.calls.map(call => (call.args.at, call.args.stretch))
     == [(sung[4].at, 4.0 / 3.0)]
 }
 

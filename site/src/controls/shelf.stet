@@ -9,21 +9,21 @@ import widgets/dialog
 import widgets/toasts
 import ../rules/evening { Evening }
 import ../rules/last_night
-import ../rules/saved { Saved }
+import ../rules/saved { Saved, from_file }
 import ../session
 
 live shelf = storage.records<Saved>("evenings")
 var being_saved: Text? = none
 
 live newest_first =
-  @shelf.all.map((id, kept) => (id, kept)).sorted_by(((_, kept)) => kept.saved_at).reversed()
+  @shelf.all.map((id, saved) => (id, saved)).sorted_by(((_, saved)) => saved.saved_at).reversed()
 
 pub fn save() {
   evening = session.evening
 
   // Saving again, with nothing done in between, only makes the same evening longer.
   same = @newest_first.find_where(
-    ((_, kept)) => kept.evening.is_played_like(evening) and kept.evening.tail <= evening.tail
+    ((_, saved)) => saved.evening.is_played_like(evening) and saved.evening.tail <= evening.tail
   )
   id = if same is some(i) { @newest_first[i].0 } else { page.uuid() }
   @shelf.set(id, Saved { edition: evening.edition, saved_at: Clock.now(), evening })
@@ -40,9 +40,9 @@ task confirm_save {
 }
 
 // Time that has passed since a save is no loss, unless it took in the end of the evening.
-live is_evening_saved = not @shelf.is_unavailable and @shelf.all.any((_, kept) => {
-  kept.evening.is_played_like(session.evening)
-    and (not session.has_ended or kept.evening.tail == session.evening.tail)
+live is_evening_saved = not @shelf.is_unavailable and @shelf.all.any((_, saved) => {
+  saved.evening.is_played_like(session.evening)
+    and (not session.has_ended or saved.evening.tail == session.evening.tail)
 })
 
 pub live is_saved_to_its_end = session.has_ended and @is_evening_saved and @shelf.is_saved
@@ -53,15 +53,15 @@ task ask_before_losing {
   await router.ask_before_leaving("Leave without saving this evening?")
 }
 
-action delete(id: Text, kept: Saved) {
+action delete(id: Text, saved: Saved) {
   overlap if running
 
   @shelf.remove(id)
-  if await toasts.show_with_button("Evening deleted", "Undo") { @shelf.set(id, kept) }
+  if await toasts.show_with_button("Evening deleted", "Undo") { @shelf.set(id, saved) }
 }
 
-fn download(kept: Saved) {
-  Files.download(Files.from_bytes("who-has-my-tune.json", "application/json", kept.to_file()))
+fn download(saved: Saved) {
+  Files.download(Files.from_bytes("who-has-my-tune.json", "application/json", saved.to_file()))
 }
 
 pub view Shelf(on.close) {
@@ -73,14 +73,14 @@ pub view Shelf(on.close) {
   <dialog.Dialog aria-label="Saved evenings" on.close={on.close()}>
     <h2>"Saved evenings"</h2>
     <ul class="list" tabindex="-1">
-      for (id, kept) in @newest_first key id {
+      for (id, saved) in @newest_first key id {
         <li>
-          <div>{locale.date_time(kept.saved_at)}<small>{summary(kept.evening)}</small></div>
-          <button on.click={replay(kept.evening)}>"Replay"</button>
-          <button class="ghost icon" aria-label="Download" on.click={download(kept)}>
+          <div>{locale.date_time(saved.saved_at)}<small>{summary(saved.evening)}</small></div>
+          <button on.click={replay(saved.evening)}>"Replay"</button>
+          <button class="ghost icon" aria-label="Download" on.click={download(saved)}>
             <Icon name={icons.download}/>
           </button>
-          <button class="ghost icon" aria-label="Delete" on.click={delete(id, kept)}>
+          <button class="ghost icon" aria-label="Delete" on.click={delete(id, saved)}>
             <Icon name={icons.trash}/>
           </button>
         </li>
@@ -105,11 +105,11 @@ pub view Shelf(on.close) {
 action add_file(file: File) {
   queue if running
 
-  kept = saved.from_file(await Files.read_text(file) else "")
+  saved = from_file(await Files.read_text(file) else "")
     else return toasts.show("That file isn’t an evening that this page can replay.", kind: :error)
 
-  if @shelf.all.values().has(kept) { return toasts.show("That evening is here already.") }
-  @shelf.set(page.uuid(), kept)
+  if @shelf.all.values().has(saved) { return toasts.show("That evening is here already.") }
+  @shelf.set(page.uuid(), saved)
 }
 
 fn summary(evening: Evening) -> Text {

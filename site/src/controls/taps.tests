@@ -96,7 +96,7 @@ test "the tickets, and the dialogs that they open, take taps while a key is held
     tap_with(tab, button, 2)
   }
 
-  expect Speakers.hush.calls.size == 1 and tab.is_visible("Replay")
+  expect Speakers.stop_all.calls.size == 1 and tab.is_visible("Replay")
   for button in ["Close", "New evening", "Clear it"] { tap_with(tab, button, 2) }
   expect tab.is_visible("Hear last night’s dinner")
 }

@@ -1,4 +1,4 @@
-// An evening as it's kept, in the browser or in a file.
+// An evening that the player has saved, in the browser or in a file.
 import json { Json }
 import ./edition { Edition }
 import ./evening { Evening }

@@ -32,7 +32,7 @@ test "a file is read as the edition that it names, if this page knows it" {
   file = one_note
     .replace(`"edition":1`, `"edition":` + "{named}")
     .replace(`"tail":3`, `"tail":3,"edition":` + "{named}")
-  expect from_file(file).map(kept => Int(kept.evening.edition)) == read_as
+  expect from_file(file).map(saved => Int(saved.evening.edition)) == read_as
 }
 
 expect from_file(one_note)?.evening.edition == 1
