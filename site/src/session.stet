@@ -12,6 +12,7 @@ import ./rules/kept { Kept }
 import ./rules/pace { Pace }
 import ./rules/pulse { ticks_per_step }
 import ./rules/replay { Replay }
+import ./rules/rhythm { breath_steps }
 import ./rules/score
 import ./rules/sounding { Sounding }
 
@@ -279,7 +280,7 @@ fn present_step() {
 
   for sound in @sounding_notes.follow_step(@dinner) { Speakers.cut_short(sound, @step_heard_at) }
   for sound in score.at_step(@dinner) {
-    Speakers.play(sound, @step_heard_at, (F64(sound.steps) - 0.3) * @step_ms, @step_ms)
+    Speakers.play(sound, @step_heard_at, (F64(sound.steps) - breath_steps) * @step_ms, @step_ms)
   }
 }
 

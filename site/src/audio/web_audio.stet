@@ -14,14 +14,23 @@ const longest_tail = 3000.0
 // A sound is late once the device has fallen this many seconds behind with it.
 const longest_lag = 0.2
 
-// A key's tone has no `sound`, since nothing cuts it short. `gap` is how the clocks stood when it
-// was given its end, if the audio clock was going.
-data Played { sound: Sound?, tone: Tone, ends: F64, gap: F64? }
+data Played {
+  // A key's tone has none, since nothing cuts it short.
+  sound: Sound?,
+  tone: Tone,
+  ends: F64,
+  // The gap between the clocks when it was given its end, if the audio clock was going. This never
+  // changes, so it shows how far the device has fallen behind with this sound since.
+  first_gap: F64?,
+}
 
 var engine: Synth? = none
 var played = List<Played>()
 var held = Map<Key, Tone>()
-var clock_gap = 0.0
+
+// The gap that sounds are scheduled by. It ignores the audio clock's small jumps, which keeps notes
+// evenly spaced. But it follows a device that falls behind, so it can't say which sounds are late.
+var scheduling_gap = 0.0
 
 pub data WebAudio {}
 
@@ -65,9 +74,10 @@ action unplug_when_over(tone: Tone) {
 // What's left of a late sound is skipped, once it should have ended. Otherwise a device that's
 // behind would have more and more sounds to make at once, and would never catch up.
 fn remember(take sound: Sound?, take tone: Tone, ends: F64) {
-  (now, gap) = (now_ms(), gap_between_clocks())
+  now = now_ms()
+  gap = gap_if_going(now)
   for earlier in replace(edit @played, []) {
-    is_late = earlier.gap is some(was) and gap is some(it) and was - it > longest_lag
+    is_late = earlier.first_gap is some(was) and gap is some(it) and was - it > longest_lag
     if is_late and now > earlier.ends {
       earlier.tone.unplug()
     } else if now < earlier.ends + longest_tail {
@@ -75,15 +85,18 @@ fn remember(take sound: Sound?, take tone: Tone, ends: F64) {
     }
   }
 
-  @played.push(Played { sound, tone, ends, gap })
+  @played.push(Played { sound, tone, ends, first_gap: gap })
 }
 
 // A device takes a moment to start, which mustn't cost the first key its sound.
-fn gap_between_clocks() -> F64? {
+fn gap_if_going(now: F64) -> F64? {
   context = try @engine?.context
   if context.state != :running or context.current_time == 0.0 { return none }
-  context.current_time - now_ms() / 1000.0
+  gap_between_clocks(context.current_time, now)
 }
+
+// How many seconds the audio clock is ahead of the page's, which counts milliseconds.
+fn gap_between_clocks(audio_now: F64, now: F64) -> F64 { audio_now - now / 1000.0 }
 
 fn retime(at: F64, stretch: F64) {
   time = audio_time(at)
@@ -145,9 +158,9 @@ fn audio_time(at: F64) -> F64 {
   now = now_ms()
   if at <= now { return audio_now }
 
-  gap = audio_now - now / 1000.0
-  if (gap - @clock_gap).abs() > allowed_drift { @clock_gap = gap }
-  max(at / 1000.0 + @clock_gap, audio_now)
+  gap = gap_between_clocks(audio_now, now)
+  if (gap - @scheduling_gap).abs() > allowed_drift { @scheduling_gap = gap }
+  max(at / 1000.0 + @scheduling_gap, audio_now)
 }
 
 // A browser keeps the sound off until there has been a click or a key press. A touch counts only

@@ -140,6 +140,8 @@ pub view Handles(body: Guest) {
     aria-label="{@head.title}’s head"
     aria-description="Left and Right move it to the next neck. To go further, Up lifts it and Down drops it."
     on.pointerdown={grab(body, event)}
+    // Having this handler makes the grip follow the pointer even outside its edges, so it hears the
+    // head being let go. The moves themselves bubble up to the scene, which calls `pull`.
     on.pointermove={}
     on.pointerup={
       @had_grip = is_held_by(event)

@@ -3,7 +3,7 @@ import ./hush_buttons { PlaceButtons }
 import ../rules/cast { Guest }
 import ../rules/dinner { Dinner }
 import ../rules/pulse { steps_per_beat }
-import ../rules/rhythm { Rhythm }
+import ../rules/rhythm { Rhythm, breath_steps }
 import ../session
 
 pub fn key_down(event: KeyEvent) {
@@ -76,7 +76,7 @@ view PunchedStrip(rhythm: Rhythm, lit: Int?) {
         class="hit"
         class.lit={lit == i}
         x={hit.onset}
-        width={F64(stroke.length) - 0.3}
+        width={F64(stroke.length) - breath_steps}
         height="10"
       />
     }

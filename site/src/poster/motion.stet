@@ -4,6 +4,7 @@ import ./layout { Point }
 import ../rules/cast { Guest }
 import ../rules/dinner { Act, Dinner, Flight }
 import ../rules/notes { Note }
+import ../rules/rhythm { breath_steps }
 import ../rules/seating { Seating }
 import ../rules/singing
 
@@ -82,7 +83,7 @@ pub fn Motion.follow_step(edit self, dinner: Dinner) {
   @echoes.retain(echo => (echo.ends else now) + float_steps + 1.0 > now)
   for body in Guest.all {
     singing.Sung { head, note, place, stroke, .. } = singing.sung_by(dinner, body) else continue
-    ends = now + F64(stroke.length) - 0.3
+    ends = now + F64(stroke.length) - breath_steps
     @add(Echo { id: @next_id, head, body, note, place, hit: stroke.hit, began: now, ends })
   }
 

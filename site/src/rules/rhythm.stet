@@ -1,6 +1,9 @@
 // What a body remembers: when each note came, and how long it was held.
 import ./pulse { round_up_to_bar, steps_per_beat }
 
+// A note is heard, and drawn, this much shorter than its steps, which leaves room for a breath.
+pub const breath_steps = 0.3
+
 // Both are in steps, and the onset is counted from the start of the phrase.
 pub data Hit { onset: Int, length: Int }
 
