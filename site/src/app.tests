@@ -1,5 +1,9 @@
-import test_tabs { BrowserTab, css, open_blank_tab, open_tab, wait }
+import test_tabs { BrowserTab, css, open_tab, wait }
 import ./listening { head_at, heads_in_the_air, shown_pace }
+import ./screens {
+  every_part, expect_in_sight, expect_to_cover_nothing, expect_to_fit_a_finger, open_table,
+  open_touch_screen,
+}
 
 with test_tabs
 
@@ -16,31 +20,17 @@ test "the guests and the keys are in view together, on a laptop or a phone" {
   expect keyboard.y + keyboard.height <= F64(height) and not tab.overflows_horizontally(css("html"))
 }
 
-fn open_sideways(width: Int, height: Int) -> BrowserTab {
-  tab = open_blank_tab()
-  tab.add_touch_screen()
-  tab.resize(width, height)
-  tab.visit("/")
-  tab.set_frame_rate(4)
-  tab
-}
-
 // Each part has to be in sight, but for the menu and the tickets of a phone under 640 px wide.
 fn expect_to_fit(tab: BrowserTab, width: Int, height: Int) {
   tab.resize(width, height)
-  all = "button, .picture, .prompt, ol[aria-label=Menu]"
-  parts = tab.bounding_boxes(css(all))
-  for part in parts {
+  expect_to_fit_a_finger(tab, every_part)
+  expect_to_cover_nothing(tab, every_part)
+  for part in tab.bounding_boxes(css(every_part)) {
     expect part.x >= 0.0 and part.x + part.width <= F64(width)
-    expect part.width >= 32.0 and part.height >= 32.0
-    expect parts.count(other => other.overlaps(part)) == 1
   }
 
-  needed = if width >= 640 { all } else { ".picture, .cloth button, .console button" }
-  for part in tab.bounding_boxes(css(needed)) {
-    expect part.y >= 0.0 and part.y + part.height <= F64(height)
-  }
-
+  needed = if width >= 640 { every_part } else { ".picture, .cloth button, .console button" }
+  expect_in_sight(tab, needed, width, height)
   expect tab.bounding_boxes(css(".keys button")).count(key => key.width >= 44.0) == 9
   expect not tab.overflows_horizontally(css("html, button, .prompt, ol[aria-label=Menu] li"))
 }
@@ -55,7 +45,7 @@ fn expect_every_phone_to_fit(tab: BrowserTab) {
 
 test "a phone that's held sideways has everything in sight and apart, and large enough to touch" {
   set_time_limit(180s)
-  tab = open_sideways(844, 390)
+  tab = open_touch_screen(844, 390, frame_rate: 4)
   expect_every_phone_to_fit(tab)
   tab.tap("Key D, do")
   expect_every_phone_to_fit(tab)
@@ -74,7 +64,7 @@ test "a phone that's held sideways has everything in sight and apart, and large 
 test "a small phone that's held sideways can teach, drag, hush, slow, ring and save, unscrolled" {
   set_time_limit(120s)
   (width, height) = each((667, 375), (640, 360))
-  tab = open_sideways(width, height)
+  tab = open_touch_screen(width, height, frame_rate: 4)
   tab.tap("Key D, do")
   tab.finger_down(css(".scene"), 160.0, 300.0)
   tab.finger_move(css(".scene"), 380.0, 300.0)
@@ -96,16 +86,13 @@ test "a small phone that's held sideways can teach, drag, hush, slow, ring and s
 
 test "the smallest phone has the guests, their buttons, the keys and the bell in sight together" {
   set_time_limit(120s)
-  tab = open_sideways(568, 320)
-  for part in tab.bounding_boxes(css(".picture, .cloth button, .keys button, .bell")) {
-    expect part.x >= 0.0 and part.x + part.width <= 568.0
-    expect part.y >= 0.0 and part.y + part.height <= 320.0
-  }
+  tab = open_touch_screen(568, 320, frame_rate: 4)
+  expect_in_sight(tab, ".picture, .cloth button, .keys button, .bell", 568, 320)
 }
 
 test "a phone that's held sideways can hush, toast, play and ring, and comes back in mid-air" {
   set_time_limit(120s)
-  lost = open_sideways(844, 390)
+  lost = open_touch_screen(844, 390, frame_rate: 4)
   for button in [
     "Key D, do",
     "Hush Pim’s place",
@@ -121,7 +108,7 @@ test "a phone that's held sideways can hush, toast, play and ring, and comes bac
   wait(5s)
   lost.close()
 
-  tab = open_sideways(844, 390)
+  tab = open_touch_screen(844, 390, frame_rate: 4)
   expect heads_in_the_air(tab) == 5 and tab.count(css(".napkin, .raised-glasses")) == 2
   tab.tap("Carry on")
   wait(2s)
@@ -132,7 +119,6 @@ test "a phone that's held sideways can hush, toast, play and ring, and comes bac
 
 test "the page survives being used at random, with its real speakers" {
   set_time_limit(180s)
-  tab = open_tab("/")
-  tab.set_frame_rate(4)
+  tab = open_table(frame_rate: 4)
   tab.run_random_steps(60)
 }

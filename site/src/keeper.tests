@@ -6,14 +6,9 @@ import ./listening {
 }
 import ./rules/cast { Guest }
 import ./rules/score { Sound }
+import ./screens { open_table }
 
 with test_tabs, Speakers = SilentSpeakers {}
-
-fn open_table() -> BrowserTab {
-  tab = open_tab("/")
-  tab.set_frame_rate(1)
-  tab
-}
 
 fn reopen(tab: BrowserTab) -> BrowserTab {
   tab.close()

@@ -1,10 +1,11 @@
 // Helpers for page tests, which play the keys and listen to the speakers.
-import test_tabs { BrowserTab, css, open_tab, wait }
+import test_tabs { BrowserTab, css, wait }
 import ./audio/speakers { Speakers }
 import ./rules/cast { Guest }
 import ./rules/courses { Course }
 import ./rules/notes { Key }
 import ./rules/score { Instrument, Sound }
+import ./screens { open_table }
 
 pub data SilentSpeakers {}
 
@@ -46,8 +47,7 @@ pub fn sung_by(body: Guest) -> List<Heard> {
 // Osgood has D S A S in quarter notes, and Pim H J K J in eighths. It's step 32, and they've just
 // come in together.
 pub fn soup_for_two() -> BrowserTab {
-  tab = open_tab("/")
-  tab.set_frame_rate(1)
+  tab = open_table()
   play(tab, "dsas", each_for: 652ms)
   tab.press("2")
   play(tab, "hjkj")

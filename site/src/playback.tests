@@ -1,5 +1,5 @@
 // Plays an evening on the page, replays it, and compares all that the speakers were told.
-import test_tabs { BrowserTab, css, open_tab, wait }
+import test_tabs { BrowserTab, css, wait }
 import ./audio/speakers { Speakers }
 import ./listening {
   SilentSpeakers, beats, holes_of, keys_let_go, lengths_sung_by, play, pressed, shown_pace,
@@ -13,6 +13,7 @@ import ./rules/notes { Key }
 import ./rules/pace { Pace }
 import ./rules/saved { Saved }
 import ./rules/score { Sound }
+import ./screens { open_table }
 
 with test_tabs, Speakers = SilentSpeakers {}
 
@@ -46,12 +47,6 @@ fn expect_same(replayed: [(Signal, F64)], original: [(Signal, F64)], is_slow: Bo
   for i, (signal, at) in replayed {
     expect signal == original[i].0 and (at - original[i].1).abs() < within
   }
-}
-
-fn open_table() -> BrowserTab {
-  tab = open_tab("/")
-  tab.set_frame_rate(1)
-  tab
 }
 
 fn save_and_pause(tab: BrowserTab) {

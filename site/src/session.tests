@@ -2,6 +2,7 @@ import test_tabs { css, open_tab, wait }
 import ./listening {
   SilentSpeakers, banner_colors, keys_let_go, play, ring_until_farewell, sung_by,
 }
+import ./screens { open_table }
 
 with test_tabs, Speakers = SilentSpeakers {}
 
@@ -32,8 +33,7 @@ test "a new evening asks before it forgets a tune" {
 }
 
 test "last night's dinner plays to its end, and playing along doesn't change it" {
-  tab = open_tab("/")
-  tab.set_frame_rate(1)
+  tab = open_table()
   tab.click("Hear last night’s dinner")
   wait(500ms)
   expect tab.texts(css(".down b")) == ["D"] and tab.is_disabled("Ring for the fish")
@@ -47,8 +47,7 @@ test "last night's dinner plays to its end, and playing along doesn't change it"
 }
 
 test "a key that's held until the last guest has gone doesn't drone on" {
-  tab = open_tab("/")
-  tab.set_frame_rate(1)
+  tab = open_table()
   tab.key_down("d")
   ring_until_farewell(tab)
   wait(50s)
@@ -85,8 +84,7 @@ type Move = nudge_osgood | nudge_helas | ring
 
 // What the place cards and the bell say, once the moves have played out.
 fn table_after(moves: [Move], interruption: [Str]) -> List<Text> {
-  tab = open_tab("/", browser: "interrupted{interruption.size}")  // Each has a fresh table.
-  tab.set_frame_rate(1)
+  tab = open_table(browser: "interrupted{interruption.size}")  // Each has a fresh table.
   for move in moves {
     match move {
       :nudge_osgood => tab.press_in("Osgood’s head", "right")

@@ -1,16 +1,11 @@
 // Notes and keys that span a change of course.
-import test_tabs { BrowserTab, open_tab, wait }
+import test_tabs { BrowserTab, wait }
 import ./audio/speakers { Speakers }
 import ./listening { Heard, SilentSpeakers, holes_of, onsets_of, play, sung_by, times_of, whole_ms }
 import ./rules/cast { Guest }
+import ./screens { open_table }
 
 with test_tabs, Speakers = SilentSpeakers {}
-
-fn open_table() -> BrowserTab {
-  tab = open_tab("/")
-  tab.set_frame_rate(1)
-  tab
-}
 
 // How long a body's notes have lasted, given all that the speakers were told of them.
 fn durations(body: Guest) -> List<Int> {
@@ -88,7 +83,7 @@ test "a key that's just before dessert is timed by the cheese's beat" {
   expect onsets_of(tab, :strongman) == "0 7"
 }
 
-test "so is one that comes up just before it" {
+test "a key that comes up just before dessert is timed by the cheese's beat" {
   tab = cheese_for_osgood()
   if each(false, true) { tab.click("Ring for the dessert") }
   wait(908ms)

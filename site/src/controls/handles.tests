@@ -1,6 +1,7 @@
 import test_tabs { BrowserTab, css, open_tab, wait }
 import ../audio/speakers { Speakers }
 import ../listening { SilentSpeakers, banner_colors, head_at, play, sung_by }
+import ../screens { open_table }
 
 with test_tabs, Speakers = SilentSpeakers {}
 
@@ -113,8 +114,7 @@ test "the keyboard carries a head past a neck without borrowing it" {
 
 test "the keyboard can trade any two heads, and leaves the others alone" {
   (from, to) = (each(Guest.all), each(Guest.all))
-  tab = open_tab("/")
-  tab.set_frame_rate(2)
+  tab = open_table(frame_rate: 2)
   tab.press_in("{from.title}’s head", "up")
   distance = Int(to) - Int(from)
   for _ in 0..distance.abs() {
@@ -148,8 +148,7 @@ fn rings_and_hints(tab: BrowserTab) -> (Int, Int) {
 
 test "the ring and the hint wait for Tab or an arrow key, and go when the mouse is used again" {
   set_time_limit(120s)
-  tab = open_tab("/")
-  tab.set_frame_rate(4)
+  tab = open_table(frame_rate: 4)
   carry(tab, 380.0, 160.0)
   tab.pointer_up()
   wait(1s)

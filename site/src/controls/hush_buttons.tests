@@ -4,6 +4,7 @@ import ../listening {
   SilentSpeakers, buttons_that_are, play, pressed, soup_for_two, step_at, sung_by, wait_steps,
 }
 import ../rules/score { Instrument, Sound }
+import ../screens { expect_to_cover_nothing, expect_to_fit_a_finger, open_table }
 
 with test_tabs, Speakers = SilentSpeakers {}
 
@@ -65,8 +66,7 @@ test "Vesper's whole note stops on the beat, and she's next heard in the next ba
 }
 
 test "each button has its key, and a head that knows no notes can't be toasted" {
-  tab = open_tab("/")
-  tab.set_frame_rate(1)
+  tab = open_table()
   tab.press("z")
   expect buttons_that_are(tab, ":disabled") == "ZXCVB" and tab.is_disabled("Save this evening")
   play(tab, "a2s3d4f5g1", each_for: 1ms)
@@ -152,11 +152,8 @@ test "the buttons are large enough on a phone, and cover nothing" {
   tab = open_tab("/")
   tab.resize(width, height)
   play(tab, "dqz", each_for: 1ms)
-  buttons = tab.bounding_boxes(css("button[aria-keyshortcuts][aria-pressed]"))
-  all = tab.bounding_boxes(css("button, .picture, .prompt, ol[aria-label=Menu]"))
-  expect buttons.size == 11 and not tab.overflows_horizontally(css("html"))
-  for button in buttons {
-    expect button.width >= 32.0 and button.height >= 32.0
-    expect all.count(other => other.overlaps(button)) == 1
-  }
+  buttons = "button[aria-keyshortcuts][aria-pressed]"
+  expect tab.bounding_boxes(css(buttons)).size == 11 and not tab.overflows_horizontally(css("html"))
+  expect_to_fit_a_finger(tab, buttons)
+  expect_to_cover_nothing(tab, buttons)
 }

@@ -1,17 +1,14 @@
-import test_tabs { BrowserTab, css, open_blank_tab, open_tab, role, wait }
+import test_tabs { BrowserTab, css, open_tab, role, wait }
 import ../audio/speakers { Speakers }
 import ../listening {
   SilentSpeakers, beats, gaps, onsets_of, play, ring_until_farewell, shown_pace, sung_by, times_of,
 }
 import ../rules/score { Sound }
+import ../screens {
+  expect_in_sight, expect_to_cover_nothing, expect_to_fit_a_finger, open_table, open_touch_screen,
+}
 
 with test_tabs, Speakers = SilentSpeakers {}
-
-fn open_table() -> BrowserTab {
-  tab = open_tab("/")
-  tab.set_frame_rate(1)
-  tab
-}
 
 // Osgood has D S A S in quarter notes, and has just come in, on the ninth beat of the evening.
 fn osgood_singing() -> BrowserTab {
@@ -251,23 +248,16 @@ test "the pace can be changed until the last guest has gone" {
 test "the control is in sight and covers nothing, and each pace can be chosen by touch" {
   set_time_limit(120s)
   (width, height) = each((844, 390), (390, 800), (1366, 650))
-  tab = open_blank_tab()
-  tab.add_touch_screen()
-  tab.resize(width, height)
-  tab.visit("/")
-  tab.set_frame_rate(1)
+  tab = open_touch_screen(width, height)
   tab.tap("Key D, do")
   for pace in ["Slow", "Brisk", "Steady"] {
     tab.tap(pace)
-    box = tab.bounding_box(pace)
-    expect shown_pace(tab) == pace and (width > 1000 or min(box.width, box.height) >= 32.0)
+    expect shown_pace(tab) == pace
+    if width <= 1000 { expect_to_fit_a_finger(tab, ".pace button") }
   }
 
   expect tab.bounding_box(css("main")).y >= 0.0
-  parts = tab.bounding_boxes(css(".cloth button, .console button, .picture, .prompt, .console ol"))
-  for part in parts {
-    expect part.x >= 0.0 and part.x + part.width <= F64(width)
-    expect part.y >= 0.0 and part.y + part.height <= F64(height)
-    expect parts.count(other => other.overlaps(part)) == 1
-  }
+  parts = ".cloth button, .console button, .picture, .prompt, .console ol"
+  expect_in_sight(tab, parts, width, height)
+  expect_to_cover_nothing(tab, parts, others: parts)
 }

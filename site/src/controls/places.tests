@@ -45,7 +45,7 @@ test "a note that's still down when the next guest is picked is learned as if it
   expect lengths_sung_by(:strongman) == [277, 277, 277] and banner_colors(tab, :juggler).is_empty()
 }
 
-test "so is one that's down when the glasses are chosen, and its key sounds until it's let go" {
+test "choosing the glasses ends a note that's being learned, but its key sounds until it's let go" {
   tab = open_tab("/")
   tab.key_down("d")
   wait(652ms)

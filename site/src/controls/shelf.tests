@@ -1,6 +1,7 @@
 import test_tabs { BrowserTab, css, open_tab, wait }
 import ../audio/speakers { Speakers }
 import ../listening { SilentSpeakers, banner_colors, play, ring_until_farewell }
+import ../screens { open_table }
 
 with test_tabs, Speakers = SilentSpeakers {}
 
@@ -103,8 +104,7 @@ type Deeds = List<Deed> where it.size <= 6
 
 test "the browser asks before leaving just when that would lose some playing" (deeds: Deeds) {
   set_time_limit(180s)
-  tab = open_tab("/")
-  tab.set_frame_rate(1)
+  tab = open_table()
 
   // Each act makes a new version of the evening. No key is used twice, so no two are alike.
   var version = 0, has_notes = false, saved_versions = List<Int>()
@@ -145,8 +145,7 @@ fn press_each(tab: BrowserTab, buttons: [Text]) {
 }
 
 test "a farewell that was heard after the last save counts as unsaved" {
-  tab = open_tab("/")
-  tab.set_frame_rate(1)
+  tab = open_table()
   play(tab, "d")
   ring_until_farewell(tab)
   tab.click("Save this evening")
@@ -159,8 +158,7 @@ test "a farewell that was heard after the last save counts as unsaved" {
 
 test "a saved evening waits for a long verse, unless it's of the first edition" {
   set_time_limit(120s)
-  tab = open_tab("/")
-  tab.set_frame_rate(1)
+  tab = open_table()
   play(tab, "a3", each_for: 10ms)
   play(tab, "dfgh", each_for: 2609ms)
   ring_until_farewell(tab)

@@ -1,16 +1,16 @@
-import test_tabs { BoundingBox, BrowserTab, css, open_tab, wait }
+import test_tabs { BrowserTab, css, open_tab, wait }
 import ../audio/speakers { Speakers }
 import ../listening {
   SilentSpeakers, banner_colors, keys_let_go, letters_of, onsets_of, play, sung_by,
 }
+import ../screens { expect_in_sight, expect_to_cover_nothing, open_table }
 
 with test_tabs, Speakers = SilentSpeakers {}
 
 const quarter = 652ms
 
 fn osgood_taught() -> BrowserTab {
-  tab = open_tab("/")
-  tab.set_frame_rate(1)
+  tab = open_table()
   play(tab, "dsas", each_for: quarter)
   tab
 }
@@ -111,20 +111,16 @@ test "only the latest of two slips is taken back, and there's no redo" {
   }
 }
 
-fn are_apart(a: BoundingBox, b: BoundingBox) -> Bool {
-  a.x + a.width <= b.x or b.x + b.width <= a.x or a.y + a.height <= b.y or b.y + b.height <= a.y
-}
-
 test "the button is in sight and covers nothing, and the keys still play once it's been used" {
   set_time_limit(120s)
   (width, height) = each((1366, 650), (360, 640), (320, 568), (844, 390))
   tab = open_tab("/")
   tab.resize(width, height)
   play(tab, "d1l", each_for: 10ms)
-  button = tab.bounding_box("Take it back")
-  expect button.y + button.height <= F64(height) and button.x + button.width <= F64(width)
+  button = "[aria-keyshortcuts=Backspace]"
+  expect_in_sight(tab, button, width, height)
   others = ".picture, .cloth, .prompt, .keys, ol[aria-label=Menu], .service, .tickets button"
-  expect tab.bounding_boxes(css(others)).all(other => are_apart(button, other))
+  expect_to_cover_nothing(tab, button, others: others)
 
   // The button has the focus as it's disabled.
   tab.click("Take it back")

@@ -1,20 +1,12 @@
 import random
-import test_tabs { BrowserTab, css, open_blank_tab, wait }
+import test_tabs { BrowserTab, css, wait }
 import ../audio/speakers { Speakers }
 import ../listening { SilentSpeakers, keys_let_go, letters_of, shown_pace, times_of }
 import ../rules/cast { Guest }
 import ../rules/pace { Pace }
+import ../screens { open_touch_screen }
 
 with test_tabs, Speakers = SilentSpeakers {}
-
-fn open_phone(width: Int = 844, height: Int = 390) -> BrowserTab {
-  tab = open_blank_tab()
-  tab.add_touch_screen()
-  tab.resize(width, height)
-  tab.visit("/")
-  tab.set_frame_rate(1)
-  tab
-}
 
 fn touch(tab: BrowserTab, target: Str, finger: Int) {
   box = tab.bounding_box(target)
@@ -30,7 +22,7 @@ fn is_on(tab: BrowserTab, button: Str) -> Bool { tab.attribute(button, "aria-pre
 
 test "buttons act once each while a key is held, or together, but not for a finger that slides off" {
   set_time_limit(120s)
-  tab = open_phone()
+  tab = open_touch_screen(844, 390)
   for button in ["Key D, do", "Play the glasses"] { tab.tap(button) }
   touch(tab, "Key G, mi", 1)
   for button in ["Hush Osgood’s place", "Toast Osgood’s head", "Hush the band", "Slow"] {
@@ -56,7 +48,7 @@ test "buttons act once each while a key is held, or together, but not for a fing
 
 test "a finger that slides off a button presses nothing, even if it comes back" {
   set_time_limit(120s)
-  tab = open_phone()
+  tab = open_touch_screen(844, 390)
   touch(tab, "Key G, mi", 1)
   touch(tab, "Brisk", 2)
   box = tab.bounding_box("Brisk")
@@ -72,7 +64,7 @@ test "a finger that slides off a button presses nothing, even if it comes back" 
 
 test "a card that's touched before the last key is up gets the next phrase" {
   set_time_limit(120s)
-  tab = open_phone()
+  tab = open_touch_screen(844, 390)
   for key in ["Key D, do", "Key S, la", "Key A, so"] { tab.tap(key) }
   touch(tab, "Key S, la", 1)
   touch(tab, "Teach Pim", 2)
@@ -87,7 +79,7 @@ test "a card that's touched before the last key is up gets the next phrase" {
 
 test "the tickets, and the dialogs that they open, take taps while a key is held" {
   set_time_limit(120s)
-  tab = open_phone()
+  tab = open_touch_screen(844, 390)
   for button in ["Key D, do", "Teach Osgood"] { tab.tap(button) }
   touch(tab, "Key G, mi", 1)
   tap_with(tab, "Take it back", 2)
@@ -103,7 +95,7 @@ test "the tickets, and the dialogs that they open, take taps while a key is held
 
 test "a key and a head take a tap while another finger pans, or holds another head" {
   set_time_limit(120s)
-  tab = open_phone()
+  tab = open_touch_screen(844, 390)
   held = each("Teach Osgood", "Osgood’s head")
   touch(tab, held, 1)
   tab.finger_move(held, 30.0, -30.0)
@@ -152,7 +144,7 @@ fn Tally.count(edit self, target: Target) {
 
 test "whatever four fingers do, each tap acts once, and one that slides off does nothing" {
   set_time_limit(180s)
-  tab = open_phone()
+  tab = open_touch_screen(844, 390)
   var rng = random.new(each(1, 2)), tally = Tally {}, key_count = 0
   var down = Map<Int, (Target, Bool)>()
   for _ in 0..150 {
@@ -191,7 +183,7 @@ test "whatever four fingers do, each tap acts once, and one that slides off does
 
 test "a finger that scrolls the page presses nothing, alone or with another" {
   set_time_limit(120s)
-  tab = open_phone(width: 360, height: 500)
+  tab = open_touch_screen(360, 500)
   fingers = each(1, 2)
   for finger in 1..=fingers { touch(tab, "Teach {Guest.all[finger].title}", finger) }
   for _ in 0..3 {

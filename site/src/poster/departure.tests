@@ -1,11 +1,11 @@
-import test_tabs { becomes_true, css, open_tab, wait }
+import test_tabs { becomes_true, css, wait }
 import ../audio/speakers { Speakers }
 import ../listening { SilentSpeakers, banner_colors, play, ring_until_farewell }
+import ../screens { open_table }
 
 test "after dessert the guests walk off one at a time, with each other's notes"
     with test_tabs, Speakers = SilentSpeakers {} {
-  tab = open_tab("/")
-  tab.set_frame_rate(2)
+  tab = open_table(frame_rate: 2)
   play(tab, "dg4k")
   ring_until_farewell(tab)
   expect tab.is_visible("The heads are going home.") and tab.is_disabled("Teach Pim")

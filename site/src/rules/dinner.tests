@@ -1,4 +1,4 @@
-import ./hosting { pass, serve, teach, wait_for_landing }
+import ./hosting { ShortWait, pass, serve, teach, wait_for_landing }
 
 fn keys_of(dinner: Dinner, head: Guest) -> List<Int> {
   dinner.memory.tune(head).map(note => Int(note.key))
@@ -110,8 +110,6 @@ fn with_keys_up(take dinner: Dinner) -> Dinner {
   for key in copy dinner.held_keys { dinner.apply(:release(key), 0) }
   dinner
 }
-
-type ShortWait = Int where 0 <= it <= 24
 
 test "taking back undoes the latest lesson that replaced something, and nothing else" (
   moves: List<(Act, Key?, ShortWait)>,

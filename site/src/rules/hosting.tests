@@ -3,6 +3,9 @@ import ./cast { Guest }
 import ./dinner { Dinner }
 import ./notes { Key }
 
+// The steps between two generated moves.
+pub type ShortWait = Int where 0 <= it <= 24
+
 pub fn pass(edit dinner: Dinner, steps: Int) {
   for _ in 0..steps { dinner.advance() }
 }

@@ -140,17 +140,18 @@ fn Model.lets_through(self, dinner: Dinner, sound: Sound) -> Bool {
   sound.instrument is :spoon | :cork | :bell or not @is_band_hushed
 }
 
-type ShortWait = Int where 0 <= it <= 9
+// This is shorter than a ShortWait, so that presses often come within one beat.
+type HastyWait = Int where 0 <= it <= 9
 type Move = play(Key) | act(Act)
 
 test "hushes and toasts take notes out of an evening, as a plain model does, and change no other" (
-  moves: List<(Move, ShortWait)>,
+  moves: List<(Move, HastyWait)>,
 ) {
   var dinner = soup(), plain = soup(), asked = Model {}, in_force = Model {}
 
   // The head that was last toasted in this beat, with the toast that it found.
   var latest: (Guest, Guest?)? = none
-  for (move, steps) in moves + List.filled(30, (Move.act(:ring), ShortWait(9))) {
+  for (move, steps) in moves + List.filled(30, (Move.act(:ring), HastyWait(9))) {
     acts: List<Act> = match move {
       :play(key) => [:press(key), :release(key)]
       :act(act) => [act]

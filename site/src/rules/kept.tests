@@ -1,7 +1,6 @@
 import ./dinner { Offset }
 import ./evening { Cue }
-
-type ShortWait = Int where 0 <= it <= 24
+import ./hosting { ShortWait }
 
 const noon = Moment.from_seconds(1_799_409_600)
 

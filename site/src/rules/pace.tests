@@ -1,5 +1,5 @@
 import ./dinner { Act, Dinner, Offset }
-import ./hosting { pass, serve, teach }
+import ./hosting { ShortWait, pass, serve, teach }
 import ./score
 
 fn previous_pace(dinner: Dinner) -> Pace { dinner.previous_step?.pace else dinner.pacing.in_force }
@@ -38,8 +38,6 @@ test "the pace lasts through every course, and can still be changed on the road"
   pass(edit dinner, 12)
   expect dinner.pacing.in_force == :brisk
 }
-
-type ShortWait = Int where 0 <= it <= 24
 
 test "each step has the notes that it would have had at Steady" (
   moves: List<(Pace, Act, Offset, ShortWait)>,

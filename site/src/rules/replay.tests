@@ -1,9 +1,8 @@
 import json
 import ./cast { Guest }
 import ./dinner { Act, Dinner, Offset }
+import ./hosting { ShortWait }
 import ./singing { Sung, sung_by }
-
-type ShortWait = Int where 0 <= it <= 24
 
 fn chorus(dinner: Dinner) -> List<Sung> { Guest.all.filter_map(body => sung_by(dinner, body)) }
 
