@@ -7,14 +7,14 @@ import pathlib, sys
 
 sys.dont_write_bytecode = True  # The import would otherwise leave a cache in test/.
 sys.path.insert(0, str(pathlib.Path(__file__).parent.parent / "test"))
-from sound import open_page, source
+from harness.browser import open_page
 
 # In 30 seconds, five guests sing 11 notes a second each, and the band and the spoon play 23 a bar.
 TABLE_NOTES = 30 * 11 * (5 + 23 / 16)
 
 
 def play(letters, sample_rate=48_000):
-    with open_page(f"const sampleRate = {sample_rate};\n{source('real_time.js')}\n{source('busy.js')}") as browser:
+    with open_page("sound/real_time.js", "sound/busy.js", sampleRate=sample_rate) as browser:
         browser.call("Runtime.evaluate", expression="", userGesture=True)
         browser.evaluate("getReady()")
         heard = browser.evaluate(f"keepBusy('{letters}')")

@@ -3,7 +3,8 @@
 import sys
 
 sys.dont_write_bytecode = True  # The import would otherwise leave a cache in test/.
-from sound import listen, open_page, source
+from harness.browser import open_page
+from harness.listening import listen
 
 
 def only_the_key_that_is_down_sounds_as_the_first_touch_ends():
@@ -30,7 +31,7 @@ def the_first_key_click_or_touch_turns_the_sound_on():
                 ("Touch", dict(type="touchEnd", touchPoints=[]))]
 
     for gesture in [key, click, touch]:
-        with open_page(source("unlock.js")) as browser:
+        with open_page("sound/unlock.js") as browser:
             point, state = browser.evaluate("getReady()")
             assert state == "suspended", "this browser doesn't hold the sound back"
             for device, event in gesture(point):

@@ -3,7 +3,7 @@
 import sys
 
 sys.dont_write_bytecode = True  # The import would otherwise leave a cache in test/.
-from sound import listen
+from harness.listening import listen
 
 
 def only_the_echo_is_left(levels):

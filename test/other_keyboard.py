@@ -3,7 +3,7 @@
 import sys
 
 sys.dont_write_bytecode = True  # The import would otherwise leave a cache in test/.
-from sound import open_page, source
+from harness.browser import open_page
 
 
 def press(browser, printed, position):
@@ -33,7 +33,7 @@ def minus_and_equals_go_by_their_print_or_else_their_position(browser):
 
 
 if __name__ == "__main__":
-    with open_page(source("long_evening.js")) as browser:
-        browser.evaluate("until(() => isReady).then(() => true)")
+    with open_page() as browser:
+        browser.evaluate("untilReady()")
         letters_go_by_their_position(browser)
         minus_and_equals_go_by_their_print_or_else_their_position(browser)

@@ -3,7 +3,8 @@
 import sys, tempfile
 
 sys.dont_write_bytecode = True  # The import would otherwise leave a cache in test/.
-from sound import is_near, listen, open_page, source
+from harness.browser import open_page
+from harness.listening import is_near, listen
 
 SLOW, BRISK = 0.75, 1.25
 
@@ -33,12 +34,12 @@ def a_held_note_fades_at_the_new_pace(first, second):
 def the_pace_outlasts_a_crash():
     shown = "document.querySelector('.pace [aria-pressed=true]')?.textContent"
     with tempfile.TemporaryDirectory(ignore_cleanup_errors=True) as profile:
-        with open_page(source("long_evening.js"), profile) as browser:
-            browser.evaluate("until(() => isReady).then(() => tap('Minus')).then(() => sleep(3000)).then(() => true)")
+        with open_page(profile=profile) as browser:
+            browser.evaluate("untilReady().then(() => tap('Minus')).then(() => sleep(3000)).then(() => true)")
             browser.process.kill()
 
-        with open_page(source("long_evening.js"), profile) as browser:
-            assert browser.evaluate(f"until(() => {shown} === 'Slow').then(() => true)")
+        with open_page(profile=profile) as browser:
+            assert browser.evaluate(f"waitFor(() => {shown} === 'Slow')")
 
 
 if __name__ == "__main__":

@@ -3,18 +3,18 @@
 import sys
 
 sys.dont_write_bytecode = True  # The import would otherwise leave a cache in test/.
-from sound import open_page
+from harness.browser import open_page
 
 # A drawing's text is scaled along with it.
 TEXTS = """(async () => {
-  while (!document.querySelector(".keys")) await new Promise(done => setTimeout(done, 50));
+  await untilReady();
   return [...document.querySelectorAll("main *")]
     .filter(part => part.checkVisibility() && [...part.childNodes].some(node => node.data?.trim() && node instanceof Text))
     .map(part => [parseFloat(getComputedStyle(part).fontSize) * (part.getScreenCTM?.().a ?? 1), part.textContent]);
 })()"""
 
 if __name__ == "__main__":
-    with open_page("") as browser:
+    with open_page() as browser:
         browser.call("Emulation.setDeviceMetricsOverride", width=844, height=390, deviceScaleFactor=3, mobile=True)
         for has_touch in [False, True]:
             browser.call("Emulation.setTouchEmulationEnabled", enabled=has_touch)

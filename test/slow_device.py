@@ -6,11 +6,12 @@ A device that's given more work for being behind can never catch up.
 import sys
 
 sys.dont_write_bytecode = True  # The import would otherwise leave a cache in test/.
-from sound import measure, source
+from harness.browser import open_page
 
 if __name__ == "__main__":
-    script = "\n".join(source(name) for name in ["evening.js", "busy.js", "slow_device.js"])
-    quick, *slow = measure(f"const recordedSeconds = 45;\n{script}", "busyAtEach([1, 0.7, 0.3, 0])")
+    with open_page("sound/evening.js", "sound/busy.js", "sound/slow_device.js", recordedSeconds=45) as browser:
+        quick, *slow = browser.evaluate("busyAtEach([1, 0.7, 0.3, 0])")
+
     print(quick, *slow, sep="\n")
 
     # Five guests sing 11 notes a second each, the band and the spoon play 23 a bar, and there are 4 keys.

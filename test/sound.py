@@ -1,97 +1,16 @@
 #!/usr/bin/env python3
-"""Plays the built page in Chromium, renders its real audio graph, and measures the samples.
+"""Measures when notes begin and end, and how loud they are, in an evening of plain playing."""
+import sys
 
-The page tests stop at the Speakers port, so this is the only check of what the synth does.
-"""
-import contextlib, functools, http.server, json, os, pathlib, shutil, subprocess, tempfile, threading
-
-
-class QuietHandler(http.server.SimpleHTTPRequestHandler):
-    def log_message(self, *_):
-        pass
-
-
-class Browser:
-    """Talks to Chromium over its debugging pipe, which is on descriptors 3 and 4."""
-
-    def __init__(self, profile):
-        program = os.environ.get("CHROME_PATH") or shutil.which("chromium")
-        flags = ["--headless", "--remote-debugging-pipe", f"--user-data-dir={profile}"]
-        if os.geteuid() == 0:
-            flags.append("--no-sandbox")  # Chromium won't start as root without this.
-        self.process = subprocess.Popen(
-            ["sh", "-c", 'exec "$@" 3<&0 4>&1 >/dev/null 2>&1', "sh", program, *flags],
-            stdin=subprocess.PIPE, stdout=subprocess.PIPE)
-        self.session = {}
-        target = self.call("Target.createTarget", url="about:blank")
-        self.session = self.call("Target.attachToTarget", flatten=True, **target)
-        self.call("Page.enable")
-
-    def call(self, method, **params):
-        message = {"id": 1, "method": method, "params": params, **self.session}
-        self.process.stdin.write(json.dumps(message).encode() + b"\0")
-        self.process.stdin.flush()
-        return self.wait_for("id", 1)["result"]
-
-    def wait_for(self, field, value):
-        while True:
-            message = json.loads(b"".join(iter(lambda: self.process.stdout.read(1) or b"\0", b"\0")))
-            if message.get(field) == value:
-                return message
-
-    def evaluate(self, expression):
-        reply = self.call("Runtime.evaluate", expression=expression, awaitPromise=True, returnByValue=True)
-        assert "exceptionDetails" not in reply, reply
-        return reply["result"]["value"]
-
-    def close(self):
-        self.process.stdin.close()
-        self.process.wait(30)
-
-
-@functools.cache
-def site_address():
-    handler = functools.partial(QuietHandler, directory=os.environ["SITE"])
-    server = http.server.ThreadingHTTPServer(("127.0.0.1", 0), handler)
-    threading.Thread(target=server.serve_forever, daemon=True).start()
-    return f"http://127.0.0.1:{server.server_port}/"
-
-
-@contextlib.contextmanager
-def open_page(script, profile=None):
-    with tempfile.TemporaryDirectory(ignore_cleanup_errors=True) as new_profile:
-        browser = Browser(profile or new_profile)
-        try:
-            browser.call("Page.addScriptToEvaluateOnNewDocument", source=script)
-            browser.call("Page.navigate", url=site_address())
-            browser.wait_for("method", "Page.loadEventFired")
-            yield browser
-        finally:
-            browser.close()
-
-
-def measure(script, expression):
-    with open_page(script) as browser:
-        return browser.evaluate(expression)
-
-
-def source(name):
-    return (pathlib.Path(__file__).parent / "sound" / name).read_text()
-
-
-def listen(scene, *arguments, seconds):
-    """Runs one of evening.js's scenes, with room to record this much."""
-    heard = measure(f"const recordedSeconds = {seconds};\n{source('evening.js')}", f"{scene}(...{list(arguments)})")
-    print(scene, heard)
-    return heard
-
-
-def is_near(measured, expected, tolerance):
-    return all(abs(a - b) <= tolerance for a, b in zip(measured, expected, strict=True))
+sys.dont_write_bytecode = True  # The import would otherwise leave a cache in test/.
+from harness.browser import open_page
+from harness.listening import is_near, listen
 
 
 def each_voice_is_in_tune_and_prompt():
-    voices = measure(source("measure.js"), "measure()")
+    with open_page("sound/measure.js") as browser:
+        voices = browser.evaluate("measure()")
+
     for voice, hertz in zip(voices, [220, 880, 440, 440, 880], strict=True):
         print(voice)
         assert abs(voice["hertz"] / hertz - 1) < 0.02, "the A is out of tune"

@@ -1,5 +1,4 @@
-// Sets the busiest table that the rules allow. It needs `pass`, `sendKey`, `hold` and `click`, and goes
-// by `performance.now`, so it can run on evening.js's clock or on real_time.js's.
+// Sets the busiest table that the rules allow. It can run on the real clock or on a fake one.
 const passUntil = time => pass(Math.max(time - performance.now(), 0));
 
 // At Brisk, each guest learns a bar of sixteenths, and the bell is rung until the cheese has come.

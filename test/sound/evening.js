@@ -9,7 +9,6 @@ let deviceSpeed = 1;  // The seconds of sound that the device makes in a second.
 const timers = new Map();
 let timerCount = 0;
 
-const realTimeout = window.setTimeout.bind(window);
 performance.now = () => now + 12345;  // The two clocks of a real page don't start together either.
 window.clearTimeout = id => timers.delete(id);
 window.setTimeout = (run, delay = 0) => {
@@ -25,9 +24,6 @@ window.AudioContext = class extends OfflineAudioContext {
 
 Object.defineProperty(navigator.userActivation, "isActive", { get: () => isSoundAllowed });
 
-// Lets the page finish whatever it has begun.
-const settle = () => scheduler.postTask(() => {});
-
 async function moveClocksTo(time) {
   audioLag += Math.max(time - now, 0) * (isSoundAllowed ? 1 - deviceSpeed : 1);
   now = Math.max(now, time);
@@ -40,7 +36,7 @@ async function moveClocksTo(time) {
   await stopped;
 }
 
-async function pass(time) {
+pass = async time => {
   const end = now + time;
   for (;;) {
     await settle();
@@ -51,35 +47,7 @@ async function pass(time) {
     await moveClocksTo(timer.due);
     timer.run();
   }
-}
-
-function sendKey(type, code) {
-  document.querySelector("main").dispatchEvent(new KeyboardEvent(type, { code, key: code.at(-1), bubbles: true }));
-}
-
-async function hold(code, time, meanwhile) {
-  sendKey("keydown", code);
-  meanwhile?.();
-  await pass(time);
-  sendKey("keyup", code);
-}
-
-async function waitFor(find) {
-  for (let tries = 0; tries < 600; tries++) {
-    const found = find();
-    if (found) return found;
-    await new Promise(done => realTimeout(done, 50));
-  }
-
-  throw new Error(`gave up on ${find}`);
-}
-
-async function click(label) {
-  const button = await waitFor(() =>
-    [...document.querySelectorAll("button:enabled")].find(each => each.textContent.trim() === label));
-  button.click();
-  await settle();
-}
+};
 
 // Returns the left and right channels.
 async function record(perform) {

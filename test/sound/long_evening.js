@@ -2,30 +2,6 @@
 // It stops the animation, whose work would depend on how busy the machine is.
 window.requestAnimationFrame = () => 0;
 
-const sleep = time => new Promise(done => setTimeout(done, time));
-
-function sendKey(type, code) {
-  document.querySelector("main").dispatchEvent(new KeyboardEvent(type, { code, key: code.at(-1), bubbles: true }));
-}
-
-function tap(...codes) {
-  for (const code of codes) for (const type of ["keydown", "keyup"]) sendKey(type, code);
-}
-
-async function until(condition) {
-  for (let tries = 0; !condition(); tries++) {
-    if (tries > 3000) throw new Error(`gave up on ${condition}`);
-    await sleep(10);
-  }
-}
-
-let isReady = false;
-const createBuffer = BaseAudioContext.prototype.createBuffer;
-BaseAudioContext.prototype.createBuffer = function (...shape) {
-  isReady = true;
-  return createBuffer.apply(this, shape);
-};
-
 const notesOf = head => document.querySelectorAll(`.banner[data-head=${head}] .note`).length;
 
 // The most text that the page has put into a file at one time.
@@ -52,7 +28,7 @@ for (const name of ["text", "arrayBuffer"]) {
 }
 
 async function teachOsgood() {
-  await until(() => isReady);
+  await untilReady();
   tap("KeyD", "KeyS", "KeyA", "KeyS", "Digit2");
   await sleep(0);  // The page draws.
   return notesOf("strongman");
@@ -76,6 +52,6 @@ async function makeMoves(count) {
 }
 
 async function comeBack() {
-  await until(() => document.body.textContent.includes("The table is paused."));
+  await waitFor(() => document.body.textContent.includes("The table is paused."));
   return { after: performance.now(), strayKeys, notes: ["strongman", "juggler", "seer"].map(notesOf) };
 }

@@ -8,10 +8,6 @@ window.AudioContext = class extends OfflineAudioContext {
   get state() { return "running"; }
 };
 
-function sendKey(type, code) {
-  document.querySelector("main").dispatchEvent(new KeyboardEvent(type, { code, key: code.at(-1), bubbles: true }));
-}
-
 const loudness = samples => Math.sqrt(samples.reduce((sum, x) => sum + x * x, 0) / samples.length);
 
 // The period is the first lag at which the wave is nearly as like itself as it gets.
@@ -24,7 +20,7 @@ function hertz(samples) {
 
 // Holds the J key for a second, for each guest in turn.
 async function measure() {
-  for (let tries = 0; !context && tries < 600; tries++) await new Promise(done => setTimeout(done, 50));
+  await untilReady();
   const guests = [1, 2, 3, 4, 5];
   for (const guest of guests) {
     sendKey("keydown", `Digit${guest}`);

@@ -11,24 +11,8 @@ AudioNode.prototype.connect = function (target) {
   return connect.call(this, target);
 };
 
-const pass = time => new Promise(done => setTimeout(done, time));
-
-function sendKey(type, code) {
-  document.querySelector("main").dispatchEvent(new KeyboardEvent(type, { code, key: code.at(-1), bubbles: true }));
-}
-
-async function hold(code, time) {
-  sendKey("keydown", code);
-  await pass(time);
-  sendKey("keyup", code);
-}
-
-async function click(label) {
-  [...document.querySelectorAll("button:enabled")].find(each => each.textContent.trim() === label).click();
-}
-
 async function getReady() {
-  while (!ear) await pass(50);
+  await waitFor(() => ear);
   await context.resume();
   await setBusyTable();
   return true;

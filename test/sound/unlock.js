@@ -8,22 +8,17 @@ AudioNode.prototype.connect = function (target) {
   return connect.call(this, target);
 };
 
-async function becomesTrue(condition) {
-  for (let tries = 0; !condition() && tries < 1000; tries++) await new Promise(done => setTimeout(done, 20));
-  return Boolean(condition());
-}
-
 // Returns the middle of the G key, and the state of the audio before anything has been pressed.
 async function getReady() {
-  await becomesTrue(() => ear);
+  await waitFor(() => ear);
   const { x, y, width, height } = document.querySelector(".keys").getBoundingClientRect();
   return [{ x: x + width / 2, y: y + height / 2 }, ear.context.state];
 }
 
 function hearsSomething() {
   const samples = new Float32Array(ear.fftSize);
-  return becomesTrue(() => {
+  return waitFor(() => {
     ear.getFloatTimeDomainData(samples);
     return samples.some(x => x > 0.03);
-  });
+  }).catch(() => false);
 }
