@@ -14,7 +14,7 @@ TABLE_NOTES = 30 * 11 * (5 + 23 / 16)
 
 
 def play(letters, sample_rate=48_000):
-    with open_page("sound/real_time.js", "sound/busy.js", sampleRate=sample_rate) as browser:
+    with open_page("harness/busy.js", "../slow/busy_table.js", sampleRate=sample_rate) as browser:
         browser.call("Runtime.evaluate", expression="", userGesture=True)
         browser.evaluate("getReady()")
         heard = browser.evaluate(f"keepBusy('{letters}')")

@@ -3,7 +3,9 @@
 import sys
 
 sys.dont_write_bytecode = True  # The import would otherwise leave a cache in test/.
-from harness.listening import is_near, listen
+from harness.listening import is_near, listener
+
+listen = listener("held_note.js")
 
 
 def a_whole_note_fades_at_each_step_and_goes_with_its_guest(digit, turn, beats):

@@ -3,7 +3,9 @@
 import sys
 
 sys.dont_write_bytecode = True  # The import would otherwise leave a cache in test/.
-from harness.listening import listen
+from harness.listening import listener
+
+listen = listener("hush.js")
 
 
 def only_the_echo_is_left(levels):

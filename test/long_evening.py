@@ -17,13 +17,13 @@ def work_of_playing(browser):
 
 def a_long_evening_outlasts_a_crash_and_does_not_slow_the_page():
     with tempfile.TemporaryDirectory(ignore_cleanup_errors=True) as profile:
-        with open_page("sound/long_evening.js", profile=profile) as browser:
+        with open_page("long_evening.js", profile=profile) as browser:
             assert browser.evaluate("teachOsgood()") == 4
             at_first = work_of_playing(browser)
             assert browser.evaluate("makeMoves(20000)") == 2
             browser.process.kill()
 
-        with open_page("sound/long_evening.js", profile=profile) as browser:
+        with open_page("long_evening.js", profile=profile) as browser:
             table = browser.evaluate("comeBack()")
             assert table["strayKeys"] == 1 and table["notes"] == [4, 1, 2], table
             at_last = work_of_playing(browser)

@@ -4,7 +4,9 @@ import sys, tempfile
 
 sys.dont_write_bytecode = True  # The import would otherwise leave a cache in test/.
 from harness.browser import open_page
-from harness.listening import is_near, listen
+from harness.listening import is_near, listener
+
+listen = listener("pace.js")
 
 SLOW, BRISK = 0.75, 1.25
 

@@ -9,7 +9,7 @@ sys.dont_write_bytecode = True  # The import would otherwise leave a cache in te
 from harness.browser import open_page
 
 if __name__ == "__main__":
-    with open_page("sound/evening.js", "sound/busy.js", "sound/slow_device.js", recordedSeconds=45) as browser:
+    with open_page("harness/fake_clock.js", "harness/busy.js", "slow_device.js", recordedSeconds=45) as browser:
         quick, *slow = browser.evaluate("busyAtEach([1, 0.7, 0.3, 0])")
 
     print(quick, *slow, sep="\n")

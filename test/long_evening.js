@@ -1,4 +1,4 @@
-// This runs in the page before its own script. It leaves the clocks, the audio and the storage real.
+// The page's side of long_evening.py. It leaves the clocks, the audio and the storage real.
 // It stops the animation, whose work would depend on how busy the machine is.
 window.requestAnimationFrame = () => 0;
 

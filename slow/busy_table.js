@@ -1,4 +1,4 @@
-// This runs in the page before its own script, and leaves the clocks and the audio device real.
+// The page's side of busy_table.py. It leaves the clocks and the audio device real.
 let context, ear;
 
 window.AudioContext = class extends AudioContext {

@@ -1,4 +1,4 @@
-// This runs in the page before its own script, and gives it an audio context that renders to memory.
+// The page's side of voices.py. It gives the page an audio context that renders to memory.
 const rate = 48000;
 let context, clock = 0;
 

@@ -1,4 +1,4 @@
-// This follows evening.js and busy.js. It keeps track of the notes that the device has to work on.
+// The page's side of slow_device.py. It keeps track of the notes that the device has to work on.
 const { connect, disconnect } = AudioNode.prototype;
 AudioNode.prototype.connect = function (target) {
   (this.targets ??= []).push(target);

@@ -1,4 +1,4 @@
-// This runs in the page before its own script. It leaves the audio context real, so the browser decides
+// The page's side of unlock.py. It leaves the audio context real, so the browser decides
 // when sound may begin, and taps what goes to the speakers.
 let ear;
 
