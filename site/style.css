@@ -1,5 +1,6 @@
 @import "stet/look";
 @import "./inks.css";
+@import "./toggles.css";
 
 @palette { color: #b5452f; gray: warm }
 

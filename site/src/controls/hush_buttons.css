@@ -1,38 +1,13 @@
 .pair { display: grid; grid-template-columns: 1fr 1fr; gap: 0.3em; margin: 0.2em 0.5em 0; }
 .band { grid-area: band; display: grid; }
 
-button {
-  display: flex;
-  align-items: center;
-  justify-content: center;
-  gap: 0.3em;
-  min-height: 2em;
-  padding: 0;
-  font-size: 1em;
-  line-height: 1;
-  white-space: nowrap;
-  color: var(--ink);
-  background: var(--cream);
-  border: 0.12em solid var(--ink);
-  border-radius: 0.45em;
-  transition: none;
-  touch-action: manipulation;
-}
+button { display: flex; align-items: center; justify-content: center; gap: 0.3em; min-height: 2em; font-size: 1em; white-space: nowrap; }
+kbd { min-width: 1.3em; }
 
-button:enabled { cursor: pointer; }
-button:enabled:hover { background: #fffaec; }
-button:disabled { opacity: 0.5; }
-
-/* A replay disables them all, and still has to show which are pressed. */
-button[aria-pressed="true"], button[aria-pressed="true"]:enabled:hover { color: var(--cream); background: var(--ink); opacity: 1; }
 [aria-pressed="true"] .inked { stroke: var(--cream); }
-button.waiting { border-style: dashed; background-clip: padding-box; opacity: 1; }
-
 .inked, .hourglass { flex: none; width: 1.6em; height: 1.4em; }
 .hourglass, .waiting .inked { display: none; }
 .waiting .hourglass { display: grid; place-items: center; }
-
-kbd { min-width: 1.3em; padding: 0.1em 0; font: bold 0.85em / 1 var(--font-heading); text-align: center; color: inherit; background: none; border: 1px solid; border-radius: 0.2em; box-shadow: none; }
 
 @media (min-width: 560px) and (max-height: 560px) {
   .pair { gap: 2px; margin-inline: 0.2em; font-size: 0.9em; }

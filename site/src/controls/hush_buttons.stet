@@ -85,7 +85,7 @@ view Toggle(
   live is_waiting = is_asked != is_in_force
 
   <button
-    class="plain"
+    class="plain toggle"
     class.waiting={@is_waiting}
     aria-label={label}
     aria-pressed={is_asked}

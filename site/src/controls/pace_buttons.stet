@@ -29,7 +29,7 @@ pub view PaceButtons() {
     for pace in Pace.all {
       is_waiting = pace == @pacing.asked and pace != @pacing.in_force
       <button
-        class="plain"
+        class="plain toggle"
         class.waiting={is_waiting}
         aria-pressed={pace == session.pace}
         aria-description={if is_waiting { some("Waiting for the next bar") } else { none }}

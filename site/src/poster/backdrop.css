@@ -5,8 +5,7 @@
 .fish     { --sky: #cdd2ae; --sun: #f9e4a0; --land: #c2bf86; }
 .roast    { --sky: #e9c88c; --sun: #fbe6a8; --land: #c4b67c; }
 .cheese   { --sky: #e8b088; --sun: #f9d98e; --land: #b9a878; }
-.dessert  { --sky: #d99d92; --sun: #f7c981; --land: #a69b7c; }.backdrop .spotlight { fill: #fff6cf; opacity: 0.55; transition-duration: 0.3s; }
-
+.dessert  { --sky: #d99d92; --sun: #f7c981; --land: #a69b7c; }
 .farewell { --sky: #9c8aa3; --sun: #f3b273; --land: #85897f; }
 
 .sky { fill: var(--sky); }
@@ -23,3 +22,5 @@
 .canvas { fill: var(--paper); }
 .stripe { fill: #cc806a; }
 .door { fill: #7d6a5e; }
+
+.backdrop .spotlight { fill: #fff6cf; opacity: 0.55; transition-duration: 0.3s; }
