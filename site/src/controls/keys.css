@@ -34,11 +34,3 @@ i { font-size: 0.95em; color: var(--ink); }
 
 button.down { background: currentColor; box-shadow: inset 0 0.4em #47322f44; }
 button.down > * { color: var(--cream); translate: 0 0.2em; }
-
-@media (max-width: 559px), (max-width: 700px) and (min-height: 561px) {
-  .keys { min-height: 8.5em; }
-}
-
-@media (min-width: 560px) and (max-height: 560px) {
-  .keys { min-height: 0; }
-}

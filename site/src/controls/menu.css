@@ -16,14 +16,3 @@ b { font: bold 0.8em / 1.1 var(--font-heading); }
 i { font-size: 0.95em; }
 .eaten b { text-decoration: line-through; }
 .eaten { color: #7d6a5e; }
-
-@media (max-width: 559px), (max-width: 700px) and (min-height: 561px) {
-  ol { padding: 0.3em; font-size: 0.86em; }
-  li { padding-block: 0.08em; line-height: inherit; }
-}
-
-@media (min-width: 560px) and (max-height: 560px) {
-  ol { align-content: space-evenly; padding-block: 0; }
-  li { line-height: inherit; }
-  b, i { font-size: 0.9em; }
-}

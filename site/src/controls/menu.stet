@@ -2,7 +2,7 @@
 import ../rules/courses { Course }
 
 pub view Menu(current: Course) {
-  <ol aria-label="Menu">
+  <ol class="courses" aria-label="Menu">
     for course in Course.all {
       <li class.eaten={Int(course) < Int(current)} aria-current={course == current}>
         <b>{course.title}</b>" "<i>{course.style}</i>

@@ -42,22 +42,3 @@ svg { width: 100%; height: 0.75em; }
 .beat { fill: var(--ink); opacity: 0.09; }
 .hit { fill: currentColor; }
 .hit.lit { fill: var(--ink); }
-
-@media (max-width: 559px), (max-width: 700px) and (min-height: 561px) {
-  .cloth { padding-inline: 0; }
-  .place { min-height: 5.4em; margin: 0; padding-inline: 0.1em; font-size: 0.9em; }
-  .number, i { display: none; }
-}
-
-@media (min-width: 560px) and (max-height: 560px) {
-  .cloth { grid-area: cloth; margin-top: 0; padding: 0 1em 0.8em; }
-  .place { gap: 0.1em; margin: 0; padding: 0.1em 0.2em 0; border-width: 0 0.12em 0.12em; }
-  .wearing { max-width: 100%; overflow: hidden; white-space: nowrap; text-overflow: ellipsis; }
-  .number, i { display: none; }
-  svg { height: 0.6em; }
-}
-
-@media (min-width: 560px) and (max-width: 700px) and (max-height: 560px) {
-  .cloth { padding-inline: 0.4em; }
-  .wearing { height: 2.2em; line-height: 1.1; white-space: normal; }
-}

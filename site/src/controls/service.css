@@ -24,16 +24,6 @@ svg { width: 3.6em; height: 3.6em; overflow: visible; }
 .bell:enabled:hover svg { rotate: 10deg; }
 .bell.ringing svg { animation: ring 0.28s 4; }
 
-@media (max-width: 700px), (max-height: 560px) {
-  .service { grid-template-columns: 1fr 1fr; }
-  svg, .bell svg { width: 1.9em; height: 1.9em; }
-  button { gap: 0.2em; padding: 0.2em; }
-}
-
-@media (min-width: 560px) and (max-width: 639px) and (max-height: 560px) {
-  .service { grid-template-columns: 4.2em 1fr; gap: 0.3em; }
-}
-
 @keyframes ring {
   25% { rotate: 18deg; }
   75% { rotate: -18deg; }
