@@ -28,7 +28,7 @@ Or choose **Hear last night's dinner** at a fresh table, which takes two and a h
 
 A rule under *Proved* holds for any sequence of moves, in the code in site/src/rules. That code
 counts time in *steps*, which are sixteenth notes, and ends at the *score*, the list of sounds for
-each step. No other rule is proved.
+each step. Take no other rule as proved.
 
 The proofs don't cover the keyboard, the clock, the speakers, the drawing or the browser's storage.
 They take the length of a beat, the order of the courses and each note's pitch as the code gives
@@ -119,14 +119,15 @@ Proved:
 - They only silence notes. Every tune, rhythm, keepsake and landing is as it would have been without
   them, and so is every note that a guest sings, aloud or not.
 - A press lands on the next beat, and changes only its own hush or the toast. Two presses on one
-  button before the beat cancel out, so a head that lost its toast to the first gets it back. With a
-  beat between them, they leave nobody toasted. A head with no notes can't be toasted.
+  button before the beat cancel out, so a head that lost its toast to the first gets it back. A head
+  with no notes can't be toasted.
 - Nothing else changes them before the heads are home, but the end of a lesson. That at once wakes
   the place where it was given, and ends a toast to any other head.
 - A held note is told to stop just if it's silenced before its steps have run out. If its head has
-  landed elsewhere since it began, a hush at either place silences it.
+  landed elsewhere since it began, and nobody is toasted, a hush at either place silences it.
 
 Only tested:
+- Toasting the toasted head again on a later beat leaves nobody toasted.
 - A stopped note leaves only its echo. Hushing the band damps its strings and its jug too, but not
   the bell.
 - A press shows at once, and is dashed and wears an hourglass until its beat. A napkin covers the
@@ -158,12 +159,12 @@ Only tested:
 ### Going home
 
 Proved:
-- After the last bell nobody can be taught, hushed or toasted. Every head lands at home, where all
-  hushes and toasts end.
+- After the last bell nobody can be taught, hushed, woken or toasted. Every head lands at home, where
+  all hushes and toasts end.
 - The guests stay for at least six bars, and until each head has sung its whole verse.
 - One guest at most is on the road at a time, and the last has gone ten bars after the first stood
   up. Their notes are softer with each step, and they begin none once they've gone. A held note is
-  as loud at each step as a new one would be.
+  as loud at each step as a new one would be, and silent once its guest has gone.
 
 A key that you hold yourself doesn't fade, and nor does a chord of the band's. After the end, the
 keys ring the glasses.
@@ -198,7 +199,8 @@ Only tested:
 ### Older evenings
 
 An evening replays by the *edition* of the rules that it was played under. Today's is the fourth,
-which last night's dinner follows too. These are the exceptions to the rules above.
+which last night's dinner follows too. That dinner is Steady, as are evenings from before there was
+a choice of pace. These are the exceptions to the rules above.
 
 - In the first, the guests begin to leave after six bars, even if a verse is unfinished.
 - In the first two, a held note doesn't fade.
@@ -216,12 +218,13 @@ These are only tested:
   even if timers are late or the audio device loses time.
 - Any key, click or touch turns the sound on. A browser allows none until the first touch has ended,
   so only that touch's last key is heard.
-- A device that keeps up loses no note. One that's a fifth of a second behind with a note that
-  should have ended skips the rest of it, so it never gets more work, and Pause clears its lag.
+- A device that keeps up loses no note. A slower one still begins each note, but skips the rest of
+  one that should have ended once it's a fifth of a second behind with it. So it never gets more
+  work for being behind, and Pause clears its lag.
 - Several fingers work at once. A button acts once, as its finger lifts, and not for a finger that
   has slid off, even if it comes back.
-- On a phone the Hush, Toast and Pace buttons are at least 32 px each way, and neither they nor Take
-  it back cover anything.
+- On a phone the Hush, Toast and Pace buttons are at least 32 px each way, and cover nothing. Take
+  it back is in sight and covers nothing, on a phone or a laptop.
 - A phone that's held sideways has its own layout from 560 px wide. From 640 by 360 everything is in
   sight, and at 568 by 320 all but the menu. The keys are at least 44 px wide, and at 844 by 390 no
   text is under 11 px.

@@ -51,7 +51,7 @@ fn unruly_evening(edit seed: Int, edition: Edition) -> Evening {
       5..=7 => [:pick(a)]
       8 => [:pick_nobody]
       9..=14 => [:press(key), :press(other), :release(key), :release(other)]
-      15 | 16 if edition > 2 => [:take_back]
+      15 | 16 if edition > 2 => [:take_back]  // Earlier pages had no such button.
       else => [:press(key), :release(key)]
     }
 
